@@ -1,0 +1,57 @@
+// The logic of a rule, with the names taken out.
+//
+// Questions are numbered, and every answer is an Int, so that one kind of comparison serves for
+// all of them: no is 0 and yes is 1. A *case* is a list with an answer to every question.
+
+// Passes when the answer is at least the threshold, or if `is_at_least` is false, when it's below.
+pub data Comparison { question: Size, threshold: Int, is_at_least: Bool }
+
+// There's no case for "not", since `negated` pushes it down to the comparisons. Parts are shared,
+// because a rule goes into many larger conditions.
+pub type Condition =
+  | compare(Comparison)
+  | all(Frozen<List<Condition>>)
+  | any(Frozen<List<Condition>>)
+
+pub fn at_least(question: Size, threshold: Int) -> Condition {
+  :compare(Comparison { question, threshold, is_at_least: true })
+}
+
+pub fn below(question: Size, threshold: Int) -> Condition {
+  :compare(Comparison { question, threshold, is_at_least: false })
+}
+
+// With no parts, this always holds.
+pub fn all_of(take parts: List<Condition>) -> Condition { :all(Frozen.of(parts)) }
+
+// With no parts, this never holds.
+pub fn any_of(take parts: List<Condition>) -> Condition { :any(Frozen.of(parts)) }
+
+pub fn Comparison.passes(self, answer: Int) -> Bool { (answer >= @threshold) == @is_at_least }
+
+pub spec fn answer_in(case: [Int], question: Int) -> Int {
+  if 0 <= question < case.size { case[question] } else { 0 }
+}
+
+// What a condition means: ordinary true-or-false logic, once every question has an answer.
+pub spec fn holds(condition: Condition, case: [Int]) -> Bool {
+  match condition {
+    :compare(it) => if it.is_at_least {
+      answer_in(case, it.question) >= it.threshold
+    } else {
+      answer_in(case, it.question) < it.threshold
+    }
+    :all(parts) => every part in parts.value { holds(part, case) }
+    :any(parts) => any part in parts.value { holds(part, case) }
+  }
+}
+
+pub fn Condition.negated(self) -> Condition {
+  claim every case: List<Int> { holds(result, case) == not holds(self, case) }
+
+  match self {
+    :compare(it) => :compare(Comparison { ..it, is_at_least: not it.is_at_least })
+    :all(parts) => any_of(parts.value.map(part => part.negated()))
+    :any(parts) => all_of(parts.value.map(part => part.negated()))
+  }
+}
