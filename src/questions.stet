@@ -1,0 +1,106 @@
+// The kinds of question, their answers, and how both are put in terms of conditions.
+
+import ./conditions { Condition, all_of, any_of, at_least, below, answer_in, holds }
+
+// Numbers are exact, so that 0.1 is never a little over a threshold of 0.1.
+type SixPlaces = Decimal(6)
+pub type Number = SixPlaces where -1_000_000_000_000 < it < 1_000_000_000_000
+
+pub const number_limits = "at most 12 digits before the point and 6 after it"
+
+const millionths = 1_000_000
+const max_count = 999_999_999_999
+const max_number = 999_999_999_999_999_999
+
+// In a condition, an answer is an Int from `lowest` to `highest`, which counts steps of `step`
+// millionths.
+pub table Kind | word: Str | expected: Str               | lowest: Int | highest: Int | step: Int {
+  yes_no       | "yes/no"  | "yes or no"                 | 0           | 1            | millionths
+  count        | "count"   | "a whole number, 0 or more" | 0           | max_count    | millionths
+  number       | "number"  | "a number"                  | -max_number | max_number   | 1
+}
+
+pub data Question { name: Text, kind: Kind, wording: Text? = none }
+
+pub type Answer = yes | no | number(Number)
+
+Answer is Shown {
+  fn text(self) -> Text {
+    match self {
+      :yes => "yes"
+      :no => "no"
+      :number(number) => number.text().without_trailing_zeros()
+    }
+  }
+}
+
+// Returns none for a number that doesn't fit, and never rounds it.
+pub fn read_number(word: Str) -> Number? { Number.of(try SixPlaces.read(word)) }
+
+pub fn Answer.read(word: Str) -> Answer? {
+  match word {
+    "yes" => :yes
+    "no" => :no
+    else => :number(try read_number(word))
+  }
+}
+
+// Returns the Int that stands for an answer, or none if the answer isn't of this kind.
+pub fn Kind.encode(self, answer: Answer) -> Int? {
+  claim if result is some(steps) { @lowest <= steps <= @highest }
+  claim match answer {
+    :yes => result == if self == :yes_no { 1 } else { none }
+    :no => result == if self == :yes_no { 0 } else { none }
+    :number(number) => if result is some(steps) { steps * @step == number.units }
+  }
+
+  match (self, answer) {
+    (:yes_no, :yes) => 1
+    (:yes_no, :no) => 0
+    (:count, :number(n)) if n >= 0 and n.units % millionths == 0 => n.units / millionths
+    (:number, :number(n)) => n.units
+    else => none
+  }
+}
+
+// A sign that begins another comes after it, so that a parser can try them in order.
+pub table Operator | sign: Str {
+  at_most          | "<="
+  less             | "<"
+  at_least         | ">="
+  more             | ">"
+  equal            | "="
+  unequal          | "!="
+}
+
+pub fn is_yes(question: Size) -> Condition { at_least(question, 1) }
+
+// Returns the condition that `answer operator threshold`, for a question that takes a number.
+pub fn comparison(question: Size, kind: Kind, operator: Operator, threshold: Number) -> Condition {
+  claim every case: List<Int> {
+    holds(result, case)
+      == compares(answer_in(case, question) * kind.step, operator, threshold.units)
+  }
+
+  first_reaching = threshold.units.ceil_div(kind.step)
+  first_above = threshold.units.floor_div(kind.step) + 1
+  match operator {
+    :at_most => below(question, first_above)
+    :less => below(question, first_reaching)
+    :at_least => at_least(question, first_reaching)
+    :more => at_least(question, first_above)
+    :equal => all_of([at_least(question, first_reaching), below(question, first_above)])
+    :unequal => any_of([below(question, first_reaching), at_least(question, first_above)])
+  }
+}
+
+spec fn compares(answer: Int, operator: Operator, threshold: Int) -> Bool {
+  match operator {
+    :at_most => answer <= threshold
+    :less => answer < threshold
+    :at_least => answer >= threshold
+    :more => answer > threshold
+    :equal => answer == threshold
+    :unequal => answer != threshold
+  }
+}

@@ -1,0 +1,23 @@
+test "answers are read exactly, or not at all" {
+  expect Answer.read("yes") == :yes and Answer.read("no") == :no
+  expect Answer.read("-12.50") == :number(-12.5) and Answer.read("1e3") == :number(1000)
+  expect Answer.read("999999999999.999999") == :number(999_999_999_999.999999)
+  expect Answer.read(each("", "maybe", "1,000", "1e-7", "0.0000001", "1000000000000", "-")) is none
+}
+
+test "an answer prints as it's read" (answer: Answer) { expect Answer.read("{answer}") == answer }
+
+test "each kind of question takes only its own kind of answer" {
+  expect Kind.yes_no.encode(:number(1)) is none
+  expect each(Kind.count, Kind.number).encode(each(Answer.yes, Answer.no)) is none
+  expect Kind.count.encode(:number(each(-1, 2.5))) is none
+  expect Kind.count.encode(:number(0)) == 0 and Kind.count.encode(:number(12)) == 12
+  expect Kind.number.encode(:number(-2.5)) == -2_500_000
+}
+
+test "a count is compared with a threshold that falls between two counts" {
+  expect comparison(0, :count, each(:more, :at_least), 2.5) == at_least(0, 3)
+  expect comparison(0, :count, each(:less, :at_most), 2.5) == below(0, 3)
+  expect comparison(0, :count, :more, 2) == at_least(0, 3)
+  expect comparison(0, :count, :at_least, 2) == at_least(0, 2)
+}
