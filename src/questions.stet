@@ -22,6 +22,21 @@ pub table Kind | word: Str | expected: Str               | lowest: Int | highest
 
 pub data Question { name: Text, kind: Kind, wording: Text? = none }
 
+// The questions that have been declared, and the position of each name among them.
+pub type Questions { pub readonly list: List<Question>, positions: Map<Text, Size> }
+
+pub fn Questions.new() -> Questions { Questions { list: [], positions: Map() } }
+
+// Returns false if the name is taken.
+pub fn Questions.add(edit self, take question: Question) -> Bool {
+  if @positions.has(question.name) { return false }
+  @positions[question.name] = @list.size
+  @list.push(question)
+  true
+}
+
+pub fn Questions.find(self, name: Str) -> Size? { try @positions.get(name) }
+
 pub type Answer = yes | no | number(Number)
 
 Answer is Shown {

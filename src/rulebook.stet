@@ -1,7 +1,7 @@
 // A checked set of questions, permits and rules, with each permit after its prerequisites.
 import graph
 import ./conditions { Condition }
-import ./questions { Question }
+import ./questions { Questions }
 
 // `prerequisites` are positions in the list of permits.
 pub data Permit { name: Text, title: Text? = none, prerequisites: List<Size> = [] }
@@ -10,7 +10,7 @@ pub data Permit { name: Text, title: Text? = none, prerequisites: List<Size> = [
 pub data Rule { name: Text, permit: Size, condition: Condition }
 
 pub type Rulebook {
-  pub readonly questions: List<Question>,
+  pub readonly questions: Questions,
   pub readonly permits: List<Permit>,
   pub readonly rules: List<Rule>,
 }
@@ -22,7 +22,7 @@ pub type Rulebook {
 pub data Circle { permits: List<Text> }
 
 // Takes the permits in any order, and moves prerequisites ahead of the permits that need them.
-pub fn Rulebook.new(take questions: List<Question>, permits: [Permit], rules: [Rule]) -> Rulebook {
+pub fn Rulebook.new(take questions: Questions, permits: [Permit], rules: [Rule]) -> Rulebook {
   needs = graph.Graph.of(permits, (edges, permit) => {
     for needed in permit.prerequisites { edges.add(needed) }
   })

@@ -3,7 +3,7 @@ import ./conditions { all_of }
 // Makes permits named 0, 1, 2 and so on, each with a rule of the same name.
 fn book_of(needs: [List<Size>]) -> Rulebook {
   Rulebook.new(
-    [],
+    Questions.new(),
     List.filled_by(needs.size, at => Permit { name: "{at}", prerequisites: needs[at] }),
     List.filled_by(needs.size, at => Rule { name: "{at}", permit: at, condition: all_of([]) }),
   )

@@ -1,0 +1,121 @@
+// Reads the pieces that the rules and the answers are written in: names, quoted text and
+// conditions.
+import scan { ParseError, Scanner }
+import ./conditions { Condition, all_of, any_of }
+import ./questions { Operator, Questions, comparison, is_yes, number_limits, read_number }
+
+const keywords: List<Text> = ["question", "permit", "needs", "rule", "and", "or", "not", "always"]
+
+// Only the stack limits how deeply parentheses and `not` can nest.
+const max_nesting = 200
+
+pub fn scanner(text: Str) -> Scanner {
+  scan.new(text.trim_prefix("\u{FEFF}"), scan.Comments { line: "#" })
+}
+
+// A name, a keyword or a number, and where it starts. It's empty if something else came next.
+pub data Word { text: Text, at: Size }
+
+fn is_in_word(c: Char) -> Bool {
+  if Int(c) >= 128 { return not c.is_space() and not c.is_unsafe_to_print() }
+  c is 'a'..='z' | 'A'..='Z' | '0'..='9' | '_' | '-' | '+' | '.'
+}
+
+pub fn read_word(edit input: Scanner) -> Word {
+  _ = input.skip_to_token()
+  at = input.offset()
+  Word { text: input.eat_chars_while(is_in_word), at }
+}
+
+pub fn eat_keyword(edit input: Scanner, keyword: Str) -> Bool {
+  var ahead = input
+  if read_word(edit ahead).text != keyword { return false }
+  input = ahead
+  true
+}
+
+// Returns the error for finding this word where something else should be.
+pub fn Word.is_not(self, expected: Str, input: Scanner) -> ParseError {
+  found = if @text.is_empty() { "" } else { ", but found '{@text}'" }
+  input.error_at(@at, "expected {expected}{found}")
+}
+
+pub fn read_name(edit input: Scanner, of: Str) -> Word {
+  word = read_word(edit input)
+  if word.text.is_empty() or keywords.has(word.text) { fail word.is_not("the name of {of}", input) }
+  word
+}
+
+// Reads text in double quotes, if that comes next.
+pub fn read_quoted(edit input: Scanner) -> Text? {
+  if not input.eat_token("\"") { return none }
+  text: Text = input.eat_chars_while(c => c != '"' and c != '\n')
+  if not input.eat("\"") {
+    fail input.error("expected a closing quote before the end of the line")
+  }
+
+  text
+}
+
+// `not` binds most tightly, then `and`, and then `or`.
+pub fn read_condition(edit input: Scanner, declared: Questions) -> Condition {
+  read_alternatives(edit input, declared, 0)
+}
+
+fn read_alternatives(edit input: Scanner, declared: Questions, depth: Int) -> Condition {
+  var parts: List<Condition> = [read_conjunction(edit input, declared, depth)]
+  while eat_keyword(edit input, "or") { parts.push(read_conjunction(edit input, declared, depth)) }
+  if parts is [only] { only } else { any_of(parts) }
+}
+
+fn read_conjunction(edit input: Scanner, declared: Questions, depth: Int) -> Condition {
+  var parts: List<Condition> = [read_operand(edit input, declared, depth)]
+  while eat_keyword(edit input, "and") { parts.push(read_operand(edit input, declared, depth)) }
+  if parts is [only] { only } else { all_of(parts) }
+}
+
+fn read_operand(edit input: Scanner, declared: Questions, depth: Int) -> Condition {
+  if depth > max_nesting {
+    fail input.error("this is nested more than {max_nesting} levels deep")
+  }
+
+  if eat_keyword(edit input, "always") { return all_of([]) }
+  if eat_keyword(edit input, "not") {
+    return read_operand(edit input, declared, depth + 1).negated()
+  }
+
+  if not input.eat_token("(") { return read_test(edit input, declared) }
+
+  inner = read_alternatives(edit input, declared, depth + 1)
+  input.expect_token(")")
+  inner
+}
+
+// Reads a yes/no question by itself, or a question that's compared with a number.
+fn read_test(edit input: Scanner, declared: Questions) -> Condition {
+  word = read_name(edit input, "a question")
+  name = word.text
+  question = declared.find(name)
+    else fail input.error_at(word.at, "no question named '{name}' is declared above this line")
+  kind = declared.list[question].kind
+  operator = read_operator(edit input)
+  if kind == :yes_no {
+    if operator is none { return is_yes(question) }
+    fail input.error_at(word.at, "'{name}' is a yes/no question: write '{name}' or 'not {name}'")
+  }
+
+  sign = operator
+    else fail input.error_at(word.at, "'{name}' takes a number: compare it, as in '{name} > 0'")
+  digits = read_word(edit input)
+  threshold =
+    read_number(digits.text) else fail digits.is_not("a number with {number_limits}", input)
+  comparison(question, kind, sign, threshold)
+}
+
+fn read_operator(edit input: Scanner) -> Operator? {
+  for operator in Operator.all {
+    if input.eat_token(operator.sign) { return operator }
+  }
+
+  none
+}
