@@ -1,0 +1,95 @@
+// Reads a file of rules. README.md describes the format.
+import scan { Scanner }
+import ./questions { Kind, Question, Questions }
+import ./rulebook { Permit, Rule, Rulebook }
+import ./syntax { Word, eat_keyword, read_condition, read_name, read_quoted, read_word }
+
+const letters = ascii_set_where(c => c.is_letter())
+
+// A permit whose prerequisites are still names, since they may be declared further down.
+data Draft { title: Text?, needs: List<Word> }
+
+type Declarations {
+  questions: Questions = Questions.new(),
+  permits: Map<Text, Size> = Map(),  // The position of each one's draft.
+  drafts: List<Draft> = [],
+  rules: Map<Text, Rule> = Map(),
+}
+
+pub fn parse(text: Str) -> Rulebook {
+  var input = syntax.scanner(text), declared = Declarations {}
+  while input.skip_to_token() is not none {
+    word = read_word(edit input)
+    match word.text[..] {
+      "question" => declared.read_question(edit input)
+      "permit" => declared.read_permit(edit input)
+      "needs" | "rule" => fail input.error_at(word.at, "'{word.text}' has to follow a permit")
+      else => fail word.is_not("'question', 'permit', 'needs' or 'rule'", input)
+    }
+  }
+
+  Rulebook.new(declared.questions, declared.resolve_permits(input), declared.rules.values())
+}
+
+fn Declarations.read_question(edit self, edit input: Scanner) {
+  name = read_name(edit input, "a question")
+  input.expect_token(":")
+  kind = read_kind(edit input)
+  question = Question { name: name.text, kind, wording: read_quoted(edit input) }
+  if not @questions.add(question) { fail declared_twice("question", name, input) }
+}
+
+fn read_kind(edit input: Scanner) -> Kind {
+  if input.eat_keyword("yes/no", letters) { return :yes_no }
+  word = read_word(edit input)
+  Kind.all.first_where(kind => kind.word == word.text)
+    else fail word.is_not("'yes/no', 'count' or 'number'", input)
+}
+
+fn Declarations.read_permit(edit self, edit input: Scanner) {
+  name = read_name(edit input, "a permit")
+  if @permits.has(name.text) { fail declared_twice("permit", name, input) }
+
+  var draft = Draft { title: read_quoted(edit input), needs: [] }
+  loop {
+    if eat_keyword(edit input, "needs") {
+      draft.needs.push(read_name(edit input, "a permit"))
+      while input.eat_token(",") { draft.needs.push(read_name(edit input, "a permit")) }
+    } else if eat_keyword(edit input, "rule") {
+      @read_rule(edit input, @drafts.size)
+    } else {
+      break
+    }
+  }
+
+  @permits[name.text] = @drafts.size
+  @drafts.push(draft)
+}
+
+fn Declarations.read_rule(edit self, edit input: Scanner, permit: Size) {
+  name = read_name(edit input, "a rule")
+  if @rules.has(name.text) { fail declared_twice("rule", name, input) }
+  input.expect_token(":")
+  condition = read_condition(edit input, @questions)
+  @rules[name.text] = Rule { name: name.text, permit, condition }
+}
+
+fn Declarations.resolve_permits(self, input: Scanner) -> List<Permit> {
+  var permits = List<Permit>()
+  for name, at in @permits {
+    var prerequisites = List<Size>()
+    for word in @drafts[at].needs {
+      needed = @permits.get(word.text)
+        else fail input.error_at(word.at, "no permit named '{word.text}' is declared")
+      prerequisites.push_unique(needed)
+    }
+
+    permits.push(Permit { name, title: @drafts[at].title, prerequisites })
+  }
+
+  permits
+}
+
+fn declared_twice(what: Str, name: Word, input: Scanner) -> scan.ParseError {
+  input.error_at(name.at, "there's already a {what} named '{name.text}'")
+}

@@ -1,0 +1,71 @@
+import ./conditions { all_of, at_least }
+import ./rulebook { Circle }
+
+const cafe = """
+  # Rules for a café.
+  question food: yes/no "Will you serve food?"
+  question tables: count
+  question größe: number
+
+  permit sidewalk "Sidewalk café permit"
+    needs food_service, business
+    rule 12.4-b: tables > 0
+      and food
+
+  permit food_service
+    rule serving: food
+    needs business
+
+  permit business
+  """
+
+fn mistake_in(text: Str) -> Text {
+  _ = parse(text) catch scan.ParseError(e) { return "{e.line}:{e.column}: {e.message}" }
+  "none"
+}
+
+test "a file declares questions, and permits with their prerequisites and rules" {
+  book = parse(each(cafe, "\u{FEFF}" + cafe.replace("\n", "\r\n")))
+  expect book.questions.list == [
+    Question { name: "food", kind: :yes_no, wording: "Will you serve food?" },
+    Question { name: "tables", kind: :count },
+    Question { name: "größe", kind: :number },
+  ]
+  expect book.permits == [
+    Permit { name: "business" },
+    Permit { name: "food_service", prerequisites: [0] },
+    Permit { name: "sidewalk", title: "Sidewalk café permit", prerequisites: [1, 0] },
+  ]
+  expect book.rules == [
+    Rule { name: "12.4-b", permit: 2, condition: all_of([at_least(1, 1), at_least(0, 1)]) },
+    Rule { name: "serving", permit: 1, condition: at_least(0, 1) },
+  ]
+}
+
+test "an empty file has no permits" { expect parse(each("", "# Nothing yet")).permits.is_empty() }
+
+test "a mistake in a declaration is reported where it is" {
+  expect mistake_in("question a: count\nquestion a: number")
+    == "2:10: there's already a question named 'a'"
+  expect mistake_in("permit p\npermit p") == "2:8: there's already a permit named 'p'"
+  expect mistake_in("permit p rule r: always\npermit q rule r: always")
+    == "2:15: there's already a rule named 'r'"
+  expect mistake_in("permit p\n  needs q") == "2:9: no permit named 'q' is declared"
+  expect mistake_in("question a: text")
+    == "1:13: expected 'yes/no', 'count' or 'number', but found 'text'"
+  expect mistake_in("permit p\nquestion a: yes/no\nrule r: a")
+    == "3:1: 'rule' has to follow a permit"
+  expect mistake_in("question a: yes/no\npermit p rule r: a a")
+    == "2:20: expected 'question', 'permit', 'needs' or 'rule', but found 'a'"
+}
+
+test "circular prerequisites are a fault, even if no rule calls for those permits" {
+  expect parse("permit a needs b permit b needs a") fails Circle { permits: ["a", "b"] }
+}
+
+test "a damaged file is read or refused, without a panic" (position: u16, new_byte: u8?) {
+  var bytes = copy cafe.bytes
+  at = Int(position) % bytes.size
+  if new_byte is some(byte) { bytes[at] = byte } else { bytes.truncate(at) }
+  _ = parse(bytes.utf8_lossy()) catch _ { return }
+}
