@@ -3,7 +3,7 @@
 import ./conditions { Condition, all_of, any_of, at_least, below, answer_in, holds }
 
 // Numbers are exact, so that 0.1 is never a little over a threshold of 0.1.
-type SixPlaces = Decimal(6)
+pub type SixPlaces = Decimal(6)
 pub type Number = SixPlaces where -1_000_000_000_000 < it < 1_000_000_000_000
 
 pub const number_limits = "at most 12 digits before the point and 6 after it"

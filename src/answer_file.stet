@@ -1,0 +1,39 @@
+// Reads a file of answers, with a line such as `seats = 24` for each.
+import scan { Scanner }
+import ./interview { Interview }
+import ./questions { Answer, number_limits }
+import ./rulebook { Rulebook }
+import ./syntax { read_name, read_word }
+
+const blanks = ascii_set(" \t\r")
+
+pub fn parse(take book: Rulebook, text: Str) -> Interview {
+  var input = syntax.scanner(text), interview = Interview.new(book), listed = Set<Text>()
+  while input.skip_to_token() is not none {
+    name = read_name(edit input, "a question")
+    if listed.has(name.text) {
+      fail input.error_at(name.at, "'{name.text}' is listed twice")
+    }
+
+    listed.add(name.text)
+
+    input.expect_token("=")
+    answer = read_answer(edit input)
+    interview.answer(name.text, answer) catch e { fail input.error_at(name.at, "{e}") }
+    if not is_at_line_end(edit input) { fail input.error("expected the end of the line") }
+  }
+
+  interview
+}
+
+// Returns none for a blank or a question mark, which leave the question unanswered.
+fn read_answer(edit input: Scanner) -> Answer? {
+  if is_at_line_end(edit input) or input.eat("?") { return none }
+  word = read_word(edit input)
+  Answer.read(word.text) else fail word.is_not("yes, no, ? or a number with {number_limits}", input)
+}
+
+fn is_at_line_end(edit input: Scanner) -> Bool {
+  input.skip_while(blanks)
+  input.peek() is none | some('\n' | '#')
+}

@@ -1,0 +1,33 @@
+import ./rule_file
+
+fn answers_in(text: Str) -> List<Answer?> {
+  book = rule_file.parse("question food: yes/no question seats: count question area: number")
+  parse(book, text).answers
+}
+
+fn mistake_in(text: Str) -> Text {
+  _ = answers_in(text) catch scan.ParseError(e) { return "{e.line}:{e.column}: {e.message}" }
+  "none"
+}
+
+test "answers may come in any order, with comments" {
+  expect answers_in("\u{FEFF}# Ann's café\r\narea = -1.5 # odd\r\n\r\nfood=no\nseats = 12")
+    == [:no, :number(12), :number(-1.5)]
+}
+
+test "a question that's left out, left blank or marked ? is unanswered" {
+  first = each("", "food =", "food = ?", "food = # ask Ann", "food = \r")
+  expect answers_in("{first}\nseats = 0") == [none, :number(0), none]
+}
+
+test "a mistake in the answers is reported where it is" {
+  expect mistake_in("food = yes\nfod = no") == "2:1: the rules have no question named 'fod'"
+  expect mistake_in("food = yes\nfood = no") == "2:1: 'food' is listed twice"
+  expect mistake_in("food = 0") == "1:1: the answer to 'food' has to be yes or no"
+  expect mistake_in("seats = 2.5")
+    == "1:1: the answer to 'seats' has to be a whole number, 0 or more"
+  expect mistake_in("seats = 1,000") == "1:10: expected the end of the line"
+  expect mistake_in("food = yes?") == "1:11: expected the end of the line"
+  expect mistake_in("food = maybe").starts_with("1:8: expected yes, no, ? or a number")
+  expect answers_in(each("food", "= yes", "area = 0.0000001")) fails scan.ParseError { .. }
+}
