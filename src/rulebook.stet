@@ -1,6 +1,6 @@
 // A checked set of questions, permits and rules, with each permit after its prerequisites.
 import graph
-import ./conditions { Condition }
+import ./conditions { Condition, holds }
 import ./questions { Questions }
 
 // `prerequisites` are positions in the list of permits.
@@ -52,6 +52,14 @@ pub spec fn leads_to(permits: [Permit], from: Int, to: Int) -> Bool {
   if not 0 <= from < permits.size { return false }
   from == to
     or any needed in permits[from].prerequisites { needed < from and leads_to(permits, needed, to) }
+}
+
+// What the rules mean. Once every question has an answer, a permit is required if a rule holds for
+// it, or for a permit that leads to it.
+pub spec fn Rulebook.requires(self, permit: Int, case: [Int]) -> Bool {
+  any rule in @rules {
+    leads_to(@permits, rule.permit, permit) and holds(rule.condition, case)
+  }
 }
 
 // For each permit that leads to this one, returns the last link of a chain that does: the permit

@@ -1,0 +1,89 @@
+import ./answer_file
+import ./model { World, endings, random_world }
+import ./rule_file
+
+const asked = """
+  question a: yes/no
+  question b: yes/no
+  question c: yes/no
+  question seats: count
+  question area: number
+
+  """
+
+// Answers are separated by semicolons.
+fn findings_for(rules: Str, answers: Str = "") -> List<Finding> {
+  assess(answer_file.parse(rule_file.parse(asked + rules), answers.replace(";", "\n")))
+}
+
+fn finding_for(condition: Str, answers: Str = "") -> Finding {
+  findings_for("permit p rule r: {condition}", answers)[0]
+}
+
+fn World.findings(self) -> List<Finding> {
+  assess(answer_file.parse(rule_file.parse(@rules_text()), @answers_text()))
+}
+
+// The number in one of the model's names, such as p2.
+fn number_in(name: Str) -> Int { name[1..].to_int() else panic("the model numbers its names") }
+
+test "an unanswered question isn't a no, even under negation" {
+  expect finding_for(each("a", "not a", "not not a", "seats > 0", "not seats > 0")).status
+    == :undetermined
+  expect finding_for("not a", "a = no").status == :required
+  expect finding_for("not a", "a = yes").status == :not_required
+}
+
+test "an unanswered question stays open through a chain of prerequisites" {
+  chain = "permit top needs middle rule r: not a permit middle needs base permit base"
+  expect findings_for(chain).map(it => it.permit) == ["base", "middle", "top"]
+  expect findings_for(chain).all(it => it.status == :undetermined)
+  expect findings_for(chain, "a = no").all(it => it.status == :required)
+  expect findings_for(chain, "a = yes").all(it => it.status == :not_required)
+}
+
+test "needing a prerequisite doesn't mean needing what depends on it" {
+  expect findings_for("permit top needs base permit base rule r: always").map(it => it.status)
+    == [:required, :not_required]
+}
+
+test "a permit is settled when the missing answers can't change it" {
+  expect finding_for("a or b", "a = yes").status == :required
+  expect finding_for("a and b", "a = no").status == :not_required
+  expect finding_for("a and b or a and not b", "a = yes").status == :required
+  expect finding_for(each("area > 10 or area <= 10", "seats >= 0")).status == :required
+  expect finding_for(each("a and not a", "area > 50 and area < 20")).status == :not_required
+}
+
+test "no count lies between two whole numbers, but a number can" {
+  expect finding_for("seats <= 10 or seats >= 11").status == :required
+  expect finding_for("area <= 10 or area >= 11").status == :undetermined
+}
+
+test "a shared prerequisite can be settled while the permits that need it aren't" {
+  rules = "permit base permit small needs base rule s: seats < 50 permit large needs base rule l: seats >= 50"
+  expect findings_for(rules).map(it => it.status) == [:required, :undetermined, :undetermined]
+}
+
+test "each status is the one that trying every ending gives" (seed: u64) {
+  world = random_world(seed)
+  findings = world.findings()
+  order = findings.map(finding => number_in(finding.permit))
+  expect order.sorted() == [0, 1, 2, 3]
+  for (permit, needed) in world.needs {
+    expect order.find(needed) is some(first) and order[first..].has(permit)
+  }
+
+  all = endings(world.answers)
+  for finding in findings {
+    count = all.count(ending => world.is_required(number_in(finding.permit), ending))
+    expect finding.status
+      == if count == all.size {
+        :required
+      } else if count == 0 {
+        :not_required
+      } else {
+        :undetermined
+      }
+  }
+}
