@@ -55,3 +55,62 @@ pub fn Condition.negated(self) -> Condition {
     :any(parts) => all_of(parts.value.map(part => part.negated()))
   }
 }
+
+pub fn Condition.mentions(self, question: Int) -> Bool {
+  match self {
+    :compare(it) => it.question == question
+    :all(parts) | :any(parts) => parts.value.any(part => part.mentions(question))
+  }
+}
+
+// Returns the questions that the condition mentions.
+pub fn Condition.questions(self) -> Set<Size> {
+  claim every question: Size { result.has(question) == @mentions(question) }
+
+  match self {
+    :compare(it) => Set.of([it.question])
+    :all(parts) | :any(parts) => {
+      var questions = Set<Size>()
+      for at, part in parts.value {
+        invariant every question: Size {
+          questions.has(question) == any i in 0..at { parts.value[i].mentions(question) }
+        }
+
+        questions.add_all(part.questions())
+      }
+
+      questions
+    }
+  }
+}
+
+// Returns the same condition, asked about question `to` wherever this one asks about `from`.
+pub fn Condition.renamed(self, from: Size, to: Size) -> Condition {
+  claim every case: List<Int> {
+    if from < case.size {
+      holds(result, case) == holds(self, case.with_item_at(from, answer_in(case, to)))
+    }
+  }
+
+  match self {
+    :compare(it) =>
+      :compare(if it.question == from { Comparison { ..it, question: to } } else { it })
+    :all(parts) => all_of(parts.value.map(part => part.renamed(from, to)))
+    :any(parts) => any_of(parts.value.map(part => part.renamed(from, to)))
+  }
+}
+
+// Whether two cases have the same answers, apart from this question's.
+pub spec fn differ_only_in(question: Int, case: [Int], other: [Int]) -> Bool {
+  case.size == other.size and every at in 0..case.size { at == question or case[at] == other[at] }
+}
+
+// A question that a condition doesn't mention makes no difference to it.
+pub proof fn ignores(condition: Condition, question: Int, case: [Int], other: [Int]) {
+  require not condition.mentions(question)
+  require every at in 0..max(case.size, other.size) {
+    at == question or answer_in(case, at) == answer_in(other, at)
+  }
+
+  claim holds(condition, case) == holds(condition, other)
+}

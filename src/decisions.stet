@@ -2,8 +2,10 @@
 //
 // This is stronger than three-valued logic, which would call `late or not late` unknown. A
 // condition is settled whenever all the cases that are still possible agree on it.
-import ./conditions { Condition, holds }
-import ./search { Range, find_example, fits }
+part lemmas/decisions
+
+import ./conditions { Condition, all_of, any_of, holds, answer_in, differ_only_in, ignores }
+import ./search { Range, find_example, fits, guessing, is_within }
 
 pub fn can_hold(condition: Condition, ranges: [Range]) -> Bool {
   claim result == any case: List<Int> { fits(case, ranges) and holds(condition, case) }
@@ -26,4 +28,135 @@ pub fn settled_value(condition: Condition, ranges: [Range]) -> Bool? {
   if not can_hold(condition, ranges) { return false }
   if not can_hold(condition.negated(), ranges) { return true }
   none
+}
+
+// Whether changing only this question's answer could change the condition's value.
+pub spec fn bears_on(question: Int, condition: Condition, ranges: [Range]) -> Bool {
+  any before: List<Int> {
+    any after: List<Int> { tips(question, condition, ranges, before, after) }
+  }
+}
+
+pub spec fn tips(
+  question: Int,
+  condition: Condition,
+  ranges: [Range],
+  before: [Int],
+  after: [Int],
+) -> Bool {
+  fits(before, ranges)
+    and fits(after, ranges)
+    and differ_only_in(question, before, after)
+    and not holds(condition, before)
+    and holds(condition, after)
+}
+
+// Returns the questions that bear on whether any of the alternatives holds, in order.
+pub fn open_questions(alternatives: List<Condition>, ranges: [Range]) -> List<Size> {
+  require not any_of(alternatives).mentions(ranges.size)
+  claim every question: Size {
+    result.has(question) == bears_on(question, any_of(alternatives), ranges)
+  }
+
+  condition = any_of(alternatives)
+  none_holds = condition.negated()
+  :example(start) = find_example(none_holds, ranges) else return []
+
+  // Each search starts from a case where none holds, and so usually has little to change.
+  near_start = guessing(ranges, start)
+  prove every case: List<Int> { fits(case, near_start) == fits(case, ranges) }
+  prove every question: Size {
+    bears_on(question, condition, near_start) == bears_on(question, condition, ranges)
+  }
+
+  prove every question: Size {
+    if bears_on(question, condition, ranges) {
+      condition.mentions(question)
+        and question < ranges.size
+        and ranges[question].low < ranges[question].high
+    }
+  } by {
+    only_open_questions_bear(question, condition, ranges)
+  }
+
+  mentioned = condition.questions().keys().sorted()
+  prove every question: Size { mentioned.has(question) == condition.mentions(question) }
+
+  var open = List<Size>()
+  for at, question in mentioned {
+    invariant every it: Size {
+      open.has(it) == (mentioned[..at].has(it) and bears_on(it, condition, ranges))
+    }
+
+    if ranges[question].low == ranges[question].high { continue }
+    if can_tip(question, alternatives, none_holds, near_start) { open.push(question) }
+  }
+
+  open
+}
+
+// Gives the question a twin, and looks for a case where no alternative holds, but one would if it
+// took the twin's answer.
+fn can_tip(
+  question: Size,
+  alternatives: List<Condition>,
+  none_holds: Condition,
+  ranges: [Range],
+) -> Bool {
+  proved require question < ranges.size and not any_of(alternatives).mentions(ranges.size)
+  proved require every case: List<Int> {
+    holds(none_holds, case) == not holds(any_of(alternatives), case)
+  }
+
+  claim result == bears_on(question, any_of(alternatives), ranges)
+
+  goal = tipping_goal(question, ranges.size, alternatives, none_holds)
+  with_twin = ranges + [ranges[question]]
+  proof twin_stands_for_change(question, any_of(alternatives), goal, ranges, with_twin)
+  can_hold(goal, with_twin)
+}
+
+fn tipping_goal(
+  question: Size,
+  twin: Size,
+  alternatives: List<Condition>,
+  none_holds: Condition,
+) -> Condition {
+  proved require question < twin
+  proved require every case: List<Int> {
+    holds(none_holds, case) == not holds(any_of(alternatives), case)
+  }
+
+  claim every case: List<Int> {
+    if case.size == twin + 1 {
+      holds(result, case)
+        == (not holds(any_of(alternatives), case)
+          and holds(any_of(alternatives), case.with_item_at(question, case[twin])))
+    }
+  }
+
+  // An alternative that doesn't mention the question can't be the one that starts to hold.
+  affected = alternatives.filter(it => it.mentions(question))
+  with_twin = affected.map(it => it.renamed(question, twin))
+  prove every case: List<Int> {
+    if case.size == twin + 1 and holds(none_holds, case) {
+      holds(any_of(with_twin), case)
+        == holds(any_of(alternatives), case.with_item_at(question, case[twin]))
+    }
+  } by {
+    spec swapped = case.with_item_at(question, case[twin])
+    prove every it in alternatives {
+      if not it.mentions(question) { holds(it, case) == holds(it, swapped) }
+    } by {
+      ignores(it, question, case, swapped)
+    }
+
+    prove every at in 0..affected.size {
+      holds(with_twin[at], case) == holds(affected[at], swapped)
+    }
+
+    prove holds(any_of(with_twin), case) == any it in affected { holds(it, swapped) }
+  }
+
+  all_of([any_of(with_twin), none_holds])
 }

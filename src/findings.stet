@@ -1,11 +1,17 @@
 // Works out what an interview's answers mean for each permit.
-import ./conditions { Condition, any_of, holds }
-import ./decisions { settled_value }
+import ./conditions { Condition, any_of, differ_only_in, holds }
+import ./decisions { bears_on, open_questions, settled_value }
 import ./interview { Interview }
+import ./questions { Question }
 
 pub type Status = required | not_required | undetermined
 
-pub data Finding { permit: Text, title: Text?, status: Status }
+pub data Finding {
+  permit: Text,
+  title: Text?,
+  status: Status,
+  missing: List<Question>,  // The unanswered questions that could still change the status.
+}
 
 // Returns a finding for each permit, with prerequisites first.
 pub fn assess(interview: Interview) -> List<Finding> {
@@ -13,6 +19,7 @@ pub fn assess(interview: Interview) -> List<Finding> {
   claim every permit, finding in result {
     finding.permit == interview.book.permits[permit].name
       and has_right_status(finding, interview, permit)
+      and asks_what_matters(finding, interview, permit)
   }
 
   List.filled_by(interview.book.permits.size, permit => assess_permit(interview, permit))
@@ -33,19 +40,63 @@ pub spec fn has_right_status(finding: Finding, interview: Interview, permit: Int
   }
 }
 
+// A finding asks every question that could change the permit, and no other.
+pub spec fn asks_what_matters(finding: Finding, interview: Interview, permit: Int) -> Bool {
+  questions = interview.book.questions.list
+  asks_all = every at in 0..questions.size {
+    if could_change(interview, permit, at) { finding.missing.has(questions[at]) }
+  }
+
+  asks_no_other = every asked in finding.missing {
+    any at in 0..questions.size {
+      asked == questions[at] and could_change(interview, permit, at)
+    }
+  }
+
+  asks_all and asks_no_other
+}
+
+// Whether the interview could end in two ways that differ only in this question's answer, and the
+// permit is required in just one of them.
+pub spec fn could_change(interview: Interview, permit: Int, question: Int) -> Bool {
+  any before: List<Int> {
+    any after: List<Int> {
+      interview.could_end_as(before)
+        and interview.could_end_as(after)
+        and differ_only_in(question, before, after)
+        and not interview.book.requires(permit, before)
+        and interview.book.requires(permit, after)
+    }
+  }
+}
+
 fn assess_permit(interview: Interview, permit: Size) -> Finding {
   claim result.permit == interview.book.permits[permit].name
   claim has_right_status(result, interview, permit)
+  claim asks_what_matters(result, interview, permit)
 
   book = interview.book
   ranges = interview.ranges()
   links = book.links_to(permit)
   conditions = book.rules.filter(rule => links[rule.permit] is not none).map(rule => rule.condition)
+  prove every case: List<Int> {
+    holds(any_of(conditions), case) == book.requires(permit, case)
+  }
+
+  prove every at: Size {
+    bears_on(at, any_of(conditions), ranges) == could_change(interview, permit, at)
+  }
+
   status: Status = match settled_value(any_of(conditions), ranges) {
     some(true) => :required
     some(false) => :not_required
     none => :undetermined
   }
 
-  Finding { permit: book.permits[permit].name, title: book.permits[permit].title, status }
+  Finding {
+    permit: book.permits[permit].name,
+    title: book.permits[permit].title,
+    status,
+    missing: open_questions(conditions, ranges).map(at => book.questions.list[at]),
+  }
 }

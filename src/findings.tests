@@ -1,5 +1,5 @@
 import ./answer_file
-import ./model { World, endings, random_world }
+import ./model { Asked, World, endings, random_world }
 import ./rule_file
 
 const asked = """
@@ -86,4 +86,46 @@ test "each status is the one that trying every ending gives" (seed: u64) {
         :undetermined
       }
   }
+}
+
+fn missing_for(condition: Str, answers: Str = "") -> List<Text> {
+  finding_for(condition, answers).missing.map(question => question.name)
+}
+
+test "only the missing answers that still matter are named" {
+  expect missing_for("seats > 5 and b or a") == ["a", "b", "seats"]
+  expect missing_for("a and b or c", "a = no") == ["c"]
+  expect missing_for("a and b or c", "a = yes") == ["b", "c"]
+  expect missing_for("a or b", "a = yes").is_empty()
+}
+
+test "a question that a rule mentions to no effect isn't named" {
+  expect missing_for(each("a or a and b", "a and b or a and not b", "a and seats >= 0")) == ["a"]
+  expect missing_for("seats > 10 or seats > 20 and b") == ["seats"]
+}
+
+test "a question can matter to a permit, and not to its prerequisite" {
+  findings = findings_for("permit top needs base rule t: a and b permit base rule r: a")
+  expect findings.map(it => it.missing.map(question => question.name)) == [["a"], ["a", "b"]]
+}
+
+test "the missing answers are those that could change the result" (seed: u64) {
+  world = random_world(seed)
+  all = endings(world.answers)
+  for finding in world.findings() {
+    permit = number_in(finding.permit)
+    required = all.filter(ending => world.is_required(permit, ending))
+    others = all.filter(ending => not world.is_required(permit, ending))
+    expected = Asked.all.filter(question => {
+      rest = Set.of(required.map(ending => all_but(question, ending)))
+      others.any(ending => rest.has(all_but(question, ending)))
+    })
+
+    expect finding.missing.map(it => it.name) == expected.map(it => "{it.name}")
+    expect finding.missing.is_empty() == (finding.status != :undetermined)
+  }
+}
+
+fn all_but(question: Asked, ending: [Int]) -> List<Int> {
+  ending[..Int(question)] + ending[Int(question) + 1..]
 }

@@ -29,6 +29,16 @@ pub spec fn fits_on(case: [Int], ranges: [Range], questions: Set<Size>) -> Bool 
   }
 }
 
+// Returns the same ranges, with a case as their guesses.
+pub fn guessing(ranges: [Range], case: [Int]) -> List<Range> {
+  claim result.size == ranges.size
+  claim every at in 0..ranges.size {
+    result[at].low == ranges[at].low and result[at].high == ranges[at].high
+  }
+
+  List.filled_by(ranges.size, at => Range { ..ranges[at], guess: case[at] })
+}
+
 pub fn find_example(goal: Condition, take ranges: List<Range>) -> Outcome {
   claim if result is :example(case) { fits(case, old ranges) and holds(goal, case) }
   claim if result is :impossible(blamed) {
