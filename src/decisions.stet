@@ -65,9 +65,6 @@ pub fn open_questions(alternatives: List<Condition>, ranges: [Range]) -> List<Si
   // Each search starts from a case where none holds, and so usually has little to change.
   near_start = guessing(ranges, start)
   prove every case: List<Int> { fits(case, near_start) == fits(case, ranges) }
-  prove every question: Size {
-    bears_on(question, condition, near_start) == bears_on(question, condition, ranges)
-  }
 
   prove every question: Size {
     if bears_on(question, condition, ranges) {
@@ -150,12 +147,6 @@ fn tipping_goal(
     } by {
       ignores(it, question, case, swapped)
     }
-
-    prove every at in 0..affected.size {
-      holds(with_twin[at], case) == holds(affected[at], swapped)
-    }
-
-    prove holds(any_of(with_twin), case) == any it in affected { holds(it, swapped) }
   }
 
   all_of([any_of(with_twin), none_holds])

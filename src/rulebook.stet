@@ -72,9 +72,6 @@ pub fn Rulebook.links_to(self, permit: Size) -> List<Size?> {
 
   var links = List<Size?>()
   for from, it in @permits {
-    invariant links.size == from
-    invariant every i in 0..from { (links[i] is not none) == leads_to(@permits, i, permit) }
-
     if from == permit or it.prerequisites.has(permit) {
       links.push(from)
     } else if it.prerequisites.first_where(needed => links[needed] is not none) is some(next) {

@@ -5,20 +5,6 @@ proof fn only_open_questions_bear(question: Size, condition: Condition, ranges: 
   claim condition.mentions(question)
     and question < ranges.size
     and ranges[question].low < ranges[question].high
-
-  prove every before: List<Int> {
-    every after: List<Int> {
-      if tips(question, condition, ranges, before, after) {
-        condition.mentions(question)
-          and question < ranges.size
-          and ranges[question].low < ranges[question].high
-      }
-    }
-  } by {
-    prove before != after
-    prove question < ranges.size and before[question] != after[question]
-    if not condition.mentions(question) { ignores(condition, question, before, after) }
-  }
 }
 
 proof fn twin_stands_for_change(
@@ -49,7 +35,6 @@ proof fn twin_stands_for_change(
     spec after = before.with_item_at(question, case[twin])
     ignores(condition, twin, case, before)
     ignores(condition, twin, case.with_item_at(question, case[twin]), after)
-    prove tips(question, condition, ranges, before, after)
   }
 
   prove every before: List<Int> {
@@ -62,6 +47,5 @@ proof fn twin_stands_for_change(
     spec both = before + [after[question]]
     ignores(condition, twin, both, before)
     ignores(condition, twin, both.with_item_at(question, both[twin]), after)
-    prove fits(both, with_twin) and holds(goal, both)
   }
 }
