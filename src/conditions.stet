@@ -46,6 +46,16 @@ pub spec fn holds(condition: Condition, case: [Int]) -> Bool {
   }
 }
 
+pub fn Condition.is_met(self, case: [Int]) -> Bool {
+  claim result == holds(self, case)
+
+  match self {
+    :compare(it) => it.passes(case[it.question])
+    :all(parts) => parts.value.all(part => part.is_met(case))
+    :any(parts) => parts.value.any(part => part.is_met(case))
+  }
+}
+
 pub fn Condition.negated(self) -> Condition {
   claim every case: List<Int> { holds(result, case) == not holds(self, case) }
 

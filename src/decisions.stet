@@ -10,7 +10,7 @@ import ./search { Range, find_example, fits, guessing, is_within }
 pub fn can_hold(condition: Condition, ranges: [Range]) -> Bool {
   claim result == any case: List<Int> { fits(case, ranges) and holds(condition, case) }
 
-  find_example(condition, ranges) is :example(_)
+  find_example(condition, ranges) is not none
 }
 
 // Returns the condition's value if the ranges settle it, and none if it could go either way.
@@ -60,7 +60,7 @@ pub fn open_questions(alternatives: List<Condition>, ranges: [Range]) -> List<Si
 
   condition = any_of(alternatives)
   none_holds = condition.negated()
-  :example(start) = find_example(none_holds, ranges) else return []
+  start = find_example(none_holds, ranges) else return []
 
   // Each search starts from a case where none holds, and so usually has little to change.
   near_start = guessing(ranges, start)

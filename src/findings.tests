@@ -129,3 +129,22 @@ test "the missing answers are those that could change the result" (seed: u64) {
 fn all_but(question: Asked, ending: [Int]) -> List<Int> {
   ending[..Int(question)] + ending[Int(question) + 1..]
 }
+
+// Fills in the pattern's # with each of 0 to 39, and joins the copies.
+fn forty(pattern: Str, joiner: Str) -> Text {
+  List.filled_by(40, n => pattern.replace("#", "{n}")).join(joiner)
+}
+
+fn wide_finding(rules: Str, answers: Str = "") -> Finding {
+  questions = forty("question x#: yes/no question y#: yes/no", " ")
+  findings_for("{questions} permit p {rules}", answers)[0]
+}
+
+// Trying each way to meet or break the forty pairs would take 2^40 steps.
+test "wide rules that overlap are compared without trying every combination" {
+  wide = each(forty("x# and y#", " or "), forty("(x# or y#)", " and "))
+  expect wide_finding("rule r: {wide} rule s: not ({wide})").status == :required
+  expect wide_finding("rule r: {wide} rule s: a and ({wide})").missing.size == 80
+  expect wide_finding("rule r: (a or b) and {wide}", "a = yes").missing.size == 80
+  expect wide_finding(forty("rule r#: x# and y# rule s#: a and x# and y#", " ")).missing.size == 80
+}

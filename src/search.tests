@@ -1,5 +1,5 @@
 import random
-import ./conditions { all_of, any_of, at_least, below }
+import ./conditions { all_of, any_of }
 
 const open_range = Range { low: 0, high: 3, guess: 0 }
 
@@ -39,13 +39,13 @@ test "the search agrees with trying every case" (seed: u64) {
   ranges = List.filled_by(4, _ => random_range(edit rng))
   questions = [0, 1, 2, 3]
   match find_example(goal, ranges) {
-    :example(case) => {
+    some(case) => {
       expect plainly_holds(goal, case)
       expect questions.all(at => ranges[at].low <= case[at] <= ranges[at].high)
     }
-    :impossible(blamed) => for n in 0..256 {
+    none => for n in 0..256 {
       case = [n % 4, n / 4 % 4, n / 16 % 4, n / 64]
-      if blamed.keys().all(at => ranges[at].low <= case[at] <= ranges[at].high) {
+      if questions.all(at => ranges[at].low <= case[at] <= ranges[at].high) {
         expect not plainly_holds(goal, case)
       }
     }
@@ -53,8 +53,8 @@ test "the search agrees with trying every case" (seed: u64) {
 }
 
 test "thresholds on one question are compared with each other" {
-  expect find_example(all_of([at_least(0, 2), below(0, 3)]), [open_range]) == :example([2])
-  expect find_example(all_of([at_least(0, 2), below(0, 2)]), [open_range]) is :impossible(_)
+  expect find_example(all_of([at_least(0, 2), below(0, 3)]), [open_range]) == [2]
+  expect find_example(all_of([at_least(0, 2), below(0, 2)]), [open_range]) is none
 }
 
 test "a dead end doesn't retry the choices that had no part in it" {
@@ -64,5 +64,5 @@ test "a dead end doesn't retry the choices that had no part in it" {
     for second in [at_least(1, 1), below(1, 1)] { parts.push(any_of([first, second])) }
   }
 
-  expect find_example(all_of(parts), List.filled(122, open_range)) == :impossible(Set.of([0, 1]))
+  expect find_example(all_of(parts), List.filled(122, open_range)) is none
 }
