@@ -92,6 +92,14 @@ pub fn open_questions(alternatives: List<Condition>, ranges: [Range]) -> List<Si
   open
 }
 
+// Tests one question, where `open_questions` tests them all.
+pub fn does_bear_on(question: Size, condition: Condition, ranges: [Range]) -> Bool {
+  require question < ranges.size and not condition.mentions(ranges.size)
+
+  alternatives: List<Condition> = if condition is :any(parts) { parts.value } else { [condition] }
+  can_tip(question, alternatives, condition.negated(), ranges)
+}
+
 // Gives the question a twin, and looks for a case where no alternative holds, but one would if it
 // took the twin's answer.
 fn can_tip(
