@@ -3,13 +3,16 @@ import ./conditions { Condition, any_of, differ_only_in, holds }
 import ./decisions { bears_on, open_questions, settled_value }
 import ./interview { Interview }
 import ./questions { Question }
+import ./reasons { Explainer, Reason }
 
 pub type Status = required | not_required | undetermined
 
 pub data Finding {
   permit: Text,
   title: Text?,
+  prerequisites: List<Text>,
   status: Status,
+  reasons: List<Reason>,    // Empty only if no rule could call for the permit.
   missing: List<Question>,  // The unanswered questions that could still change the status.
 }
 
@@ -22,7 +25,8 @@ pub fn assess(interview: Interview) -> List<Finding> {
       and asks_what_matters(finding, interview, permit)
   }
 
-  List.filled_by(interview.book.permits.size, permit => assess_permit(interview, permit))
+  explainer = Explainer.new(interview)
+  List.filled_by(interview.book.permits.size, permit => assess_permit(interview, permit, explainer))
 }
 
 // A permit is required, or not required, exactly if it's so however the interview ends.
@@ -70,7 +74,7 @@ pub spec fn could_change(interview: Interview, permit: Int, question: Int) -> Bo
   }
 }
 
-fn assess_permit(interview: Interview, permit: Size) -> Finding {
+fn assess_permit(interview: Interview, permit: Size, explainer: Explainer) -> Finding {
   claim result.permit == interview.book.permits[permit].name
   claim has_right_status(result, interview, permit)
   claim asks_what_matters(result, interview, permit)
@@ -87,7 +91,8 @@ fn assess_permit(interview: Interview, permit: Size) -> Finding {
     bears_on(at, any_of(conditions), ranges) == could_change(interview, permit, at)
   }
 
-  status: Status = match settled_value(any_of(conditions), ranges) {
+  is_required = settled_value(any_of(conditions), ranges)
+  status: Status = match is_required {
     some(true) => :required
     some(false) => :not_required
     none => :undetermined
@@ -96,7 +101,9 @@ fn assess_permit(interview: Interview, permit: Size) -> Finding {
   Finding {
     permit: book.permits[permit].name,
     title: book.permits[permit].title,
+    prerequisites: book.permits[permit].prerequisites.map(at => book.permits[at].name),
     status,
+    reasons: explainer.reasons(permit, is_required),
     missing: open_questions(conditions, ranges).map(at => book.questions.list[at]),
   }
 }

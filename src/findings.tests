@@ -1,5 +1,7 @@
 import ./answer_file
 import ./model { Asked, World, endings, random_world }
+import ./questions { Answer }
+import ./reasons { CitedAnswer, CitedRule }
 import ./rule_file
 
 const asked = """
@@ -147,4 +149,106 @@ test "wide rules that overlap are compared without trying every combination" {
   expect wide_finding("rule r: {wide} rule s: a and ({wide})").missing.size == 80
   expect wide_finding("rule r: (a or b) and {wide}", "a = yes").missing.size == 80
   expect wide_finding(forty("rule r#: x# and y# rule s#: a and x# and y#", " ")).missing.size == 80
+}
+
+fn own(name: Str) -> CitedRule { CitedRule { name, permit: "p" } }
+
+fn said(question: Str, answer: Answer) -> CitedAnswer { CitedAnswer { question, answer } }
+
+test "a required permit cites the rules that apply, and not those that failed or are open" {
+  rules = "permit p rule r: a or b rule s: not a rule t: c rule u: seats > 5"
+  expect findings_for(rules, "a = yes; b = no; seats = 9; area = 1")[0].reasons
+    == [:applies(own("r"), [said("a", :yes)]), :applies(own("u"), [said("seats", :number(9))])]
+}
+
+test "a permit that isn't required cites what rules out each rule" {
+  expect findings_for(
+    "permit p rule r: a and b rule s: c and not c",
+    "a = yes; b = no; c = no",
+  )[0].reasons == [:does_not_apply(own("r"), [said("b", :no)]), :does_not_apply(own("s"), [])]
+  expect findings_for("permit p")[0].reasons.is_empty()
+}
+
+test "rules that settle a permit between them are cited together" {
+  rules = "permit p rule r: a and b rule s: c rule t: a and not b"
+  expect findings_for(rules, "a = yes; seats = 1")[0].reasons
+    == [:one_must_apply([own("r"), own("t")], [said("a", :yes)])]
+}
+
+test "an undetermined permit cites the rules that it turns on" {
+  rules = "permit p rule r: a and b rule s: b and c rule t: not a"
+  expect findings_for(rules, "a = yes")[0].reasons == [:may_apply([own("r")], [said("a", :yes)])]
+}
+
+test "a prerequisite cites the rule at the far end of its chain, after its own" {
+  rules = "permit top needs middle rule r: a permit middle needs p permit p rule s: a"
+  far = CitedRule { name: "r", permit: "top", needed_by: "middle" }
+  expect findings_for(rules, "a = yes")[0].reasons
+    == [:applies(own("s"), [said("a", :yes)]), :applies(far, [said("a", :yes)])]
+}
+
+// For each ending, whether any of the cited rules is true in it.
+fn World.results(self, rules: [CitedRule], all: [List<Int>]) -> List<Bool> {
+  all.map(ending => rules.any(rule => @rules[number_in(rule.name)].1.is_true(ending)))
+}
+
+// Whether these answers are all that it takes to leave the rules as the world's answers do.
+fn World.are_enough(self, answers: [CitedAnswer], rules: [CitedRule]) -> Bool {
+  kept = Asked.all.map(it => {
+    if answers.any(cited => cited.question == it.name) { @answers[Int(it)] } else { none }
+  })
+
+  all = endings(kept)
+  restored = all.map(ending => Asked.all.map(it => @answers[Int(it)] else ending[Int(it)]))
+  @results(rules, all) == @results(rules, restored)
+}
+
+fn World.check_citations(self, permit: Int, rules: [CitedRule], answers: [CitedAnswer]) {
+  for rule in rules {
+    owner = @rules[number_in(rule.name)].0
+    expect number_in(rule.permit) == owner
+    if rule.needed_by is some(link) {
+      expect @leads_to(owner, number_in(link)) and @needs.has((number_in(link), permit))
+    } else {
+      expect owner == permit
+    }
+  }
+
+  expect @are_enough(answers, rules)
+  for cited in answers {
+    expect @answers_text().lines().has("{cited.question} = {cited.answer}")
+    expect not @are_enough(answers.filter(other => other != cited), rules)
+  }
+}
+
+test "every reason is true, bears out the status, and has nothing to spare" (seed: u64) {
+  world = random_world(seed)
+  all = endings(world.answers)
+  for finding in world.findings() {
+    permit = number_in(finding.permit)
+    truth = all.map(ending => world.is_required(permit, ending))
+    for reason in finding.reasons {
+      (status, rules, answers): (Status, List<CitedRule>, List<CitedAnswer>) = match reason {
+        :applies(rule, given) => (:required, [rule], given)
+        :does_not_apply(rule, given) => (:not_required, [rule], given)
+        :one_must_apply(several, given) => (:required, several, given)
+        :may_apply(several, given) => (:undetermined, several, given)
+      }
+
+      expect finding.status == status and world.results(rules, all) == truth
+      world.check_citations(permit, rules, answers)
+      if status == :not_required { continue }
+      for rule in rules {
+        expect world.results(rules.filter(other => other != rule), all) != truth
+      }
+    }
+
+    // It takes every rule to show that a permit isn't required.
+    rule_count = world.rules.count(((owner, _)) => world.leads_to(owner, permit))
+    if finding.status == :not_required {
+      expect finding.reasons.size == rule_count
+    } else {
+      expect not finding.reasons.is_empty()
+    }
+  }
 }
