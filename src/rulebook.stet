@@ -19,7 +19,14 @@ pub type Rulebook {
   }
 
 // Each of these permits needs the next, and the last needs the first.
-pub data Circle { permits: List<Text> }
+pub data Circle { permits: List<Text> } where not permits.is_empty()
+
+Circle is Shown {
+  fn text(self) -> Text {
+    needed = @permits[1..] + @permits[..1]
+    "circular prerequisites: {@permits[0]} needs {needed.join(", which needs ")}"
+  }
+}
 
 // Takes the permits in any order, and moves prerequisites ahead of the permits that need them.
 pub fn Rulebook.new(take questions: Questions, permits: [Permit], rules: [Rule]) -> Rulebook {

@@ -1,0 +1,44 @@
+// Works out which permits a business needs, and why. This is the library's whole interface, and it
+// reads no files and prints nothing.
+//
+//     var interview = permits.Interview.new(permits.read_rules(rules_text))
+//     interview.answer("serves_food", :yes)
+//     for finding in permits.assess(interview) { … }
+import scan
+import ./answer_file
+import ./findings
+import ./interview as interviews
+import ./questions
+import ./reasons
+import ./report as reports
+import ./rule_file
+import ./rulebook
+
+pub type Rulebook = rulebook.Rulebook
+pub type Question = questions.Question
+pub type Answer = questions.Answer
+pub type Interview = interviews.Interview
+
+pub type Finding = findings.Finding
+pub type Status = findings.Status
+pub type Reason = reasons.Reason
+pub type CitedRule = reasons.CitedRule
+pub type CitedAnswer = reasons.CitedAnswer
+
+// A mistake in the text of the rules or the answers, with its line and column.
+pub type Mistake = scan.ParseError
+pub type Circle = rulebook.Circle
+pub type AnswerError = interviews.AnswerError
+
+pub fn read_rules(text: Str) -> Rulebook fails Mistake | Circle { rule_file.parse(text) }
+
+// Starts an interview with the answers in a text. It can take more afterward.
+pub fn read_answers(take book: Rulebook, text: Str) -> Interview fails Mistake {
+  answer_file.parse(book, text)
+}
+
+// Returns a finding for each permit, with prerequisites first.
+pub fn assess(interview: Interview) -> List<Finding> { findings.assess(interview) }
+
+// Puts findings into words, as the command prints them.
+pub fn report(found: [Finding]) -> Text { reports.report(found) }
