@@ -1,0 +1,43 @@
+#!/bin/sh
+# Runs the built program, $PROGRAM, on rulebooks that are far larger than a real one.
+set -eu
+
+expect_count() {
+  found=$(grep -c -- "$2" out || true)
+  test "$found" = "$1" || { echo "expected $1 lines with '$2', but found $found"; exit 1; }
+}
+
+# One open question is carried down a chain of 5,000 prerequisites, and so is its answer.
+awk 'BEGIN {
+  print "question exempt: yes/no"
+  print "permit p0 rule r: not exempt"
+  for (i = 1; i < 5000; i++) print "  needs p" i "\npermit p" i
+}' > chain
+"$PROGRAM" chain > out
+test "$(head -n 1 out)" = "p4999: undetermined"
+expect_count 5000 ': undetermined$'
+expect_count 5000 'missing answer: exempt$'
+echo 'exempt = no' > answers
+"$PROGRAM" chain answers > out
+expect_count 5000 ': required$'
+
+# 1,000 permits share a prerequisite, which turns on all 2,000 of their questions.
+awk 'BEGIN {
+  print "permit shared"
+  for (i = 0; i < 1000; i++) {
+    print "question a" i ": yes/no question n" i ": count"
+    print "permit p" i " needs shared rule r" i ": not a" i " and n" i " > " i
+  }
+}' > wide
+"$PROGRAM" wide > out
+expect_count 1001 ': undetermined$'
+expect_count 4000 'missing answer'
+
+# 1,000 bands leave no gap, and it takes every one of them to settle the permit.
+awk 'BEGIN {
+  print "question seats: count permit p rule top: seats >= 9990"
+  for (i = 0; i < 999; i++) print "rule r" i ": seats >= " 10 * i " and seats <= " 10 * i + 9
+}' > bands
+"$PROGRAM" bands > out
+expect_count 1 '^p: required$'
+expect_count 1000 '^    rule '
