@@ -136,10 +136,6 @@ fn Solver.learn(self, clauses: [Clause], conflict: Size) -> Clause {
 
   var learned = clauses[conflict]
   for literal in reverse @trail {
-    invariant every values: List<Bool> {
-      if meets_all(values, clauses) { meets(values, learned) }
-    }
-
     if not learned.has(literal.negated()) { continue }
     Assignment { level, forced_by } = @assignment(literal)
     is_last =

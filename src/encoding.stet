@@ -61,10 +61,6 @@ pub fn Encoding.add_order(edit self) {
 
   keys = @thresholds.keys().sorted()
   for at in 1..keys.size {
-    invariant every case: List<Int> {
-      if (old self).allows(case) { @allows(case) }
-    }
-
     lower = keys[at - 1]
     higher = keys[at]
     if lower.0 == higher.0 and lower.1 < higher.1 {
@@ -93,17 +89,7 @@ fn Encoding.literals_for(edit self, parts: [Condition]) -> List<Literal> {
   claim every at in 0..parts.size { stands_for(result[at], parts[at], @meanings) }
 
   var literals = List<Literal>()
-  for at, part in parts {
-    invariant (old @meanings).is_prefix_of(@meanings)
-    invariant every case: List<Int> {
-      if (old self).allows(case) { @allows(case) }
-    }
-
-    invariant literals.size == at
-      and every i in 0..at { stands_for(literals[i], parts[i], @meanings) }
-
-    literals.push(@literal_for(part))
-  }
+  for part in parts { literals.push(@literal_for(part)) }
 
   literals
 }

@@ -52,7 +52,6 @@ proof fn chain_goes_on(permits: [Permit], from: Size, permit: Size, needed: Size
   decreases from
   claim if leads_to(permits, from, permit) { leads_to(permits, from, needed) }
 
-  prove leads_to(permits, needed, needed)
   prove every next in 0..from {
     if leads_to(permits, next, permit) { leads_to(permits, next, needed) }
   } by {

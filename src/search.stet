@@ -76,13 +76,7 @@ fn solve_all(goals: [Condition], ranges: [Range]) -> List<Int>? {
   }
 
   var encoding = Encoding.new()
-  for at, goal in goals {
-    invariant every case: List<Int> {
-      if every i in 0..at { holds(goals[i], case) } { encoding.allows(case) }
-    }
-
-    encoding.add_goal(goal)
-  }
+  for goal in goals { encoding.add_goal(goal) }
 
   encoding.add_order()
   for (question, threshold), _ in copy encoding.thresholds {

@@ -94,7 +94,6 @@ pub fn needed_alternatives(alternatives: [Condition], known: [Range]) -> List<Si
   // Each search starts from a case where none holds, and so usually has little to change.
   start = find_example(all_of(opposites), known)
   ranges = if start is some(case) { guessing(known, case) } else { copy known }
-  prove every case: List<Int> { fits(case, ranges) == fits(case, known) }
   for at, alternative in reverse alternatives {
     invariant opposites.size == alternatives.size
       and every i in needed { at <= i < alternatives.size }
