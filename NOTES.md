@@ -20,3 +20,22 @@
    bear it out.
 6. Circular prerequisites are reported as a fault in the rules, whatever the answers are.
 7. A mistake in the rules or the answers is reported. It's never skipped, rounded or guessed at.
+
+## Other rules that a user would notice
+
+- A required permit cites every rule that applies, each with one set of answers from which none can
+  be dropped. Where several sets would do, it prefers the answers that the rule mentions first.
+- If no single rule applies but one of several must, just enough of them are cited, as one reason.
+- A permit that isn't required cites every rule that could have called for it, including the rules
+  of permits that need it.
+- An undetermined permit cites its open rules, apart from any that the other cited ones cover, and
+  the answers that narrowed them. Rules that were ruled out aren't cited.
+- A permit's own rules are cited first. Missing questions are in the order that they were declared.
+- Permits keep the file's order, except that prerequisites move ahead of what needs them.
+- Numbers are exact, with at most 12 digits before the point and 6 after it, and "however the rest
+  is answered" ranges over those. A longer number is refused. `1e3` is read as 1000.
+- Parentheses and `not` can nest 200 deep.
+- Names are case-sensitive, and so are `yes` and `no`. Rule names are unique across the whole file.
+  A name can't be `question`, `permit`, `needs`, `rule`, `and`, `or`, `not` or `always`.
+- An answer to an unknown question, of the wrong kind, or listed twice is a fault.
+- Only the first fault or circle is reported, and then no findings are printed.
