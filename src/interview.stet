@@ -7,6 +7,12 @@ pub type Interview {
   pub readonly book: Frozen<Rulebook>,
   pub readonly answers: List<Answer?>,  // One for each question, and none where it's unanswered.
 } where answers.size == book.questions.list.size
+  // Each answer is of the kind that its question takes.
+  claim every at, answer in @answers { suits(answer, @book.questions.list[at].kind) }
+
+pub spec fn suits(given: Answer?, kind: Kind) -> Bool {
+  if given is some(answer) { kind.takes(answer) } else { true }
+}
 
 pub type AnswerError = unknown_question(Text) | wrong_kind(question: Text, kind: Kind)
 
@@ -21,6 +27,7 @@ AnswerError is Shown {
 
 // Starts with every question unanswered.
 pub fn Interview.new(take book: Rulebook) -> Interview {
+  claim identical(result.book.value, old book)
   claim every answer in result.answers { answer is none }
 
   Interview { answers: List<Answer?>.filled(book.questions.list.size, none), book: Frozen.of(book) }
@@ -30,9 +37,20 @@ pub fn Interview.new(take book: Rulebook) -> Interview {
 pub fn Interview.answer(edit self, question: Str, answer: Answer?) {
   claim identical(@book, old @book)
   claim if fails { @answers == old @answers }
-  claim if succeeds {
-    @book.questions.find(question) is some(at)
-      and @answers == (old @answers).with_item_at(at, answer)
+
+  // An answer that suits the question of that name is recorded there, and any other is refused.
+  claim every at, asked in @book.questions.list {
+    if asked.name == question {
+      if suits(answer, asked.kind) {
+        succeeds and @answers == (old @answers).with_item_at(at, answer)
+      } else {
+        fails AnswerError.wrong_kind(_, _)
+      }
+    }
+  }
+
+  claim if @book.questions.list.all(asked => asked.name != question) {
+    fails AnswerError.unknown_question(_)
   }
 
   at = @book.questions.find(question) else fail AnswerError.unknown_question(question)

@@ -24,18 +24,39 @@ pub data Question { name: Text, kind: Kind, wording: Text? = none }
 
 // The questions that have been declared, and the position of each name among them.
 pub type Questions { pub readonly list: List<Question>, positions: Map<Text, Size> }
+  // No two questions share a name.
+  claim every later in 0..@list.size {
+    every earlier in 0..later { @list[earlier].name != @list[later].name }
+  }
+  claim every at, question in @list { @positions.get(question.name) == at }
+  claim every name, at in @positions { at < @list.size and @list[at].name == name }
 
-pub fn Questions.new() -> Questions { Questions { list: [], positions: Map() } }
+pub fn Questions.new() -> Questions {
+  claim result.list.is_empty()
+
+  Questions { list: [], positions: Map() }
+}
 
 // Returns false if the name is taken.
 pub fn Questions.add(edit self, take question: Question) -> Bool {
+  claim result == every other in old @list { other.name != (old question).name }
+  claim @list == if result { old @list + [old question] } else { old @list }
+
   if @positions.has(question.name) { return false }
   @positions[question.name] = @list.size
   @list.push(question)
   true
 }
 
-pub fn Questions.find(self, name: Str) -> Size? { try @positions.get(name) }
+// Returns the position of the question that has this name.
+pub fn Questions.find(self, name: Str) -> Size? {
+  claim match result {
+    some(at) => at < @list.size and @list[at].name == name
+    none => every question in @list { question.name != name }
+  }
+
+  try @positions.get(name)
+}
 
 pub type Answer = yes | no | number(Number)
 
@@ -60,8 +81,18 @@ pub fn Answer.read(word: Str) -> Answer? {
   }
 }
 
+// Whether this is an answer to that kind of question, as README.md describes the kinds.
+pub spec fn Kind.takes(self, answer: Answer) -> Bool {
+  match self {
+    :yes_no => answer is :yes | :no
+    :count => answer is :number(number) and number.units >= 0 and number.units % 1_000_000 == 0
+    :number => answer is :number(_)
+  }
+}
+
 // Returns the Int that stands for an answer, or none if the answer isn't of this kind.
 pub fn Kind.encode(self, answer: Answer) -> Int? {
+  claim (result is not none) == @takes(answer)
   claim if result is some(steps) { @lowest <= steps <= @highest }
   claim match answer {
     :yes => result == if self == :yes_no { 1 } else { none }
@@ -75,6 +106,19 @@ pub fn Kind.encode(self, answer: Answer) -> Int? {
     (:count, :number(n)) if n >= 0 and n.units % millionths == 0 => n.units / millionths
     (:number, :number(n)) => n.units
     else => none
+  }
+}
+
+// The other way around: each Int in a kind's range stands for an answer that an owner could give.
+// So no permit is left undetermined for the sake of an answer that doesn't exist.
+pub proof fn each_step_is_an_answer(kind: Kind, steps: Int) {
+  require kind.lowest <= steps <= kind.highest
+  claim any answer: Answer { kind.encode(answer) == steps }
+
+  if kind == :yes_no {
+    prove kind.encode(if steps == 1 { :yes } else { :no }) == steps
+  } else {
+    prove kind.encode(:number(SixPlaces.units(steps * kind.step))) == steps
   }
 }
 

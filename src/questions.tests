@@ -21,3 +21,18 @@ test "a count is compared with a threshold that falls between two counts" {
   expect comparison(0, :count, :more, 2) == at_least(0, 3)
   expect comparison(0, :count, :at_least, 2) == at_least(0, 2)
 }
+
+test "a question is found by its exact name, which no other can take" {
+  var declared = Questions.new()
+  for name in ["seats", "Seats", "seat"] { expect declared.add(Question { name, kind: :count }) }
+  expect not declared.add(Question { name: "Seats", kind: :yes_no })
+  expect declared.list.size == 3 and declared.list[1].kind == :count
+  expect ["seats", "Seats", "seat", "SEATS", ""].map(name => declared.find(name))
+    == [0, 1, 2, none, none]
+}
+
+test "the largest and smallest answers are taken" {
+  expect Kind.count.encode(:number(999_999_999_999)) == Kind.count.highest
+  expect Kind.number.encode(:number(999_999_999_999.999999)) == Kind.number.highest
+  expect Kind.number.encode(:number(-999_999_999_999.999999)) == Kind.number.lowest
+}
