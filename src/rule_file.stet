@@ -15,6 +15,7 @@ type Declarations {
   drafts: List<Draft> = [],
   rules: Map<Text, Rule> = Map(),
 }
+  claim every name, rule in @rules { rule.name == name }
 
 pub fn parse(text: Str) -> Rulebook {
   var input = syntax.scanner(text), declared = Declarations {}
@@ -75,6 +76,8 @@ fn Declarations.read_rule(edit self, edit input: Scanner, permit: Size) {
 }
 
 fn Declarations.resolve_permits(self, input: Scanner) -> List<Permit> {
+  claim if succeeds { result.all_distinct(permit => permit.name) }
+
   var permits = List<Permit>()
   for name, at in @permits {
     var prerequisites = List<Size>()

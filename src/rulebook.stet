@@ -1,4 +1,6 @@
 // A checked set of questions, permits and rules, with each permit after its prerequisites.
+part lemmas/rulebook
+
 import graph
 import ./conditions { Condition, holds }
 import ./questions { Questions }
@@ -17,6 +19,8 @@ pub type Rulebook {
   where every at in 0..permits.size {
     every needed in permits[at].prerequisites { needed < at }
   }
+  // Findings refer to permits and rules by name, so no two may share one.
+  claim @permits.all_distinct(permit => permit.name) and @rules.all_distinct(rule => rule.name)
 
 // Each of these permits needs the next, and the last needs the first.
 pub data Circle { permits: List<Text> } where not permits.is_empty()
@@ -30,18 +34,35 @@ Circle is Shown {
 
 // Takes the permits in any order, and moves prerequisites ahead of the permits that need them.
 pub fn Rulebook.new(take questions: Questions, permits: [Permit], rules: [Rule]) -> Rulebook {
-  needs = graph.Graph.of(permits, (edges, permit) => {
-    for needed in permit.prerequisites { edges.add(needed) }
-  })
-
-  order = needs.reverse_toposort() catch cycle {
-    fail Circle { permits: cycle.nodes.map(at => permits[at].name) }
+  proved require permits.all_distinct(permit => permit.name)
+  proved require rules.all_distinct(rule => rule.name)
+  claim if succeeds {
+    identical(result.questions, old questions)
+      and result.has_permits(permits)
+      and result.has_rules(rules, permits)
   }
 
-  var moved_to = List<Size>.filled(permits.size, 0)
-  for to, from in order { moved_to[from] = to }
+  claim fails == any ring: List<Size> { is_circle(ring, permits) }
+  claim if fails circle {
+    any ring: List<Size> {
+      is_circle(ring, permits) and are_named(ring, permits, circle.permits)
+    }
+  }
 
-  Rulebook {
+  order = prerequisites_first(permits)
+  var moved_to = List<Size>.filled(permits.size, 0)
+  for to, from in order {
+    invariant moved_to.size == permits.size
+    invariant every at in 0..to { moved_to[order[at]] == at }
+
+    moved_to[from] = to
+  }
+
+  prove every from in 0..permits.size {
+    moved_to[from] < order.size and order[moved_to[from]] == from
+  }
+
+  book = Rulebook {
     questions,
     permits: order.map(from => Permit {
       ..permits[from],
@@ -49,6 +70,96 @@ pub fn Rulebook.new(take questions: Questions, permits: [Permit], rules: [Rule])
     }),
     rules: rules.map(rule => Rule { ..rule, permit: moved_to[rule.permit] }),
   }
+
+  prove every from in 0..permits.size {
+    is_same_permit(book.permits[moved_to[from]], book.permits, permits[from], permits)
+  }
+
+  prove every ring: List<Size> { not is_circle(ring, permits) } by {
+    an_order_rules_out_circles(permits, moved_to, ring)
+  }
+
+  book
+}
+
+// Returns the position of each permit once, after those of its prerequisites.
+fn prerequisites_first(permits: [Permit]) -> List<u32> {
+  claim if succeeds {
+    result.size == permits.size and result.all_distinct(at => at) and every at in 0..permits.size {
+      any it in result { it == at }
+    }
+  }
+
+  claim if fails circle {
+    any ring: List<Size> {
+      is_circle(ring, permits) and are_named(ring, permits, circle.permits)
+    }
+  }
+
+  needs = graph.Graph.of(permits, (edges, permit) => {
+    for needed in permit.prerequisites { edges.add(needed) }
+  })
+
+  order = needs.reverse_toposort() catch cycle {
+    // The graph library claims nothing of the cycle that it finds, so that's checked here.
+    ring = cycle.nodes.map(at => Size(at))
+    if not is_circle(ring, permits) { panic("a cycle of the graph is a circle of prerequisites") }
+    circle = Circle { permits: ring.map(at => permits[at].name) }
+    prove are_named(ring, permits, circle.permits)
+    fail circle
+  }
+
+  proof pigeonhole(range_list(0, permits.size), at => at, order.map(at => Int(at)))
+  order
+}
+
+// Whether each of the permits at these positions needs the next, and the last needs the first.
+pub fn is_circle(ring: [Size], permits: [Permit]) -> Bool {
+  not ring.is_empty() and every step, at in ring {
+    next = if step + 1 < ring.size { ring[step + 1] } else { ring[0] }
+    at < permits.size and permits[at].prerequisites.has(next)
+  }
+}
+
+// Whether the permits at these positions have these names.
+pub spec fn are_named(positions: [Size], permits: [Permit], names: [Text]) -> Bool {
+  positions.size == names.size
+    and every step, at in positions { at < permits.size and permits[at].name == names[step] }
+}
+
+// Whether the book has just these permits, in some order.
+pub spec fn Rulebook.has_permits(self, given: [Permit]) -> Bool {
+  @permits.size == given.size and every permit in given {
+    any moved in @permits { is_same_permit(moved, @permits, permit, given) }
+  }
+}
+
+// Whether two permits, each from its own list, have the same name, title and prerequisites.
+pub spec fn is_same_permit(
+  moved: Permit,
+  after: [Permit],
+  permit: Permit,
+  before: [Permit],
+) -> Bool {
+  moved.name == permit.name
+    and moved.title == permit.title
+    and moved.prerequisites.size == permit.prerequisites.size
+    and every at, needed in permit.prerequisites {
+      have_same_name(moved.prerequisites[at], after, needed, before)
+    }
+}
+
+// Whether the book has just these rules, in this order, and each is still for the same permit.
+pub spec fn Rulebook.has_rules(self, given: [Rule], permits: [Permit]) -> Bool {
+  @rules.size == given.size and every at, rule in given {
+    @rules[at].name == rule.name
+      and identical(@rules[at].condition, rule.condition)
+      and have_same_name(@rules[at].permit, @permits, rule.permit, permits)
+  }
+}
+
+pub spec fn have_same_name(to: Size, after: [Permit], from: Size, before: [Permit]) -> Bool {
+  to < after.size and from < before.size and after[to].name == before[from].name
 }
 
 // Whether needing one permit means needing another: it's the same permit, or a chain of
