@@ -16,8 +16,9 @@ pub type Rulebook {
   pub readonly permits: List<Permit>,
   pub readonly rules: List<Rule>,
 }
-  where every at in 0..permits.size {
-    every needed in permits[at].prerequisites { needed < at }
+  // Prerequisites come first.
+  claim every at, permit in @permits {
+    every needed in permit.prerequisites { needed < at }
   }
   // Findings refer to permits and rules by name, so no two may share one.
   claim @permits.all_distinct(permit => permit.name) and @rules.all_distinct(rule => rule.name)
@@ -85,6 +86,14 @@ pub fn Rulebook.new(take questions: Questions, permits: [Permit], rules: [Rule])
 // Returns the position of each permit once, after those of its prerequisites.
 fn prerequisites_first(permits: [Permit]) -> List<u32> {
   claim if succeeds {
+    every place, at in result {
+      at < permits.size and every needed in permits[at].prerequisites {
+        any earlier in 0..place { result[earlier] == needed }
+      }
+    }
+  }
+
+  claim if succeeds {
     result.size == permits.size and result.all_distinct(at => at) and every at in 0..permits.size {
       any it in result { it == at }
     }
@@ -96,10 +105,16 @@ fn prerequisites_first(permits: [Permit]) -> List<u32> {
     }
   }
 
-  needs = graph.Graph.of(permits, (edges, permit) => {
-    for needed in permit.prerequisites { edges.add(needed) }
-  })
+  var edges = List<(Int, Int)>()
+  for at, permit in permits {
+    invariant every from in 0..at {
+      every needed in permits[from].prerequisites { edges.has((from, needed)) }
+    }
 
+    edges.append(permit.prerequisites.map(needed => (Int(at), Int(needed))))
+  }
+
+  needs = graph.Graph.from_edges(permits.size, edges) else panic("each prerequisite is a permit")
   order = needs.reverse_toposort() catch cycle {
     // The graph library claims nothing of the cycle that it finds, so that's checked here.
     ring = cycle.nodes.map(at => Size(at))
