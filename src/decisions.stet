@@ -95,6 +95,7 @@ pub fn open_questions(alternatives: List<Condition>, ranges: [Range]) -> List<Si
 // Tests one question, where `open_questions` tests them all.
 pub fn does_bear_on(question: Size, condition: Condition, ranges: [Range]) -> Bool {
   require question < ranges.size and not condition.mentions(ranges.size)
+  claim result == bears_on(question, condition, ranges)
 
   alternatives: List<Condition> = if condition is :any(parts) { parts.value } else { [condition] }
   can_tip(question, alternatives, condition.negated(), ranges)

@@ -4,7 +4,7 @@ import ./decisions { settled_value }
 import ./interview { Interview, range_of }
 import ./questions { Answer }
 import ./search { Range }
-import ./support { needed_alternatives, needed_answers }
+import ./support { narrows, needed_alternatives, needed_answers }
 
 pub data CitedAnswer { question: Text, answer: Answer }
 
@@ -35,6 +35,7 @@ pub type Explainer {
   blank: List<Range>,
   settled_rules: List<SettledRule?> = [],
 }
+  claim narrows(@known, @blank)
 
 data SettledRule { applies: Bool, answers: List<CitedAnswer> }
 

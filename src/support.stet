@@ -2,13 +2,26 @@
 //
 // Each function drops whatever it can do without, last first, so nothing that's left is spare.
 // `known` has the ranges with the answers given, and `blank` the ranges with none.
-import ./conditions { Condition, all_of, holds }
-import ./decisions { can_hold, settled_value, does_bear_on }
+part lemmas/support
+
+import ./conditions { Condition, all_of, answer_in, holds }
+import ./decisions { bears_on, can_hold, settled_value, does_bear_on, tips }
 import ./search { Range, find_example, fits, guessing, is_within }
 
 // Returns answered questions that are enough to leave the condition as it is: settled the same way,
 // or else depending in the same way on the missing answers. They're in the order it mentions them.
 pub fn needed_answers(condition: Condition, known: [Range], blank: [Range]) -> List<Size> {
+  proved require narrows(known, blank)
+  claim are_enough(result, condition, known, blank)
+
+  // Each one was answered, is listed once, and can't be left out.
+  claim result.all_distinct(question => question)
+  claim every question in result {
+    question < known.size
+      and known[question] != blank[question]
+      and not are_enough(result.filter(other => other != question), condition, known, blank)
+  }
+
   // Anyone who gave the cited answers would get the same result, whatever else they said.
   claim if settled_value(condition, known) is some(settled) {
     every case: List<Int> {
@@ -18,6 +31,8 @@ pub fn needed_answers(condition: Condition, known: [Range], blank: [Range]) -> L
 
   value = settled_value(condition, known)
   mentioned = condition.questions().keys()
+
+  proof known_is_as_known(condition, known)
 
   var ranges = copy known, needed = List<Size>()
   for at, question in reverse mentioned {
@@ -34,7 +49,15 @@ pub fn needed_answers(condition: Condition, known: [Range], blank: [Range]) -> L
       }
     }
 
+    invariant lies_between(ranges, known, blank) and is_as_known(condition, ranges, known)
+    invariant needed.all_distinct(it => it)
+    invariant every it in needed {
+      known[it] != blank[it]
+        and not is_as_known(condition, ranges.with_item_at(it, blank[it]), known)
+    }
+
     if known[question] == blank[question] { continue }
+    spec narrower = ranges
     ranges[question] = blank[question]
     is_needed = if value is none {
       does_bear_on(question, condition, ranges)
@@ -42,10 +65,47 @@ pub fn needed_answers(condition: Condition, known: [Range], blank: [Range]) -> L
       settled_value(condition, ranges) != value
     }
 
+    prove is_needed == not is_as_known(condition, ranges, known) by {
+      if value is some(settled) {
+        settled_is_as_known(condition, settled, ranges, known, blank)
+      } else {
+        prove bears_on(question, condition, ranges)
+            == not is_as_known(condition, ranges, known) by {
+          changes_if_it_bears(question, condition, narrower, ranges, known)
+        }
+      }
+    }
+
+    prove every it in needed {
+      not is_as_known(condition, ranges.with_item_at(it, blank[it]), known)
+    } by {
+      narrower_is_as_known(
+        condition,
+        narrower.with_item_at(it, blank[it]),
+        ranges.with_item_at(it, blank[it]),
+        known,
+      )
+    }
+
     if is_needed {
       ranges[question] = known[question]
       needed.push(question)
+      prove ranges == narrower
     }
+  }
+
+  spec cited = needed.reversed()
+  proof unmentioned_answers_can_go(cited, condition, ranges, known, blank)
+  prove every question in cited {
+    not are_enough(cited.filter(other => other != question), condition, known, blank)
+  } by {
+    enough_is_as_known(
+      cited.filter(other => other != question),
+      condition,
+      ranges.with_item_at(question, blank[question]),
+      known,
+      blank,
+    )
   }
 
   prove every case: List<Int> {
@@ -71,17 +131,41 @@ pub spec fn keeps_answers(case: [Int], questions: [Size], known: [Range], blank:
   }
 }
 
-proof fn depends_on_mentions(condition: Condition, case: [Int], other: [Int]) {
-  require case.size == other.size
-  require every at in 0..case.size {
-    if condition.mentions(at) { case[at] == other[at] }
+// Whether the other answers make no difference. Anyone who gave these ones would get just what the
+// owner would from the condition, if both answered the owner's missing questions alike.
+pub spec fn are_enough(
+  questions: [Size],
+  condition: Condition,
+  known: [Range],
+  blank: [Range],
+) -> Bool {
+  every case: List<Int> {
+    if keeps_answers(case, questions, known, blank) {
+      holds(condition, case) == holds(condition, with_known(case, known))
+    }
   }
+}
 
-  claim holds(condition, case) == holds(condition, other)
+// The same case, with each known answer put in.
+pub spec fn with_known(case: [Int], known: [Range]) -> [Int] {
+  range_list(0, known.size)
+    .map(at => if known[at].low == known[at].high { known[at].low } else { answer_in(case, at) })
+}
+
+// Whether each question is either still blank, or has one of the answers that it could have.
+pub spec fn narrows(known: [Range], blank: [Range]) -> Bool {
+  known.size == blank.size and every at, range in known {
+    range == blank[at] or (range.low == range.high and is_within(range.low, blank[at]))
+  }
 }
 
 // Returns the positions of alternatives that, between them, hold whenever any of them does.
 pub fn needed_alternatives(alternatives: [Condition], known: [Range]) -> List<Size> {
+  claim result.all_distinct(at => at)
+  claim every at in result {
+    at < alternatives.size and is_ever_alone(at, result, alternatives, known)
+  }
+
   claim every case: List<Int> {
     if fits(case, known) {
       (any it in alternatives { holds(it, case) })
@@ -110,6 +194,15 @@ pub fn needed_alternatives(alternatives: [Condition], known: [Range]) -> List<Si
       }
     }
 
+    invariant needed.all_distinct(i => i)
+    invariant every i in needed {
+      any case: List<Int> {
+        fits(case, known)
+          and holds(alternatives[i], case)
+          and every j in 0..alternatives.size { j == i or holds(opposites[j], case) }
+      }
+    }
+
     opposite = replace(edit opposites[at], alternative)
     is_needed = can_hold(all_of(copy opposites), ranges)
     opposites[at] = if is_needed { opposite } else { all_of([]) }
@@ -117,4 +210,18 @@ pub fn needed_alternatives(alternatives: [Condition], known: [Range]) -> List<Si
   }
 
   needed.reversed()
+}
+
+// Whether there's a case in which this alternative holds, and none of the other chosen ones does.
+pub spec fn is_ever_alone(
+  at: Size,
+  chosen: [Size],
+  alternatives: [Condition],
+  known: [Range],
+) -> Bool {
+  any case: List<Int> {
+    fits(case, known) and every other in chosen {
+      other < alternatives.size and holds(alternatives[other], case) == (other == at)
+    }
+  }
 }

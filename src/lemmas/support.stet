@@ -1,0 +1,152 @@
+part of support
+
+// Whether the condition is the same throughout these ranges as it is with the known answers.
+spec fn is_as_known(condition: Condition, ranges: [Range], known: [Range]) -> Bool {
+  every case: List<Int> {
+    if fits(case, ranges) {
+      holds(condition, case) == holds(condition, with_known(case, known))
+    }
+  }
+}
+
+// Whether the ranges are the known ones, with some of the answers taken back.
+spec fn lies_between(ranges: [Range], known: [Range], blank: [Range]) -> Bool {
+  ranges.size == known.size == blank.size
+    and every at, range in ranges { range == known[at] or range == blank[at] }
+}
+
+proof fn depends_on_mentions(condition: Condition, case: [Int], other: [Int]) {
+  require case.size == other.size
+  require every at in 0..case.size {
+    if condition.mentions(at) { case[at] == other[at] }
+  }
+
+  claim holds(condition, case) == holds(condition, other)
+}
+
+proof fn known_is_as_known(condition: Condition, known: [Range]) {
+  claim is_as_known(condition, known, known)
+
+  prove every case: List<Int> {
+    if fits(case, known) { with_known(case, known) == case }
+  }
+}
+
+proof fn narrower_is_as_known(
+  condition: Condition,
+  narrower: [Range],
+  wider: [Range],
+  known: [Range],
+) {
+  require narrower.size == wider.size
+  require every at, range in narrower {
+    wider[at].low <= range.low and range.high <= wider[at].high
+  }
+
+  claim if is_as_known(condition, wider, known) { is_as_known(condition, narrower, known) }
+}
+
+proof fn settled_is_as_known(
+  condition: Condition,
+  settled: Bool,
+  ranges: [Range],
+  known: [Range],
+  blank: [Range],
+) {
+  require narrows(known, blank) and lies_between(ranges, known, blank)
+  require every case: List<Int> {
+    if fits(case, known) { holds(condition, case) == settled }
+  }
+
+  claim is_as_known(condition, ranges, known) == every case: List<Int> {
+    if fits(case, ranges) { holds(condition, case) == settled }
+  }
+
+  prove every case: List<Int> {
+    if fits(case, ranges) { holds(condition, with_known(case, known)) == settled }
+  } by {
+    prove fits(with_known(case, known), known)
+  }
+}
+
+// Taking back one more answer changes the condition just if that question then bears on it.
+proof fn changes_if_it_bears(
+  question: Size,
+  condition: Condition,
+  narrower: [Range],
+  wider: [Range],
+  known: [Range],
+) {
+  require question < known.size and known.size == narrower.size == wider.size
+  require narrower == wider.with_item_at(question, known[question])
+  require known[question].low == known[question].high
+    and is_within(known[question].low, wider[question])
+  require is_as_known(condition, narrower, known)
+  claim bears_on(question, condition, wider) == not is_as_known(condition, wider, known)
+
+  prove every before: List<Int> {
+    every after: List<Int> {
+      if tips(question, condition, wider, before, after) {
+        not is_as_known(condition, wider, known)
+      }
+    }
+  } by {
+    prove with_known(before, known) == with_known(after, known)
+  }
+
+  prove every case: List<Int> {
+    if fits(case, wider) and holds(condition, case) != holds(condition, with_known(case, known)) {
+      bears_on(question, condition, wider)
+    }
+  } by {
+    spec answered = case.with_item_at(question, known[question].low)
+    prove fits(answered, narrower) and with_known(answered, known) == with_known(case, known)
+    prove tips(question, condition, wider, case, answered)
+      or tips(question, condition, wider, answered, case)
+  }
+}
+
+proof fn unmentioned_answers_can_go(
+  questions: [Size],
+  condition: Condition,
+  ranges: [Range],
+  known: [Range],
+  blank: [Range],
+) {
+  require ranges.size == known.size == blank.size and is_as_known(condition, ranges, known)
+  require every at: Size {
+    if at < ranges.size and condition.mentions(at) {
+      ranges[at] == if questions.has(at) { known[at] } else { blank[at] }
+    }
+  }
+
+  claim are_enough(questions, condition, known, blank)
+
+  prove every case: List<Int> {
+    if keeps_answers(case, questions, known, blank) {
+      holds(condition, case) == holds(condition, with_known(case, known))
+    }
+  } by {
+    spec inside = range_list(0, ranges.size)
+      .map(at => if condition.mentions(at) { case[at] } else { ranges[at].guess })
+    prove fits(inside, ranges)
+    depends_on_mentions(condition, case, inside)
+    depends_on_mentions(condition, with_known(case, known), with_known(inside, known))
+  }
+}
+
+proof fn enough_is_as_known(
+  questions: [Size],
+  condition: Condition,
+  ranges: [Range],
+  known: [Range],
+  blank: [Range],
+) {
+  require narrows(known, blank) and lies_between(ranges, known, blank)
+  require every at in questions { at < ranges.size and ranges[at] == known[at] }
+  claim if are_enough(questions, condition, known, blank) { is_as_known(condition, ranges, known) }
+
+  prove every case: List<Int> {
+    if fits(case, ranges) { keeps_answers(case, questions, known, blank) }
+  }
+}
