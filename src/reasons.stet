@@ -1,10 +1,15 @@
 // Says which rules and answers are behind a permit's status.
-import ./conditions { Condition, any_of }
+part lemmas/reasons
+
+import ./conditions { Condition, any_of, holds }
 import ./decisions { settled_value }
+import ./explanations { changes_only_others, has_answer_to, were_given }
 import ./interview { Interview, range_of }
 import ./questions { Answer }
-import ./search { Range }
-import ./support { narrows, needed_alternatives, needed_answers }
+import ./search { Range, fits }
+import ./support {
+  are_enough, keeps_answers, narrows, needed_alternatives, needed_answers, with_known,
+}
 
 pub data CitedAnswer { question: Text, answer: Answer }
 
@@ -28,33 +33,49 @@ pub type Reason =
   // The permit turns on these rules. The answers are those that have narrowed them so far.
   | may_apply(rules: List<CitedRule>, answers: List<CitedAnswer>)
 
-// Holds what's the same for every permit, since one rule can be a reason for many.
-pub type Explainer {
-  interview: read Interview,
-  known: List<Range>,
-  blank: List<Range>,
-  settled_rules: List<SettledRule?> = [],
-}
-  claim narrows(@known, @blank)
+// The owner's answers, in the form that `support` takes them.
+type Evidence { interview: read Interview, known: List<Range>, blank: List<Range> }
+  claim are_ranges_of(@interview, @known, @blank)
 
-data SettledRule { applies: Bool, answers: List<CitedAnswer> }
+fn Evidence.new(interview: Interview) -> Evidence {
+  claim identical(result.interview, interview)
 
-pub fn Explainer.new(interview: Interview) -> Explainer {
   blank = interview.book.questions.list.map(question => range_of(question.kind, none))
-  var explainer = Explainer { interview, known: interview.ranges(), blank }
-  explainer.settled_rules = interview.book.rules.map(rule => explainer.settle(rule.condition))
-  explainer
+  Evidence { interview, known: interview.ranges(), blank }
 }
 
-fn Explainer.settle(self, condition: Condition) -> SettledRule? {
-  SettledRule { applies: try settled_value(condition, @known), answers: @cite_answers(condition) }
-}
+fn Evidence.cite_answers(self, condition: Condition) -> List<CitedAnswer> {
+  claim rests_on(condition, result, @interview)
 
-fn Explainer.cite_answers(self, condition: Condition) -> List<CitedAnswer> {
-  needed_answers(condition, @known, @blank).map(at => CitedAnswer {
+  needed = needed_answers(condition, @known, @blank)
+  answers = needed.map(at => CitedAnswer {
     question: @interview.book.questions.list[at].name,
     answer: @interview.answers[at] else panic("only an answered question is needed"),
   })
+
+  proof names_stand_for_positions(answers, needed, condition, @interview, @known, @blank)
+  answers
+}
+
+data SettledRule { applies: Bool, answers: List<CitedAnswer> }
+
+fn Evidence.settle(self, condition: Condition) -> SettledRule? {
+  claim is_settled_as(result, condition, @interview)
+
+  SettledRule { applies: try settled_value(condition, @known), answers: @cite_answers(condition) }
+}
+
+// Holds what's the same for every permit, since one rule can be a reason for many.
+pub type Explainer { evidence: Evidence, settled_rules: List<SettledRule?> }
+  claim @settled_rules.size == @evidence.interview.book.rules.size
+  claim every at, rule in @evidence.interview.book.rules {
+    is_settled_as(@settled_rules[at], rule.condition, @evidence.interview)
+  }
+
+pub fn Explainer.new(interview: Interview) -> Explainer {
+  evidence = Evidence.new(interview)
+  settled_rules = interview.book.rules.map(rule => evidence.settle(rule.condition))
+  Explainer { evidence, settled_rules }
 }
 
 // `is_required` is none for a permit that's undetermined.
@@ -71,16 +92,16 @@ pub fn Explainer.reasons(self, permit: Size, is_required: Bool?) -> List<Reason>
   if is_required == false or not agreeing.is_empty() { return agreeing }
 
   open = rules.filter(((at, _)) => @settled_rules[at] is none)
-  conditions = open.map(((at, _)) => @interview.book.rules[at].condition)
-  needed = needed_alternatives(conditions, @known)
+  conditions = open.map(((at, _)) => @evidence.interview.book.rules[at].condition)
+  needed = needed_alternatives(conditions, @evidence.known)
   cited = needed.map(at => open[at].1)
-  answers = @cite_answers(any_of(needed.map(at => conditions[at])))
+  answers = @evidence.cite_answers(any_of(needed.map(at => conditions[at])))
   [if is_required == true { :one_must_apply(cited, answers) } else { :may_apply(cited, answers) }]
 }
 
 // Returns the rules that could call for the permit, with their positions. Its own come first.
 fn Explainer.rules_for(self, permit: Size) -> List<(Size, CitedRule)> {
-  book = @interview.book
+  book = @evidence.interview.book
   links = book.links_to(permit)
   var rules = List<(Size, CitedRule)>()
   for at, rule in book.rules {
