@@ -1,12 +1,58 @@
 // What makes an explanation right. These definitions are only for claims. They speak of the
 // interview and of the names that a reason cites, and not of how the reasons are found.
-import ./conditions { holds }
+import ./conditions { Condition, holds }
 import ./interview { Interview, allows }
 import ./reasons { CitedAnswer, CitedRule, Reason }
 import ./rulebook { Rule, Rulebook, leads_to }
 
-// Whether the reason cites enough to bear out the permit's status, and nothing else. `is_required`
-// is none for a permit that's undetermined.
+// `is_required` is none for a permit that's undetermined.
+pub spec fn explains(
+  reasons: [Reason],
+  interview: Interview,
+  permit: Int,
+  is_required: Bool?,
+) -> Bool {
+  are_right = every reason in reasons { is_right_reason(reason, interview, permit, is_required) }
+
+  // Rules are only cited as a group where none settles the permit by itself.
+  group_stands_alone = every reason in reasons {
+    if reason is :one_must_apply(_, _) | :may_apply(_, _) { reasons.size == 1 }
+  }
+
+  are_right
+    and group_stands_alone
+    and (is_required == false or not reasons.is_empty())
+    and cites_each_rule_that_agrees(reasons, interview, permit, is_required)
+}
+
+// A required permit cites each rule that's sure to apply. One that isn't required cites each rule
+// that could have called for it, since all of those are sure not to.
+pub spec fn cites_each_rule_that_agrees(
+  reasons: [Reason],
+  interview: Interview,
+  permit: Int,
+  is_required: Bool?,
+) -> Bool {
+  value = is_required else return true
+  every rule in interview.book.rules {
+    if leads_to(interview.book.permits, rule.permit, permit)
+        and is_always(value, rule.condition, interview) {
+      any reason in reasons { is_about(reason, rule.name) }
+    }
+  }
+}
+
+pub spec fn is_always(value: Bool, condition: Condition, interview: Interview) -> Bool {
+  every ending: List<Int> {
+    if interview.could_end_as(ending) { holds(condition, ending) == value }
+  }
+}
+
+pub spec fn is_about(reason: Reason, rule: Str) -> Bool {
+  reason is :applies(cited, _) | :does_not_apply(cited, _) and cited.name == rule
+}
+
+// Whether the reason cites enough to bear out the permit's status, and nothing else.
 pub spec fn is_right_reason(
   reason: Reason,
   interview: Interview,

@@ -1,6 +1,7 @@
 // Works out what an interview's answers mean for each permit.
 import ./conditions { Condition, any_of, differ_only_in, holds }
 import ./decisions { bears_on, open_questions, settled_value }
+import ./explanations { explains }
 import ./interview { Interview }
 import ./questions { Question }
 import ./reasons { Explainer, Reason }
@@ -23,6 +24,7 @@ pub fn assess(interview: Interview) -> List<Finding> {
     finding.permit == interview.book.permits[permit].name
       and has_right_status(finding, interview, permit)
       and asks_what_matters(finding, interview, permit)
+      and has_right_reasons(finding, interview, permit)
   }
 
   explainer = Explainer.new(interview)
@@ -41,6 +43,15 @@ pub spec fn has_right_status(finding: Finding, interview: Interview, permit: Int
     :required => is_certain
     :not_required => not is_possible
     :undetermined => is_possible and not is_certain
+  }
+}
+
+// A finding cites what supported its status, and nothing else.
+pub spec fn has_right_reasons(finding: Finding, interview: Interview, permit: Int) -> Bool {
+  match finding.status {
+    :required => explains(finding.reasons, interview, permit, true)
+    :not_required => explains(finding.reasons, interview, permit, false)
+    :undetermined => explains(finding.reasons, interview, permit, none)
   }
 }
 
@@ -75,9 +86,11 @@ pub spec fn could_change(interview: Interview, permit: Int, question: Int) -> Bo
 }
 
 fn assess_permit(interview: Interview, permit: Size, explainer: Explainer) -> Finding {
+  proved require explainer.is_for(interview)
   claim result.permit == interview.book.permits[permit].name
   claim has_right_status(result, interview, permit)
   claim asks_what_matters(result, interview, permit)
+  claim has_right_reasons(result, interview, permit)
 
   book = interview.book
   ranges = interview.ranges()

@@ -3,9 +3,14 @@ part lemmas/reasons
 
 import ./conditions { Condition, any_of, holds }
 import ./decisions { settled_value }
-import ./explanations { changes_only_others, has_answer_to, were_given }
+import ./explanations {
+  any_applies, are_enough_for, are_just_enough, bears_out, changes_only_others,
+  cites_each_rule_that_agrees, explains, has_answer_to, has_no_spare_rule, is_about, is_always,
+  is_citation_of, is_met, is_right_reason, were_given,
+}
 import ./interview { Interview, range_of }
 import ./questions { Answer }
+import ./rulebook { Rule, Rulebook, leads_to }
 import ./search { Range, fits }
 import ./support {
   are_enough, keeps_answers, narrows, needed_alternatives, needed_answers, with_known,
@@ -73,38 +78,157 @@ pub type Explainer { evidence: Evidence, settled_rules: List<SettledRule?> }
   }
 
 pub fn Explainer.new(interview: Interview) -> Explainer {
+  claim result.is_for(interview)
+
   evidence = Evidence.new(interview)
   settled_rules = interview.book.rules.map(rule => evidence.settle(rule.condition))
   Explainer { evidence, settled_rules }
 }
 
+// Whether the permit is required however the interview ends (true), in no ending (false), or in
+// some.
+pub spec fn is_status_of(permit: Int, is_required: Bool?, interview: Interview) -> Bool {
+  is_certain = every case: List<Int> {
+    if interview.could_end_as(case) { interview.book.requires(permit, case) }
+  }
+
+  is_possible = any case: List<Int> {
+    interview.could_end_as(case) and interview.book.requires(permit, case)
+  }
+
+  (is_required == true) == is_certain and (is_required == false) == not is_possible
+}
+
+pub spec fn Explainer.is_for(self, interview: Interview) -> Bool {
+  identical(@evidence.interview, interview)
+}
+
 // `is_required` is none for a permit that's undetermined.
 pub fn Explainer.reasons(self, permit: Size, is_required: Bool?) -> List<Reason> {
-  rules = @rules_for(permit)
+  proved require is_status_of(permit, is_required, @evidence.interview)
+  claim explains(result, @evidence.interview, permit, is_required)
 
-  // A rule that was settled the other way had no part in the result.
-  agreeing: List<Reason> = rules.filter_map(((at, rule)) => {
-    SettledRule { applies, answers } = try @settled_rules[at]
-    if is_required != applies { return none }
-    if applies { Reason.applies(rule, answers) } else { Reason.does_not_apply(rule, answers) }
-  })
-
+  rules = rules_for(@evidence.interview.book, permit)
+  agreeing = @settled_reasons(permit, rules, is_required)
   if is_required == false or not agreeing.is_empty() { return agreeing }
+  [@joint_reason(permit, rules, is_required)]
+}
 
+// Returns a reason for each rule that's settled as the permit is. One that was settled the other
+// way had no part in the result.
+fn Explainer.settled_reasons(
+  self,
+  permit: Size,
+  rules: [(Size, CitedRule)],
+  is_required: Bool?,
+) -> List<Reason> {
+  proved require is_status_of(permit, is_required, @evidence.interview)
+  proved require are_rules_for(permit, rules, @evidence.interview.book)
+  claim every reason in result {
+    reason is :applies(_, _) | :does_not_apply(_, _)
+      and is_right_reason(reason, @evidence.interview, permit, is_required)
+  }
+
+  claim cites_each_rule_that_agrees(result, @evidence.interview, permit, is_required)
+
+  spec interview = @evidence.interview
+  var reasons = List<Reason>()
+  for nth, (at, rule) in rules {
+    invariant every reason in reasons {
+      reason is :applies(_, _) | :does_not_apply(_, _)
+        and is_right_reason(reason, interview, permit, is_required)
+    }
+
+    invariant every done in rules[..nth] {
+      if @settled_rules[done.0] is some(it) and is_required == it.applies {
+        any reason in reasons { is_about(reason, done.1.name) }
+      }
+    }
+
+    SettledRule { applies, answers } = @settled_rules[at] else continue
+    if is_required != applies { continue }
+    proof a_settled_rule_bears_out(
+      rule,
+      interview.book.rules[at],
+      answers,
+      applies,
+      interview,
+      permit,
+    )
+    reasons.push(if applies { :applies(rule, answers) } else { :does_not_apply(rule, answers) })
+  }
+
+  reasons
+}
+
+// Where no rule applies by itself, returns the open rules that the permit turns on.
+fn Explainer.joint_reason(
+  self,
+  permit: Size,
+  rules: [(Size, CitedRule)],
+  is_required: Bool?,
+) -> Reason {
+  proved require is_required != false and are_rules_for(permit, rules, @evidence.interview.book)
+  proved require every (at, _) in rules {
+    not is_always(true, @evidence.interview.book.rules[at].condition, @evidence.interview)
+  }
+
+  claim is_right_reason(result, @evidence.interview, permit, is_required)
+
+  interview = @evidence.interview
   open = rules.filter(((at, _)) => @settled_rules[at] is none)
-  conditions = open.map(((at, _)) => @evidence.interview.book.rules[at].condition)
+  conditions = open.map(((at, _)) => interview.book.rules[at].condition)
   needed = needed_alternatives(conditions, @evidence.known)
   cited = needed.map(at => open[at].1)
-  answers = @evidence.cite_answers(any_of(needed.map(at => conditions[at])))
-  [if is_required == true { :one_must_apply(cited, answers) } else { :may_apply(cited, answers) }]
+  condition = any_of(needed.map(at => conditions[at]))
+  answers = @evidence.cite_answers(condition)
+
+  prove every nth, it in open {
+    every case: List<Int> {
+      is_met(it.1, interview.book, case) == holds(conditions[nth], case)
+    }
+  }
+
+  prove every case: List<Int> {
+    any_applies(cited, interview.book, case) == holds(condition, case)
+  }
+
+  prove every ending: List<Int> {
+    if interview.could_end_as(ending) {
+      interview.book.requires(permit, ending) == any it in conditions { holds(it, ending) }
+    }
+  }
+
+  prove every ending: List<Int> {
+    if interview.could_end_as(ending) {
+      interview.book.requires(permit, ending) == holds(condition, ending)
+    }
+  }
+
+  proof rules_rest_on(cited, condition, answers, interview)
+  prove bears_out(cited, answers, interview, permit)
+  prove has_no_spare_rule(cited, interview)
+
+  if is_required == true { :one_must_apply(cited, answers) } else { :may_apply(cited, answers) }
 }
 
 // Returns the rules that could call for the permit, with their positions. Its own come first.
-fn Explainer.rules_for(self, permit: Size) -> List<(Size, CitedRule)> {
-  book = @evidence.interview.book
+fn rules_for(book: Rulebook, permit: Size) -> List<(Size, CitedRule)> {
+  claim are_rules_for(permit, result, book)
+
   links = book.links_to(permit)
   var rules = List<(Size, CitedRule)>()
   for at, rule in book.rules {
+    invariant every it in rules {
+      it.0 < at and is_citation_of(it.1, book.rules[it.0], book, permit)
+    }
+
+    invariant every done in 0..at {
+      if leads_to(book.permits, book.rules[done].permit, permit) {
+        any it in rules { it.0 == done }
+      }
+    }
+
     link = links[rule.permit] else continue
     needed_by: Text? = if link == permit { none } else { book.permits[link].name }
     rules.push(

@@ -203,6 +203,14 @@ pub fn Rulebook.links_to(self, permit: Size) -> List<Size?> {
     (result[from] is not none) == leads_to(@permits, from, permit)
   }
 
+  claim every from, link in result {
+    if link is some(last) {
+      last < @permits.size
+        and leads_to(@permits, from, last)
+        and if from == permit { last == permit } else { @permits[last].prerequisites.has(permit) }
+    }
+  }
+
   var links = List<Size?>()
   for from, it in @permits {
     if from == permit or it.prerequisites.has(permit) {

@@ -31,15 +31,11 @@ spec fn rests_on(condition: Condition, answers: [CitedAnswer], interview: Interv
     }
 }
 
-spec fn is_always(value: Bool, condition: Condition, interview: Interview) -> Bool {
-  every ending: List<Int> {
-    if interview.could_end_as(ending) { holds(condition, ending) == value }
-  }
-}
-
 spec fn is_settled_as(settled: SettledRule?, condition: Condition, interview: Interview) -> Bool {
   if settled is some(it) {
-    is_always(it.applies, condition, interview) and rests_on(condition, it.answers, interview)
+    is_always(it.applies, condition, interview)
+      and not is_always(not it.applies, condition, interview)
+      and rests_on(condition, it.answers, interview)
   } else {
     not is_always(true, condition, interview) and not is_always(false, condition, interview)
   }
@@ -117,4 +113,47 @@ proof fn names_stand_for_positions(
       blank,
     )
   }
+}
+
+// Whether these are all the rules that could call for the permit, each beside its position.
+spec fn are_rules_for(permit: Int, rules: [(Size, CitedRule)], book: Rulebook) -> Bool {
+  are_real = every it in rules {
+    it.0 < book.rules.size and is_citation_of(it.1, book.rules[it.0], book, permit)
+  }
+
+  are_real and every at, rule in book.rules {
+    if leads_to(book.permits, rule.permit, permit) {
+      any it in rules { it.0 == at }
+    }
+  }
+}
+
+proof fn rules_rest_on(
+  rules: [CitedRule],
+  condition: Condition,
+  answers: [CitedAnswer],
+  interview: Interview,
+) {
+  require every case: List<Int> {
+    any_applies(rules, interview.book, case) == holds(condition, case)
+  }
+
+  require rests_on(condition, answers, interview)
+  claim are_just_enough(answers, rules, interview)
+}
+
+proof fn a_settled_rule_bears_out(
+  cited: CitedRule,
+  rule: Rule,
+  answers: [CitedAnswer],
+  applies: Bool,
+  interview: Interview,
+  permit: Size,
+) {
+  require interview.book.rules.has(rule) and is_citation_of(cited, rule, interview.book, permit)
+  require is_status_of(permit, applies, interview) and is_always(applies, rule.condition, interview)
+  require rests_on(rule.condition, answers, interview)
+  claim bears_out([cited], answers, interview, permit)
+
+  rules_rest_on([cited], rule.condition, answers, interview)
 }
