@@ -5,6 +5,7 @@ import ./explanations { explains }
 import ./interview { Interview }
 import ./questions { Question }
 import ./reasons { Explainer, Reason }
+import ./rulebook { Permit, are_named }
 
 pub type Status = required | not_required | undetermined
 
@@ -19,16 +20,27 @@ pub data Finding {
 
 // Returns a finding for each permit, with prerequisites first.
 pub fn assess(interview: Interview) -> List<Finding> {
-  claim result.size == interview.book.permits.size
-  claim every permit, finding in result {
-    finding.permit == interview.book.permits[permit].name
+  claim are_right(result, interview)
+
+  explainer = Explainer.new(interview)
+  List.filled_by(interview.book.permits.size, permit => assess_permit(interview, permit, explainer))
+}
+
+// Whether there's one finding for each permit, in the book's order, and every part of it is right.
+pub spec fn are_right(found: [Finding], interview: Interview) -> Bool {
+  found.size == interview.book.permits.size and every permit, finding in found {
+    describes(finding, interview.book.permits, permit)
       and has_right_status(finding, interview, permit)
       and asks_what_matters(finding, interview, permit)
       and has_right_reasons(finding, interview, permit)
   }
+}
 
-  explainer = Explainer.new(interview)
-  List.filled_by(interview.book.permits.size, permit => assess_permit(interview, permit, explainer))
+pub spec fn describes(finding: Finding, permits: [Permit], permit: Int) -> Bool {
+  0 <= permit < permits.size
+    and finding.permit == permits[permit].name
+    and finding.title == permits[permit].title
+    and are_named(permits[permit].prerequisites, permits, finding.prerequisites)
 }
 
 // A permit is required, or not required, exactly if it's so however the interview ends.
@@ -87,7 +99,7 @@ pub spec fn could_change(interview: Interview, permit: Int, question: Int) -> Bo
 
 fn assess_permit(interview: Interview, permit: Size, explainer: Explainer) -> Finding {
   proved require explainer.is_for(interview)
-  claim result.permit == interview.book.permits[permit].name
+  claim describes(result, interview.book.permits, permit)
   claim has_right_status(result, interview, permit)
   claim asks_what_matters(result, interview, permit)
   claim has_right_reasons(result, interview, permit)

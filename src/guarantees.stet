@@ -1,7 +1,7 @@
 // Harms that must never come to a business owner, stated in terms of the findings alone. Nothing
 // calls these functions: each is proved to return true.
-import ./findings { assess }
 import ./interview { Interview }
+import ./permits { assess }
 import ./rulebook { Permit, leads_to }
 
 // Nobody is told to get a permit but not its prerequisite, or that they can do without the
@@ -11,11 +11,11 @@ pub fn no_prerequisite_is_left_out(interview: Interview, permit: Size, needed: S
   require interview.book.permits[permit].prerequisites.has(needed)
   claim result
 
-  spec permits = interview.book.permits
+  spec listed = interview.book.permits
   prove every from: Size {
-    if leads_to(permits, from, permit) { leads_to(permits, from, needed) }
+    if leads_to(listed, from, permit) { leads_to(listed, from, needed) }
   } by {
-    chain_goes_on(permits, from, permit, needed)
+    chain_goes_on(listed, from, permit, needed)
   }
 
   findings = assess(interview)

@@ -36,7 +36,26 @@ fn read_interview(options: Options) -> Interview {
   permits.read_answers(book, answers_text) catch mistake { fail mistake_in(file, mistake) }
 }
 
+fn print_findings(interview: Interview) {
+  claim if succeeds {
+    io.printed() == permits.report(permits.assess(interview)).bytes
+  }
+
+  report = permits.report(permits.assess(interview))
+  io.with_stdout(print => print(report))
+}
+
 fn main() -> u8 {
+  // Findings are only printed for what was read, and so never after a fault.
+  claim before print_findings(interview) {
+    last read_interview returned it and identical(it, interview)
+  }
+
+  claim never uses permits.report except [print_findings]
+
+  // Once the files are read, an exit code of 0 means that all of the findings were printed.
+  claim if result == 0 { not read_interview called or print_findings returned _ }
+
   options = cli.read<Options>("permits") catch e { return cli.report(e) }
   interview = read_interview(options) catch e {
     return match e {
@@ -45,8 +64,7 @@ fn main() -> u8 {
     }
   }
 
-  report = permits.report(permits.assess(interview))
-  io.with_stdout(print => print(report)) catch e {
+  print_findings(interview) catch e {
     return io.report(3, "permits: the output is incomplete: {e}")
   }
 

@@ -34,11 +34,17 @@ pub fn read_rules(text: Str) -> Rulebook fails Mistake | Circle { rule_file.pars
 
 // Starts an interview with the answers in a text. It can take more afterward.
 pub fn read_answers(take book: Rulebook, text: Str) -> Interview fails Mistake {
+  claim if succeeds { identical(result.book.value, old book) }
+
   answer_file.parse(book, text)
 }
 
 // Returns a finding for each permit, with prerequisites first.
-pub fn assess(interview: Interview) -> List<Finding> { findings.assess(interview) }
+pub fn assess(interview: Interview) -> List<Finding> {
+  claim findings.are_right(result, interview)
+
+  findings.assess(interview)
+}
 
 // Puts findings into words, as the command prints them.
 pub fn report(found: [Finding]) -> Text { reports.report(found) }

@@ -12,3 +12,11 @@ code=0
 test "$code" = 1
 test ! -s out
 echo 'permits: circle: circular prerequisites: a needs b, which needs a' | diff - err
+
+# Findings that couldn't be written aren't taken as printed.
+if test -w /dev/full; then
+  code=0
+  "$PROGRAM" "$examples/cafe.rules" > /dev/full 2> err || code=$?
+  test "$code" = 3
+  grep -q '^permits: the output is incomplete' err
+fi
