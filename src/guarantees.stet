@@ -1,7 +1,15 @@
 // Harms that must never come to a business owner, stated in terms of the findings alone. Nothing
 // calls these functions: each is proved to return true.
-import ./interview { Interview }
+part lemmas/guarantees
+
+import ./conditions { holds }
+import ./explanations {
+  any_applies, explains, has_answer_to, is_met, is_citation_of, is_right_reason, were_given,
+  bears_out, changes_only_others, is_always, is_about,
+}
+import ./interview { Interview, allows }
 import ./permits { assess }
+import ./reasons { CitedAnswer, CitedRule, Reason }
 import ./rulebook { Permit, leads_to }
 
 // Nobody is told to get a permit but not its prerequisite, or that they can do without the
@@ -47,14 +55,52 @@ pub fn no_result_is_taken_back(earlier: Interview, later: Interview, permit: Siz
   status == :undetermined or assess(later)[permit].status == status
 }
 
-proof fn chain_goes_on(permits: [Permit], from: Size, permit: Size, needed: Size) {
-  require needed < permit < permits.size and permits[permit].prerequisites.has(needed)
-  decreases from
-  claim if leads_to(permits, from, permit) { leads_to(permits, from, needed) }
+// No result rests on an answer that it kept quiet about. Any other owner who gave the answers that
+// my "required" or "not required" cites is told the same, whatever else they said.
+pub fn no_result_has_a_hidden_reason(mine: Interview, theirs: Interview, permit: Size) -> Bool {
+  proved require identical(mine.book, theirs.book) and permit < mine.book.permits.size
+  claim result
 
-  prove every next in 0..from {
-    if leads_to(permits, next, permit) { leads_to(permits, next, needed) }
-  } by {
-    chain_goes_on(permits, next, permit, needed)
+  finding = assess(mine)[permit]
+  if finding.status == :undetermined { return true }
+  if not finding.reasons.all(reason => has_given(theirs, answers_in(reason))) { return true }
+
+  // There's always some way for each interview to end.
+  my_ending = mine.ranges().map(range => range.guess)
+  their_ending = theirs.ranges().map(range => range.guess)
+  prove mine.could_end_as(my_ending) and theirs.could_end_as(their_ending)
+
+  spec is_required = finding.status == :required
+  prove explains(finding.reasons, mine, permit, is_required)
+  prove every reason in finding.reasons { were_given(answers_in(reason), theirs) } by {
+    prove bears_out(rules_in(reason), answers_in(reason), mine, permit)
+    prove has_given(theirs, answers_in(reason))
   }
+
+  prove every case: List<Int> {
+    if theirs.could_end_as(case) { mine.book.requires(permit, case) == is_required }
+  } by {
+    reasons_carry_over(finding.reasons, is_required, mine, theirs, permit, my_ending, case)
+  }
+
+  assess(theirs)[permit].status == finding.status
+}
+
+fn answers_in(reason: Reason) -> [CitedAnswer] {
+  match reason {
+    :applies(_, answers) | :does_not_apply(_, answers) => answers
+    :one_must_apply(_, answers) | :may_apply(_, answers) => answers
+  }
+}
+
+fn has_given(interview: Interview, answers: [CitedAnswer]) -> Bool {
+  claim if answers.all_distinct(cited => cited.question) {
+    result == were_given(answers, interview)
+  }
+
+  answers.all(cited => {
+    any at, question in interview.book.questions.list {
+      question.name == cited.question and interview.answers[at] == cited.answer
+    }
+  })
 }
