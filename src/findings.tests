@@ -1,5 +1,5 @@
 import ./answer_file
-import ./model { Asked, World, endings, random_world }
+import ./model { Asked, World, comparison_worlds, random_world }
 import ./questions { Answer }
 import ./reasons { CitedAnswer, CitedRule }
 import ./rule_file
@@ -76,17 +76,20 @@ test "each status is the one that trying every ending gives" (seed: u64) {
     expect order.find(needed) is some(first) and order[first..].has(permit)
   }
 
-  all = endings(world.answers)
   for finding in findings {
-    count = all.count(ending => world.is_required(number_in(finding.permit), ending))
-    expect finding.status
-      == if count == all.size {
-        :required
-      } else if count == 0 {
-        :not_required
-      } else {
-        :undetermined
-      }
+    expect finding.status == world.status(number_in(finding.permit))
+  }
+}
+
+fn World.status(self, permit: Int) -> Status {
+  all = @endings(@answers)
+  count = all.count(ending => @is_required(permit, ending))
+  if count == all.size { :required } else if count == 0 { :not_required } else { :undetermined }
+}
+
+test "each sign is exact at fractional, negative and extreme thresholds" {
+  for world in comparison_worlds(each(Asked.seats, Asked.area)) {
+    expect world.findings()[0].status == world.status(0)
   }
 }
 
@@ -113,7 +116,7 @@ test "a question can matter to a permit, and not to its prerequisite" {
 
 test "the missing answers are those that could change the result" (seed: u64) {
   world = random_world(seed)
-  all = endings(world.answers)
+  all = world.endings(world.answers)
   for finding in world.findings() {
     permit = number_in(finding.permit)
     required = all.filter(ending => world.is_required(permit, ending))
@@ -198,7 +201,7 @@ fn World.are_enough(self, answers: [CitedAnswer], rules: [CitedRule]) -> Bool {
     if answers.any(cited => cited.question == it.name) { @answers[Int(it)] } else { none }
   })
 
-  all = endings(kept)
+  all = @endings(kept)
   restored = all.map(ending => Asked.all.map(it => @answers[Int(it)] else ending[Int(it)]))
   @results(rules, all) == @results(rules, restored)
 }
@@ -223,7 +226,7 @@ fn World.check_citations(self, permit: Int, rules: [CitedRule], answers: [CitedA
 
 test "every reason is true, bears out the status, and has nothing to spare" (seed: u64) {
   world = random_world(seed)
-  all = endings(world.answers)
+  all = world.endings(world.answers)
   for finding in world.findings() {
     permit = number_in(finding.permit)
     truth = all.map(ending => world.is_required(permit, ending))
@@ -251,4 +254,29 @@ test "every reason is true, bears out the status, and has nothing to spare" (see
       expect not finding.reasons.is_empty()
     }
   }
+}
+
+// The tests above would pass on dull worlds too, so this says what they have to be drawn with.
+test "the drawn worlds have every kind of condition, threshold and reason" {
+  worlds = List.filled_by(300, seed => random_world(u64(seed)))
+  rules = worlds.flat_map(world => world.rules_text().lines().map(line => "{line}\n"))
+  for part in [
+    "not always",
+    "not not",
+    "not (",
+    "((",
+    " -1\n",
+    ".000001",
+    " -999999999999.999999",
+  ] {
+    expect rules.any(rule => rule.contains(part))
+  }
+
+  expect rules.any(rule => rule.contains(" and ") and rule.contains(" or ") and not rule.has('('))
+
+  reasons = worlds.flat_map(world => world.findings().flat_map(finding => finding.reasons))
+  expect reasons.any(reason => reason is :applies(_, [_, _, ..]))
+  expect reasons.any(reason => reason is :does_not_apply(_, [_, _, ..]))
+  expect reasons.any(reason => reason is :one_must_apply(_, [_, ..]))
+  expect reasons.any(reason => reason is :may_apply([_, _, ..], [_, ..]))
 }

@@ -2,42 +2,81 @@
 // answer. This calls nothing of the library's, which only gets to see the text.
 import random
 
-// Numbers here are in halves. Thresholds are whole, from 0 to 2, so these values stand for all.
-pub table Asked | kind: Str | lowest: Int | highest: Int | step: Int {
-  a             | "yes/no"  | 0           | 1            | 1
-  b             | "yes/no"  | 0           | 1            | 1
-  c             | "yes/no"  | 0           | 1            | 1
-  seats         | "count"   | 0           | 6            | 2
-  area          | "number"  | -1          | 5            | 1
+// Numbers here are in millionths, and NOTES.md gives their limit.
+const one = 1_000_000
+const largest = 999_999_999_999_999_999
+
+pub table Asked | kind: Str | lowest: Int | highest: Int      | step: Int {
+  a             | "yes/no"  | 0           | 1                 | 1
+  b             | "yes/no"  | 0           | 1                 | 1
+  c             | "yes/no"  | 0           | 1                 | 1
+  seats         | "count"   | 0           | largest - one + 1 | one
+  area          | "number"  | -largest    | largest           | 1
 }
 
-fn Asked.values(self) -> List<Int> {
-  List.filled_by((@highest - @lowest) / @step + 1, n => @lowest + n * @step)
+// The valid answers that are at a threshold, or next to it on either side.
+fn Asked.values_near(self, thresholds: [Int]) -> List<Int> {
+  if @kind == "yes/no" { return [0, 1] }
+  thresholds.flat_map(threshold => [-1, 0, 1].map(steps => {
+    ((threshold.floor_div(@step) + steps) * @step).clamp(@lowest, @highest)
+  }))
+}
+
+// One answer for each way that an answer can compare with the thresholds, so these stand for all.
+fn Asked.values(self, thresholds: [Int]) -> List<Int> {
+  var values = @values_near(thresholds).sorted()
+  if @kind != "yes/no" {
+    values.dedup_by(value => thresholds.map(it => (value - it).sign()))
+  }
+
+  values
 }
 
 pub fn Asked.written(self, value: Int) -> Text {
-  if @kind != "yes/no" { "{F64(value) / 2.0}" } else if value == 1 { "yes" } else { "no" }
+  if @kind == "yes/no" {
+    return if value == 1 { "yes" } else { "no" }
+  }
+
+  sign = if value < 0 { "-" } else { "" }
+  digits = "{value.abs() / one}.{(value.abs() % one).zero_pad(6)}"
+  var end = digits.size
+  while digits[end - 1] == '0' { end -= 1 }
+  "{sign}{digits[..end].trim_suffix(".")}"
 }
 
 pub type Formula =
+  | always
   | fact(Asked)
   | compare(Asked, sign: Text, threshold: Int)
   | opposite(Formula)
   | both(Formula, Formula)
   | either(Formula, Formula)
+  | bracketed(Formula)
 
+// Adds parentheses only where README.md's order of `not`, `and` and `or` calls for them.
 fn Formula.written(self) -> Text {
   match self {
+    :always => "always"
     :fact(asked) => asked.name
     :compare(asked, sign, threshold) => "{asked.name} {sign} {asked.written(threshold)}"
-    :opposite(inner) => "not {inner.written()}"
-    :both(left, right) => "({left.written()} and {right.written()})"
-    :either(left, right) => "({left.written()} or {right.written()})"
+    :opposite(inner) => "not {inner.written_after_not()}"
+    :both(left, right) => "{left.written_beside_and()} and {right.written_beside_and()}"
+    :either(left, right) => "{left.written()} or {right.written()}"
+    :bracketed(inner) => "({inner.written()})"
   }
+}
+
+fn Formula.written_after_not(self) -> Text {
+  if self is :both(_, _) { "({@written()})" } else { @written_beside_and() }
+}
+
+fn Formula.written_beside_and(self) -> Text {
+  if self is :either(_, _) { "({@written()})" } else { @written() }
 }
 
 pub fn Formula.is_true(self, ending: [Int]) -> Bool {
   match self {
+    :always => true
     :fact(asked) => ending[Int(asked)] == 1
     :compare(asked, sign, threshold) => {
       value = ending[Int(asked)]
@@ -47,21 +86,45 @@ pub fn Formula.is_true(self, ending: [Int]) -> Bool {
     :opposite(inner) => not inner.is_true(ending)
     :both(left, right) => left.is_true(ending) and right.is_true(ending)
     :either(left, right) => left.is_true(ending) or right.is_true(ending)
+    :bracketed(inner) => inner.is_true(ending)
   }
 }
 
 const signs: List<Text> = ["<", "<=", ">", ">=", "=", "!="]
 
-fn random_formula(edit rng: random.Rng, depth: Int) -> Formula {
-  match if depth == 0 { 0 } else { rng.below(6) } {
+const landmarks: List<Int> = [0, 0, one, 5 * one / 2, -one, largest - one + 1, largest, -largest]
+const gaps: List<Int> = [0, 1, 2, one / 2, one, 2 * one]
+
+// Three thresholds, usually so close together that few answers, or none, lie between them.
+fn random_thresholds(edit rng: random.Rng) -> List<Int> {
+  if rng.below(4) == 0 { return [0, one, 2 * one] }
+  var thresholds = List<Int>(), near = 0
+  for n in 0..3 {
+    if n == 0 or rng.below(4) == 0 {
+      near = landmarks.get(rng.below(landmarks.size + 2)) else (rng.below(2 * largest) - largest)
+    }
+
+    gap = gaps[rng.below(gaps.size)]
+    thresholds.push(
+      (if rng.below(2) == 0 { near + gap } else { near - gap }).clamp(-largest, largest)
+    )
+  }
+
+  thresholds
+}
+
+fn World.random_formula(self, edit rng: random.Rng, depth: Int) -> Formula {
+  match if depth == 0 { 0 } else { rng.below(8) } {
     0 => {
+      if rng.below(16) == 0 { return :always }
       asked = Asked.all[rng.below(Asked.all.size)]
       if asked.kind == "yes/no" { return :fact(asked) }
-      :compare(asked, signs[rng.below(signs.size)], 2 * rng.below(3))
+      :compare(asked, signs[rng.below(signs.size)], @thresholds[rng.below(@thresholds.size)])
     }
-    1 | 2 => :opposite(random_formula(edit rng, depth - 1))
-    3 | 4 => :both(random_formula(edit rng, depth - 1), random_formula(edit rng, depth - 1))
-    else => :either(random_formula(edit rng, depth - 1), random_formula(edit rng, depth - 1))
+    1 | 2 => :opposite(@random_formula(edit rng, depth - 1))
+    3 | 4 => :both(@random_formula(edit rng, depth - 1), @random_formula(edit rng, depth - 1))
+    5 | 6 => :either(@random_formula(edit rng, depth - 1), @random_formula(edit rng, depth - 1))
+    else => :bracketed(@random_formula(edit rng, depth))
   }
 }
 
@@ -69,6 +132,7 @@ pub const permit_count = 4
 
 // Permits are named p0, p1 and so on, and rules r0, r1 and so on.
 pub data World {
+  thresholds: List<Int> = [],
   needs: List<(Int, Int)> = [],
   rules: List<(Int, Formula)> = [],
   answers: List<Int?> = [],
@@ -84,18 +148,42 @@ pub fn random_world(seed: u64) -> World {
     }
   }
 
+  world.thresholds = random_thresholds(edit rng)
   for _ in 0..rng.below(8) {
     permit = rng.below(permit_count)
     depth = rng.below(4)
-    world.rules.push((permit, random_formula(edit rng, depth)))
+    world.rules.push((permit, world.random_formula(edit rng, depth)))
   }
 
   for asked in Asked.all {
-    values = asked.values()
+    values = asked.values_near(world.thresholds)
     world.answers.push(if rng.below(2) == 0 { none } else { values[rng.below(values.size)] })
   }
 
   world
+}
+
+// Worlds whose one rule is a comparison. There's one for each sign, each threshold that's at or
+// just off a landmark, and each answer around that, or none.
+pub fn comparison_worlds(asked: Asked) -> List<World> {
+  var worlds = List<World>()
+  for threshold in Asked.area.values_near(landmarks) {
+    for sign in signs {
+      var world = World {
+        thresholds: [threshold],
+        rules: [(0, :compare(asked, sign, threshold))],
+        answers: List<Int?>.filled(Asked.all.size, none),
+      }
+
+      worlds.push(world)
+      for answer in asked.values_near([threshold]) {
+        world.answers[Int(asked)] = answer
+        worlds.push(world)
+      }
+    }
+  }
+
+  worlds
 }
 
 pub fn World.rules_text(self) -> Text {
@@ -125,10 +213,15 @@ pub fn World.answers_text(self) -> Text {
 }
 
 // Every way to fill in the missing answers.
-pub fn endings(answers: [Int?]) -> List<List<Int>> {
+pub fn World.endings(self, answers: [Int?]) -> List<List<Int>> {
   var all: List<List<Int>> = [[]]
   for asked in Asked.all {
-    values: List<Int> = if answers[Int(asked)] is some(value) { [value] } else { asked.values() }
+    values: List<Int> = if answers[Int(asked)] is some(value) {
+      [value]
+    } else {
+      asked.values(@thresholds)
+    }
+
     all = all.flat_map(start => values.map(value => start + [value]))
   }
 
