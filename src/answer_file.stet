@@ -5,10 +5,11 @@ import ./questions { Answer, number_limits }
 import ./rulebook { Rulebook }
 import ./syntax { read_name, read_word }
 
-const blanks = ascii_set(" \t\r")
+const blanks = ascii_set(" \t")
 
 pub fn parse(take book: Rulebook, text: Str) -> Interview {
-  var input = syntax.scanner(text), interview = Interview.new(book), listed = Set<Text>()
+  lines = syntax.with_line_feeds(text)
+  var input = syntax.scanner(lines), interview = Interview.new(book), listed = Set<Text>()
   while input.skip_to_token() is not none {
     name = read_name(edit input, "a question")
     if listed.has(name.text) {

@@ -31,3 +31,9 @@ test "a mistake in the answers is reported where it is" {
   expect mistake_in("food = maybe").starts_with("1:8: expected yes, no, ? or a number")
   expect answers_in(each("food", "= yes", "area = 0.0000001")) fails scan.ParseError { .. }
 }
+
+test "a comment or a blank ends with its line, however lines are broken" {
+  line_break = each("\r", "\r\n", "\u{85}", "\u{2028}", "\u{2029}")
+  text = "food = no # for now\nseats =\narea = 1".replace("\n", line_break)
+  expect answers_in(text) == [:no, none, :number(1)]
+}

@@ -18,7 +18,8 @@ type Declarations {
   claim every name, rule in @rules { rule.name == name }
 
 pub fn parse(text: Str) -> Rulebook {
-  var input = syntax.scanner(text), declared = Declarations {}
+  lines = syntax.with_line_feeds(text)
+  var input = syntax.scanner(lines), declared = Declarations {}
   while input.skip_to_token() is not none {
     word = read_word(edit input)
     match word.text[..] {

@@ -69,3 +69,10 @@ test "a damaged file is read or refused, without a panic" (position: u16, new_by
   if new_byte is some(byte) { bytes[at] = byte } else { bytes.truncate(at) }
   _ = parse(bytes.utf8_lossy()) catch _ { return }
 }
+
+test "a comment ends with its line, however lines are broken" {
+  line_break = each("\r", "\r\n", "\u{85}", "\u{2028}", "\u{2029}")
+  expect parse(cafe.replace("\n", line_break)).rules == parse(cafe).rules
+  expect mistake_in("permit p # note{line_break}  needs q")
+    == "2:9: no permit named 'q' is declared"
+}

@@ -9,6 +9,17 @@ const keywords: List<Text> = ["question", "permit", "needs", "rule", "and", "or"
 // Only the stack limits how deeply parentheses and `not` can nest.
 const max_nesting = 200
 
+// The scanner only ends a comment at a line feed. After any other line break, it would skip the
+// lines that follow as if they were part of the comment.
+pub fn with_line_feeds(text: Str) -> Text {
+  var plain: Text = text
+  for line_break in ["\r\n", "\r", "\u{85}", "\u{2028}", "\u{2029}"] {
+    plain = plain.replace(line_break, "\n")
+  }
+
+  plain
+}
+
 pub fn scanner(text: Str) -> Scanner {
   scan.new(text.trim_prefix("\u{FEFF}"), scan.Comments { line: "#" })
 }
