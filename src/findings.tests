@@ -1,5 +1,5 @@
 import ./answer_file
-import ./model { Asked, World, comparison_worlds, random_world }
+import ./model { Asked, World, comparison_worlds, number_in, random_world }
 import ./questions { Answer }
 import ./reasons { CitedAnswer, CitedRule }
 import ./rule_file
@@ -25,9 +25,6 @@ fn finding_for(condition: Str, answers: Str = "") -> Finding {
 fn World.findings(self) -> List<Finding> {
   assess(answer_file.parse(rule_file.parse(@rules_text()), @answers_text()))
 }
-
-// The number in one of the model's names, such as p2.
-fn number_in(name: Str) -> Int { name[1..].to_int() else panic("the model numbers its names") }
 
 test "an unanswered question isn't a no, even under negation" {
   expect finding_for(each("a", "not a", "not not a", "seats > 0", "not seats > 0")).status

@@ -128,18 +128,17 @@ fn World.random_formula(self, edit rng: random.Rng, depth: Int) -> Formula {
   }
 }
 
-pub const permit_count = 4
-
 // Permits are named p0, p1 and so on, and rules r0, r1 and so on.
 pub data World {
+  permit_count: Size = 4,
   thresholds: List<Int> = [],
   needs: List<(Int, Int)> = [],
   rules: List<(Int, Formula)> = [],
   answers: List<Int?> = [],
 }
 
-pub fn random_world(seed: u64) -> World {
-  var rng = random.new(seed), world = World {}
+pub fn random_world(seed: u64, permit_count: Size = 4) -> World {
+  var rng = random.new(seed), world = World { permit_count }
   var order = List.filled_by(permit_count, n => Int(n))
   rng.shuffle(edit order)
   for later in 0..permit_count {
@@ -160,6 +159,18 @@ pub fn random_world(seed: u64) -> World {
     world.answers.push(if rng.below(2) == 0 { none } else { values[rng.below(values.size)] })
   }
 
+  world
+}
+
+// A larger world, with a few more prerequisites that may repeat one or close a circle.
+pub fn tangled_world(seed: u64) -> World {
+  var rng = random.new(~seed)
+  var world = random_world(seed, 1 + rng.below(10))
+  for _ in 0..rng.below(4) {
+    world.needs.push((rng.below(world.permit_count), rng.below(world.permit_count)))
+  }
+
+  rng.shuffle(edit world.needs)
   world
 }
 
@@ -189,7 +200,7 @@ pub fn comparison_worlds(asked: Asked) -> List<World> {
 pub fn World.rules_text(self) -> Text {
   var text = ""
   for asked in Asked.all { text.add("question {asked.name}: {asked.kind}\n") }
-  for permit in 0..permit_count {
+  for permit in 0..@permit_count {
     text.add("permit p{permit}\n")
     for (from, to) in @needs {
       if from == permit { text.add("  needs p{to}\n") }
@@ -236,3 +247,39 @@ pub fn World.is_required(self, permit: Int, ending: [Int]) -> Bool {
   @rules.any(((owner, formula)) => owner == permit and formula.is_true(ending))
     or @needs.any(((other, needed)) => needed == permit and @is_required(other, ending))
 }
+
+// Takes away permits that need none of the others. It takes a circle for any to be left.
+pub fn World.has_circle(self) -> Bool {
+  var left = List.filled_by(@permit_count, n => Int(n))
+  for _ in 0..@permit_count {
+    left = left.filter(permit => left.any(other => @needs.has((permit, other))))
+  }
+
+  not left.is_empty()
+}
+
+// Each is listed once, in the order that the file first names it.
+pub fn World.prerequisites(self, permit: Int) -> List<Int> {
+  var listed = List<Int>()
+  for (from, to) in @needs {
+    if from == permit { listed.push_unique(to) }
+  }
+
+  listed
+}
+
+// The file's order, except that prerequisites move ahead of what needs them.
+pub fn World.order(self) -> List<Int> {
+  var order = List<Int>()
+  for permit in 0..@permit_count { @place(permit, edit order) }
+  order
+}
+
+fn World.place(self, permit: Int, edit order: List<Int>) {
+  if order.has(permit) { return }
+  for needed in @prerequisites(permit) { @place(needed, edit order) }
+  order.push(permit)
+}
+
+// The number in one of the model's names, such as p2.
+pub fn number_in(name: Str) -> Int { name[1..].to_int() else panic("the model numbers its names") }

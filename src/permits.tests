@@ -1,3 +1,5 @@
+import ./model { number_in, tangled_world }
+
 test "an interview closes its questions one answer at a time" {
   book = read_rules("""
     question serves_food: yes/no
@@ -25,4 +27,32 @@ test "a circle is described link by link" {
   }
 
   expect false
+}
+
+test "a file is refused for a circle just if it has one, and is otherwise put in order" (
+  seed: u64,
+) {
+  world = tangled_world(seed)
+  book = read_rules(world.rules_text()) catch Circle(circle) {
+    ring = circle.permits.map(name => number_in(name))
+    expect world.has_circle() and Set.of(ring).size == ring.size
+    for at, permit in ring { expect world.needs.has((permit, ring[(at + 1) % ring.size])) }
+    return
+  }
+
+  expect not world.has_circle()
+  found = assess(read_answers(book, world.answers_text()))
+  expect found.map(finding => number_in(finding.permit)) == world.order()
+  all = world.endings(world.answers)
+  for finding in found {
+    permit = number_in(finding.permit)
+    expect finding.prerequisites.map(name => number_in(name)) == world.prerequisites(permit)
+    expect (finding.status == :required) == all.all(ending => world.is_required(permit, ending))
+    expect (finding.status != :not_required) == all.any(ending => world.is_required(permit, ending))
+  }
+}
+
+test "the tangled worlds come both with circles and without" {
+  count = List.filled_by(100, seed => tangled_world(u64(seed))).count(world => world.has_circle())
+  expect 25 <= count <= 75
 }

@@ -21,6 +21,14 @@ echo 'exempt = no' > answers
 "$PROGRAM" chain answers > out
 expect_count 5000 ': required$'
 
+# One more link closes that chain into a circle, all of which is named, whatever the answers are.
+echo '  needs p0' >> chain
+code=0
+"$PROGRAM" chain answers > findings 2> out || code=$?
+test "$code" = 1
+test ! -s findings
+expect_count 1 'circular prerequisites: p0 needs p1, which needs p2, .*, which needs p4999, which needs p0$'
+
 # 1,000 permits share a prerequisite, which turns on all 2,000 of their questions.
 awk 'BEGIN {
   print "permit shared"
