@@ -253,6 +253,35 @@ test "every reason is true, bears out the status, and has nothing to spare" (see
   }
 }
 
+test "a permit's own rules are cited first, and none is cited twice" (seed: u64) {
+  for finding in random_world(seed).findings() {
+    rules: List<CitedRule> = finding.reasons.flat_map(reason => match reason {
+      :applies(rule, _) | :does_not_apply(rule, _) => List.filled(1, rule)
+      :one_must_apply(several, _) | :may_apply(several, _) => several
+    })
+
+    expect rules.map(rule => rule.permit != finding.permit).is_sorted()
+    expect Set.of(rules.map(rule => rule.name)).size == rules.size
+  }
+}
+
+test "a rule that applies cites the answers that it mentions first, where others would do" (
+  seed: u64,
+) {
+  world = random_world(seed)
+  for reason in world.findings().flat_map(finding => finding.reasons) {
+    :applies(rule, answers) = reason else continue
+    mentioned = world.rules[number_in(rule.name)].1.mentions()
+    var kept = mentioned.map(question => said(question.name, :yes))  // Only the names count.
+    for question in reverse mentioned {
+      fewer = kept.filter(other => other.question != question.name)
+      if world.are_enough(fewer, [rule]) { kept = fewer }
+    }
+
+    expect answers.map(cited => cited.question) == kept.map(cited => cited.question)
+  }
+}
+
 // The tests above would pass on dull worlds too, so this says what they have to be drawn with.
 test "the drawn worlds have every kind of condition, threshold and reason" {
   worlds = List.filled_by(300, seed => random_world(u64(seed)))

@@ -90,6 +90,16 @@ pub fn Formula.is_true(self, ending: [Int]) -> Bool {
   }
 }
 
+// The questions that it asks, in the order that it first mentions them.
+pub fn Formula.mentions(self) -> List<Asked> {
+  match self {
+    :always => []
+    :fact(asked) | :compare(asked, _, _) => [asked]
+    :opposite(inner) | :bracketed(inner) => inner.mentions()
+    :both(left, right) | :either(left, right) => Set.of(left.mentions() + right.mentions()).keys()
+  }
+}
+
 const signs: List<Text> = ["<", "<=", ">", ">=", "=", "!="]
 
 const landmarks: List<Int> = [0, 0, one, 5 * one / 2, -one, largest - one + 1, largest, -largest]

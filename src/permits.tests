@@ -1,4 +1,4 @@
-import ./model { number_in, tangled_world }
+import ./model { number_in, random_world, tangled_world }
 
 test "an interview closes its questions one answer at a time" {
   book = read_rules("""
@@ -55,4 +55,23 @@ test "a file is refused for a circle just if it has one, and is otherwise put in
 test "the tangled worlds come both with circles and without" {
   count = List.filled_by(100, seed => tangled_world(u64(seed))).count(world => world.has_circle())
   expect 25 <= count <= 75
+}
+
+// Puts a word of its own into the text, at one of the spaces or line breaks.
+fn with_stray(word: Str, text: Str, position: u16) -> Text {
+  gaps = List.filled_by(text.size, at => at).filter(at => text[at] is ' ' | '\n')
+  at = gaps.get(Int(position) % (gaps.size + 1)) else text.size
+  "{text[..at]} {word} {text[at..]}"
+}
+
+test "a stray word anywhere in either file is reported, and never skipped" (
+  seed: u64,
+  position: u16,
+) {
+  world = random_world(seed)
+  stray = each("typo", "7", ")", "!", "or", "\u{0}")
+  expect read_rules(with_stray(stray, world.rules_text(), position)) fails Mistake { .. }
+
+  book = read_rules(world.rules_text())
+  expect read_answers(book, with_stray(stray, world.answers_text(), position)) fails Mistake { .. }
 }

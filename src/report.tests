@@ -1,5 +1,6 @@
 import ./answer_file
 import ./findings { assess }
+import ./model { random_world }
 import ./rule_file
 
 fn report_on(rules: Str, answers: Str = "") -> Text {
@@ -64,4 +65,38 @@ test "a rule for another permit says how it leads here" {
 
 test "a title can't send codes to the terminal" {
   expect report_on("permit p \"\u{1B}[2J\"").starts_with("p (\u{FFFD}[2J): not required")
+}
+
+// The word after each place where the marker appears.
+fn words_after(marker: Str, text: Str) -> List<Text> {
+  text.split_text(marker).list()[1..].map(rest => "{rest.words().first() else ""}")
+}
+
+test "a paragraph names all that its finding holds, and nothing more" (seed: u64) {
+  world = random_world(seed)
+  found = assess(answer_file.parse(rule_file.parse(world.rules_text()), world.answers_text()))
+  paragraphs = report(found).split_text("\n\n").map(it => "{it.trim_end()}\n")
+  expect paragraphs.size == found.size
+  for at, finding in found {
+    text = paragraphs[at]
+    expect text.starts_with("{finding.permit}: {finding.status.name.replace("_", " ")}\n")
+    expect words_after("missing answer: ", text) == finding.missing.map(question => question.name)
+
+    var rules = List<CitedRule>(), answers = List<Text>()
+    for reason in finding.reasons {
+      (several, said): (List<CitedRule>, List<CitedAnswer>) = match reason {
+        :applies(rule, its) | :does_not_apply(rule, its) => ([rule], its)
+        :one_must_apply(group, its) | :may_apply(group, its) => (group, its)
+      }
+
+      rules.append(several)
+      if not said.is_empty() {
+        answers.push(said.map(it => "{it.question} = {it.answer}").join(", "))
+      }
+    }
+
+    expect words_after("  rule ", text) == rules.map(rule => rule.name)
+    shown = text.lines().filter_map(line => line.cut_text(", given ").1)
+    expect shown.map(rest => "{rest.trim_suffix(":")}") == answers
+  }
 }
