@@ -2,12 +2,8 @@
 // calls these functions: each is proved to return true.
 part lemmas/guarantees
 
-import ./conditions { holds }
-import ./explanations {
-  any_applies, explains, has_answer_to, is_met, is_citation_of, is_right_reason, were_given,
-  bears_out, changes_only_others, is_always, is_about,
-}
-import ./interview { Interview, allows }
+import ./explanations { any_applies, bears_out, changes_only_others, explains, is_met, were_given }
+import ./interview { Interview }
 import ./permits { assess }
 import ./reasons { CitedAnswer, CitedRule, Reason }
 import ./rulebook { Permit, leads_to }
@@ -71,12 +67,6 @@ pub fn no_result_has_a_hidden_reason(mine: Interview, theirs: Interview, permit:
   prove mine.could_end_as(my_ending) and theirs.could_end_as(their_ending)
 
   spec is_required = finding.status == :required
-  prove explains(finding.reasons, mine, permit, is_required)
-  prove every reason in finding.reasons { were_given(answers_in(reason), theirs) } by {
-    prove bears_out(rules_in(reason), answers_in(reason), mine, permit)
-    prove has_given(theirs, answers_in(reason))
-  }
-
   prove every case: List<Int> {
     if theirs.could_end_as(case) { mine.book.requires(permit, case) == is_required }
   } by {

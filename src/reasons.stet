@@ -134,11 +134,6 @@ fn Explainer.settled_reasons(
   spec interview = @evidence.interview
   var reasons = List<Reason>()
   for nth, (at, rule) in rules {
-    invariant every reason in reasons {
-      reason is :applies(_, _) | :does_not_apply(_, _)
-        and is_right_reason(reason, interview, permit, is_required)
-    }
-
     invariant every done in rules[..nth] {
       if @settled_rules[done.0] is some(it) and is_required == it.applies {
         any reason in reasons { is_about(reason, done.1.name) }

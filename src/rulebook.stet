@@ -53,7 +53,6 @@ pub fn Rulebook.new(take questions: Questions, permits: [Permit], rules: [Rule])
   order = prerequisites_first(permits)
   var moved_to = List<Size>.filled(permits.size, 0)
   for to, from in order {
-    invariant moved_to.size == permits.size
     invariant every at in 0..to { moved_to[order[at]] == at }
 
     moved_to[from] = to
@@ -70,10 +69,6 @@ pub fn Rulebook.new(take questions: Questions, permits: [Permit], rules: [Rule])
       prerequisites: permits[from].prerequisites.map(needed => moved_to[needed]),
     }),
     rules: rules.map(rule => Rule { ..rule, permit: moved_to[rule.permit] }),
-  }
-
-  prove every from in 0..permits.size {
-    is_same_permit(book.permits[moved_to[from]], book.permits, permits[from], permits)
   }
 
   prove every ring: List<Size> { not is_circle(ring, permits) } by {
@@ -119,9 +114,7 @@ fn prerequisites_first(permits: [Permit]) -> List<u32> {
     // The graph library claims nothing of the cycle that it finds, so that's checked here.
     ring = cycle.nodes.map(at => Size(at))
     if not is_circle(ring, permits) { panic("a cycle of the graph is a circle of prerequisites") }
-    circle = Circle { permits: ring.map(at => permits[at].name) }
-    prove are_named(ring, permits, circle.permits)
-    fail circle
+    fail Circle { permits: ring.map(at => permits[at].name) }
   }
 
   proof pigeonhole(range_list(0, permits.size), at => at, order.map(at => Int(at)))

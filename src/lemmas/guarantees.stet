@@ -32,21 +32,7 @@ proof fn holds_for_both(
   } by {
     spec ending = range_list(0, case.size)
       .map(at => if mine.answers[at] is none { case[at] } else { my_ending[at] })
-    prove every at in 0..case.size {
-      allows(mine.book.questions.list[at].kind, mine.answers[at], ending[at])
-    }
 
-    prove every at, question in mine.book.questions.list {
-      if has_answer_to(question.name, answers) { case[at] == ending[at] }
-    } by {
-      prove every cited in answers {
-        if cited.question == question.name {
-          mine.answers[at] == cited.answer and theirs.answers[at] == cited.answer
-        }
-      }
-    }
-
-    prove mine.could_end_as(ending)
     prove changes_only_others(answers, mine, ending, case)
   }
 }
@@ -75,7 +61,6 @@ proof fn reasons_carry_over(
     bears_out(rules_in(reason), answers_in(reason), mine, permit)
       and any_applies(rules_in(reason), mine.book, case) == is_required
   } by {
-    prove is_right_reason(reason, mine, permit, is_required)
     holds_for_both(
       rules_in(reason),
       answers_in(reason),
@@ -90,15 +75,6 @@ proof fn reasons_carry_over(
   if is_required {
     prove every cited in rules_in(reasons[0]) {
       if is_met(cited, mine.book, case) { mine.book.requires(permit, case) }
-    } by {
-      prove any rule in mine.book.rules { is_citation_of(cited, rule, mine.book, permit) }
-    }
-  } else {
-    prove every rule in mine.book.rules {
-      if leads_to(mine.book.permits, rule.permit, permit) { not holds(rule.condition, case) }
-    } by {
-      prove is_always(false, rule.condition, mine)
-      prove any reason in reasons { is_about(reason, rule.name) }
     }
   }
 }

@@ -64,8 +64,6 @@ proof fn enough_either_way(
         keeps_answers(changed, positions, known, blank) and with_known(changed, known) == ending
       }
     }
-  } by {
-    prove fits(ending, known)
   }
 
   prove every case: List<Int> {

@@ -8,9 +8,4 @@ proof fn an_order_rules_out_circles(permits: [Permit], places: [Size], ring: [Si
   }
 
   claim not is_circle(ring, permits)
-
-  if is_circle(ring, permits) {
-    prove every step in 0..ring.size { places[ring[step]] <= places[ring[0]] }
-    prove places[ring[0]] < places[ring[ring.size - 1]]
-  }
 }

@@ -26,10 +26,6 @@ proof fn depends_on_mentions(condition: Condition, case: [Int], other: [Int]) {
 
 proof fn known_is_as_known(condition: Condition, known: [Range]) {
   claim is_as_known(condition, known, known)
-
-  prove every case: List<Int> {
-    if fits(case, known) { with_known(case, known) == case }
-  }
 }
 
 proof fn narrower_is_as_known(
@@ -64,8 +60,6 @@ proof fn settled_is_as_known(
 
   prove every case: List<Int> {
     if fits(case, ranges) { holds(condition, with_known(case, known)) == settled }
-  } by {
-    prove fits(with_known(case, known), known)
   }
 }
 
@@ -84,16 +78,6 @@ proof fn changes_if_it_bears(
   require is_as_known(condition, narrower, known)
   claim bears_on(question, condition, wider) == not is_as_known(condition, wider, known)
 
-  prove every before: List<Int> {
-    every after: List<Int> {
-      if tips(question, condition, wider, before, after) {
-        not is_as_known(condition, wider, known)
-      }
-    }
-  } by {
-    prove with_known(before, known) == with_known(after, known)
-  }
-
   prove every case: List<Int> {
     if fits(case, wider) and holds(condition, case) != holds(condition, with_known(case, known)) {
       bears_on(question, condition, wider)
@@ -101,8 +85,6 @@ proof fn changes_if_it_bears(
   } by {
     spec answered = case.with_item_at(question, known[question].low)
     prove fits(answered, narrower) and with_known(answered, known) == with_known(case, known)
-    prove tips(question, condition, wider, case, answered)
-      or tips(question, condition, wider, answered, case)
   }
 }
 
@@ -129,7 +111,6 @@ proof fn unmentioned_answers_can_go(
   } by {
     spec inside = range_list(0, ranges.size)
       .map(at => if condition.mentions(at) { case[at] } else { ranges[at].guess })
-    prove fits(inside, ranges)
     depends_on_mentions(condition, case, inside)
     depends_on_mentions(condition, with_known(case, known), with_known(inside, known))
   }
@@ -145,8 +126,4 @@ proof fn enough_is_as_known(
   require narrows(known, blank) and lies_between(ranges, known, blank)
   require every at in questions { at < ranges.size and ranges[at] == known[at] }
   claim if are_enough(questions, condition, known, blank) { is_as_known(condition, ranges, known) }
-
-  prove every case: List<Int> {
-    if fits(case, ranges) { keeps_answers(case, questions, known, blank) }
-  }
 }
