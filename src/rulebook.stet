@@ -113,7 +113,7 @@ fn prerequisites_first(permits: [Permit]) -> List<u32> {
   order = needs.reverse_toposort() catch cycle {
     // The graph library claims nothing of the cycle that it finds, so that's checked here.
     ring = cycle.nodes.map(at => Size(at))
-    if not is_circle(ring, permits) { panic("a cycle of the graph is a circle of prerequisites") }
+    if not goes_round(ring, permits) { panic("a cycle of the graph is a circle of prerequisites") }
     fail Circle { permits: ring.map(at => permits[at].name) }
   }
 
@@ -121,8 +121,19 @@ fn prerequisites_first(permits: [Permit]) -> List<u32> {
   order
 }
 
+fn goes_round(ring: [Size], permits: [Permit]) -> Bool {
+  claim result == is_circle(ring, permits)
+
+  for step, at in ring {
+    next = ring.get(step + 1) else ring[0]
+    if at >= permits.size or not permits[at].prerequisites.has(next) { return false }
+  }
+
+  not ring.is_empty()
+}
+
 // Whether each of the permits at these positions needs the next, and the last needs the first.
-pub fn is_circle(ring: [Size], permits: [Permit]) -> Bool {
+pub spec fn is_circle(ring: [Size], permits: [Permit]) -> Bool {
   not ring.is_empty() and every step, at in ring {
     next = if step + 1 < ring.size { ring[step + 1] } else { ring[0] }
     at < permits.size and permits[at].prerequisites.has(next)

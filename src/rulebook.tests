@@ -49,7 +49,9 @@ test "every set of prerequisites among three permits is ordered, or has a circle
 test "a ring is a circle only if every link is there, including the one back to the start" {
   needs: List<List<Size>> = [[1], [2], [1]]
   permits = needs.map(prerequisites => Permit { name: "p", prerequisites })
-  expect is_circle([1, 2], permits) and is_circle([2, 1], permits)
-  expect not is_circle([0, 1, 2], permits) and not is_circle([0, 2, 1], permits)
-  expect not is_circle([], permits) and not is_circle([1], permits) and not is_circle([3], permits)
+  expect goes_round([1, 2], permits) and goes_round([2, 1], permits)
+  expect not goes_round([0, 1, 2], permits) and not goes_round([0, 2, 1], permits)
+  expect not goes_round([], permits)
+    and not goes_round([1], permits)
+    and not goes_round([3], permits)
 }
