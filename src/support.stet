@@ -36,25 +36,9 @@ pub fn needed_answers(condition: Condition, known: [Range], blank: [Range]) -> L
 
   var ranges = copy known, needed = List<Size>()
   for at, question in reverse mentioned {
-    invariant ranges.size == known.size
-    invariant every it in mentioned[at..] {
-      it < ranges.size and ranges[it] == if needed.has(it) { known[it] } else { blank[it] }
-    }
-
-    invariant every it in needed { mentioned[at..].has(it) }
-    invariant every it in 0..known.size { mentioned[at..].has(it) or ranges[it] == known[it] }
-    invariant if value is some(settled) {
-      every case: List<Int> {
-        if fits(case, ranges) { holds(condition, case) == settled }
-      }
-    }
-
-    invariant lies_between(ranges, known, blank) and is_as_known(condition, ranges, known)
-    invariant needed.all_distinct(it => it)
-    invariant every it in needed {
-      known[it] != blank[it]
-        and not is_as_known(condition, ranges.with_item_at(it, blank[it]), known)
-    }
+    invariant has_tried(mentioned[at..], needed, ranges, known, blank)
+    invariant is_as_known(condition, ranges, known)
+    invariant each_is_needed(needed, condition, ranges, known, blank)
 
     if known[question] == blank[question] { continue }
     spec narrower = ranges
@@ -65,28 +49,7 @@ pub fn needed_answers(condition: Condition, known: [Range], blank: [Range]) -> L
       settled_value(condition, ranges) != value
     }
 
-    prove is_needed == not is_as_known(condition, ranges, known) by {
-      if value is some(settled) {
-        settled_is_as_known(condition, settled, ranges, known, blank)
-      } else {
-        prove bears_on(question, condition, ranges)
-            == not is_as_known(condition, ranges, known) by {
-          changes_if_it_bears(question, condition, narrower, ranges, known)
-        }
-      }
-    }
-
-    prove every it in needed {
-      not is_as_known(condition, ranges.with_item_at(it, blank[it]), known)
-    } by {
-      narrower_is_as_known(
-        condition,
-        narrower.with_item_at(it, blank[it]),
-        ranges.with_item_at(it, blank[it]),
-        known,
-      )
-    }
-
+    proof taking_back(question, needed, condition, narrower, ranges, known, blank)
     if is_needed {
       ranges[question] = known[question]
       needed.push(question)
@@ -94,31 +57,7 @@ pub fn needed_answers(condition: Condition, known: [Range], blank: [Range]) -> L
     }
   }
 
-  spec cited = needed.reversed()
-  proof unmentioned_answers_can_go(cited, condition, ranges, known, blank)
-  prove every question in cited {
-    not are_enough(cited.filter(other => other != question), condition, known, blank)
-  } by {
-    enough_is_as_known(
-      cited.filter(other => other != question),
-      condition,
-      ranges.with_item_at(question, blank[question]),
-      known,
-      blank,
-    )
-  }
-
-  prove every case: List<Int> {
-    if value is some(settled) and keeps_answers(case, needed, known, blank) {
-      holds(condition, case) == settled
-    }
-  } by {
-    spec inside = range_list(0, ranges.size)
-      .map(at => if condition.mentions(at) { case[at] } else { ranges[at].guess })
-    prove fits(inside, ranges)
-    depends_on_mentions(condition, case, inside)
-  }
-
+  proof what_is_left(needed.reversed(), condition, ranges, known, blank)
   needed.reversed()
 }
 
