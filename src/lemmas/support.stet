@@ -89,17 +89,6 @@ proof fn taking_back(
   if is_settled(false, condition, known) {
     settled_is_as_known(condition, false, wider, known, blank)
   }
-
-  prove every it in needed {
-    not is_as_known(condition, wider.with_item_at(it, blank[it]), known)
-  } by {
-    narrower_is_as_known(
-      condition,
-      narrower.with_item_at(it, blank[it]),
-      wider.with_item_at(it, blank[it]),
-      known,
-    )
-  }
 }
 
 // Once every question has been tried, the answers that are left are enough, with none to spare.
@@ -154,20 +143,6 @@ proof fn depends_on_mentions(condition: Condition, case: [Int], other: [Int]) {
 
 proof fn known_is_as_known(condition: Condition, known: [Range]) {
   claim is_as_known(condition, known, known)
-}
-
-proof fn narrower_is_as_known(
-  condition: Condition,
-  narrower: [Range],
-  wider: [Range],
-  known: [Range],
-) {
-  require narrower.size == wider.size
-  require every at, range in narrower {
-    wider[at].low <= range.low and range.high <= wider[at].high
-  }
-
-  claim if is_as_known(condition, wider, known) { is_as_known(condition, narrower, known) }
 }
 
 proof fn settled_is_as_known(
