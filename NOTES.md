@@ -8,6 +8,9 @@
 - **When do the known answers "settle" a permit?** We take it at its word: when every way of
   answering the rest gives the same result. So `late or not late` is settled with no answer at all.
   Questions are taken to be independent, since the rules can't say that one answer implies another.
+- **What "supports" an undetermined result?** We cite the rules that it still turns on, and not the
+  rules that were ruled out or the answers that did so. So another owner who gave the cited answers
+  may still find the permit required, by a rule that this owner has ruled out.
 
 ## Rules that must always hold
 
@@ -32,8 +35,10 @@
   the answers that narrowed them. Rules that were ruled out aren't cited.
 - A permit's own rules are cited first. Missing questions are in the order that they were declared.
 - Permits keep the file's order, except that prerequisites move ahead of what needs them.
+- A prerequisite that a permit names twice counts once.
 - Numbers are exact, with at most 12 digits before the point and 6 after it, and "however the rest
-  is answered" ranges over those. A longer number is refused. `1e3` is read as 1000.
+  is answered" ranges over those. A longer number is refused, unless the extra digits are just
+  leading or trailing zeros. `1e3` is read as 1000.
 - Parentheses and `not` can nest 200 deep.
 - Names are case-sensitive, and so are `yes` and `no`. Rule names are unique across the whole file.
   A name can't be `question`, `permit`, `needs`, `rule`, `and`, `or`, `not` or `always`.

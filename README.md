@@ -79,25 +79,51 @@ questions as data, so you can word them your own way.
 
 ## How sure is it?
 
-**Proved,** for any rules and answers once they've been read, whenever `assess` returns:
+**Proved of `permits.assess`,** for any rules and answers once they've been read, whenever it returns:
 
+- Each permit has one finding, with its own name, title and prerequisites, and those come before it.
 - A permit is called required, or not required, exactly when that holds however the missing questions
   are answered. So a missing answer is never a no, and a settled permit is never left undetermined.
 - The questions named as missing are exactly those that could change the permit.
 - A required permit's prerequisites are required, and an undetermined one's are never "not required".
 - Answering more questions never takes back a "required" or a "not required".
+- Each reason cites real rules, for the permit or for one that needs it, and answers that were given.
+  However the missing questions are answered, the permit is required just if one of those rules applies.
+- A reason's answers are enough, in that the owner's other answers make no difference to whether one
+  of its rules applies. None of its answers could be left out, and nor could any rule of a group.
+- A required permit cites every rule that's sure to apply, or else one group. One that isn't required
+  cites every rule that could have called for it. An undetermined one cites one group.
+- Any other owner who gave the answers that a "required" or a "not required" cites is told the same.
+  That doesn't go for "undetermined", which doesn't cite the rules that were ruled out.
 
-**Checked on every call:** that prerequisites come first, and that each example which the solver
-finds really meets its condition. The first two proofs rely on those checks, which would stop the
+[src/explanations.stet](src/explanations.stet) defines a right explanation exactly.
+
+**Proved of the steps around it,** for calls that return:
+
+- Putting permits in order keeps each one's title, prerequisites and rules, and is refused if there's
+  a circle. This starts from what the parser hands over, and relies on the graph library's own proofs.
+- `Interview.answer` records every answer of the right kind, for the question of that name and no
+  other. It refuses any other answer, and then changes nothing.
+- Once a comparison's sign and number have been read, it's exact, even for a count against 2.5.
+- The command prints a report only after it has read its files without a fault. If it then exits with
+  0, it has printed the library's whole report on what it read.
+
+**Checked on every call:** that each example which the solver finds really meets its condition, and
+that a circle which is about to be reported really is one. The proofs about findings rely on the
+first check. The second is why a circle is reported *only* if there is one. Either would stop the
 program rather than let it give a wrong result.
 
-**Explanations are partly proved.** The step that picks answers is proved to keep enough to settle a
-settled rule, and the step that picks rules to keep enough to cover the rest. That nothing spare is
-cited, the answers cited for an undetermined permit, and putting the reasons together are only
-tested, on random rulebooks against a model that tries every way of answering.
+**Only tested:**
 
-**Only tested:** reading the two files, finding circles, keeping each rule with its permit as they're
-put in order, the wording, and that `assess` finishes.
+- Reading the two files, including numbers, how `not`, `and` and `or` bind, and reporting mistakes.
+- That permits otherwise keep the file's order, the order of reasons and of missing questions, that
+  none of those is listed twice, and which answers are cited where several sets would do.
+- The report's wording, and the exit codes for failures.
+- That reading and assessing finish, and don't panic.
+
+Besides hand-written cases, the tests draw small rulebooks as text, with circles, mixed binding and
+fractional, negative and extreme thresholds. They compare the findings with a model that tries every
+way of answering.
 
 Settling a permit exactly is a satisfiability problem, so rules that are built to be hard can take
 very long. A thousand permits that share a prerequisite take under a second. A chain of a thousand,
