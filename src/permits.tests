@@ -75,3 +75,10 @@ test "a stray word anywhere in either file is reported, and never skipped" (
   book = read_rules(world.rules_text())
   expect read_answers(book, with_stray(stray, world.answers_text(), position)) fails Mistake { .. }
 }
+
+// Word breaks a line with a vertical tab, and text from a PDF has a form feed between its pages.
+test "a rule that follows a comment on a new line or page isn't lost" {
+  line_break = each("\u{B}", "\u{C}")
+  book = read_rules("permit p # See page 2.{line_break}rule r: always")
+  expect assess(Interview.new(book))[0].status == :required
+}
