@@ -1,3 +1,4 @@
+import unicode
 import ./model { number_in, random_world, tangled_world }
 
 test "an interview closes its questions one answer at a time" {
@@ -81,4 +82,21 @@ test "a rule that follows a comment on a new line or page isn't lost" {
   line_break = each("\u{B}", "\u{C}")
   book = read_rules("permit p # See page 2.{line_break}rule r: always")
   expect assess(Interview.new(book))[0].status == :required
+}
+
+// By Unicode's own tables, white space either leaves a gap in the line or ends it.
+fn ends_line(c: Char) -> Bool {
+  c.is_space() and c != '\t' and unicode.category(c) != :space_separator
+}
+
+test "a comment in either file ends with its line, and no sooner, whatever character is in it" {
+  for code in 0..0x11_0000 {
+    c = Char.of(u32(code)) else continue
+    if unicode.is_printable(c) and not c.is_space() { continue }
+    if unicode.category(c) is :unassigned | :private_use { continue }
+
+    book = read_rules("question a: yes/no permit p # note{c}rule r: a")
+    expect (code, book.rules.size == 1) == (code, ends_line(c))
+    expect (read_answers(book, "# note{c}a = yes").answers == [:yes]) == ends_line(c)
+  }
 }
