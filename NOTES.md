@@ -42,6 +42,7 @@
 - Parentheses and `not` can nest 200 deep.
 - Names are case-sensitive, and so are `yes` and `no`. Rule names are unique across the whole file.
   A name can't be `question`, `permit`, `needs`, `rule`, `and`, `or`, `not` or `always`.
-- A line, and so a comment, ends at LF, CR LF, CR, or Unicode's U+0085, U+2028 or U+2029.
+- A line, and so a comment, ends at LF, CR LF, CR, a vertical tab, a form feed, or Unicode's U+0085,
+  U+2028 or U+2029. Each of those counts as a line in a fault's position.
 - An answer to an unknown question, of the wrong kind, or listed twice is a fault.
 - Only the first fault or circle is reported, and then no findings are printed.

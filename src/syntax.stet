@@ -13,7 +13,7 @@ const max_nesting = 200
 // lines that follow as if they were part of the comment.
 pub fn with_line_feeds(text: Str) -> Text {
   var plain: Text = text
-  for line_break in ["\r\n", "\r", "\u{85}", "\u{2028}", "\u{2029}"] {
+  for line_break in ["\r\n", "\r", "\u{B}", "\u{C}", "\u{85}", "\u{2028}", "\u{2029}"] {
     plain = plain.replace(line_break, "\n")
   }
 
