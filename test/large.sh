@@ -49,3 +49,15 @@ awk 'BEGIN {
 "$PROGRAM" bands > out
 expect_count 1 '^p: required$'
 expect_count 1000 '^    rule '
+
+# One permit is for 4,000 district codes, and another is for all the rest. This takes about a second.
+awk 'BEGIN {
+  listed = "district = 0"
+  for (i = 1; i < 4000; i++) listed = listed " or district = " 7 * i
+  print "question district: count permit license"
+  print "permit city needs license rule inside: " listed
+  print "permit county needs license rule outside: not (" listed ")"
+}' > districts
+timeout 30 "$PROGRAM" districts > out
+expect_count 1 '^license: required$'
+expect_count 2 ': undetermined$'
