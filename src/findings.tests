@@ -151,6 +151,16 @@ test "wide rules that overlap are compared without trying every combination" {
   expect wide_finding(forty("rule r#: x# and y# rule s#: a and x# and y#", " ")).missing.size == 80
 }
 
+// Each run takes a second or two. If the work grew with the cube of a list's length, it would go
+// past stet's limit on a test's steps, so don't lift that by `set_time_limit`.
+test "rules that share a long list of codes or bands are compared quickly" {
+  part = each("seats = #7", "area >= #2 and area < #6", "seats >= # and area <= #")
+  listed = List.filled_by(2500, n => part.replace("#", "{n}")).join(" or ")
+  expect findings_for("permit p rule r: {listed} rule s: not ({listed})")[0].status == :required
+  expect findings_for("permit p rule r: {listed} rule s: a and ({listed})")[0].reasons
+    == [:may_apply([own("r")], [])]
+}
+
 fn own(name: Str) -> CitedRule { CitedRule { name, permit: "p" } }
 
 fn said(question: Str, answer: Answer) -> CitedAnswer { CitedAnswer { question, answer } }
