@@ -51,14 +51,19 @@ pub fn solve(given: [Clause], take guesses: List<Bool>) -> List<Bool>? {
 // How a variable was fixed: after `level` choices, and forced by a clause unless it was the choice.
 data Assignment { level: Size, forced_by: Size? }
 
+// A clause can't force a literal while two of them could be true. So each clause has two watches,
+// and is only looked at when the literal under one of them becomes false.
+data Watch { clause: Size, position: Size }
+
 type Solver {
   values: List<Bool>,  // For a variable that isn't assigned, this is a guess.
   assignments: List<Assignment?>,
-  appears_in: List<List<Size>>,  // The clauses that have each literal, by its slot.
-  newest_clause: List<Size>,     // The last of those, for each variable.
-  trail: List<Literal> = [],     // The assigned literals, oldest first.
-  pending: List<Size> = [],      // The clauses that may now force a literal.
+  newest_clause: List<Size>,  // The last clause that has each variable.
+  trail: List<Literal> = [],  // The assigned literals, oldest first.
   level: Size = 0,
+  watches: List<Watch> = [],   // Those of clause n are numbers 2n and 2n + 1.
+  watching: List<List<Size>>,  // The watches that rest on each literal, by its slot.
+  pending: List<Size> = [],    // The other watches, which may have to move.
 }
 
 fn Literal.slot(self) -> Size {
@@ -68,19 +73,18 @@ fn Literal.slot(self) -> Size {
 fn Solver.new(take guesses: List<Bool>) -> Solver {
   Solver {
     assignments: List<Assignment?>.filled(guesses.size, none),
-    appears_in: List.filled(2 * guesses.size, List<Size>()),
+    watching: List.filled(2 * guesses.size, List<Size>()),
     newest_clause: List<Size>.filled(guesses.size, 0),
     values: guesses,
   }
 }
 
 fn Solver.index(edit self, at: Size, clause: [Literal]) {
-  for literal in clause {
-    @appears_in[literal.slot()].push(at)
-    @newest_clause[literal.variable] = at
+  for literal in clause { @newest_clause[literal.variable] = at }
+  for _ in 0..2 {
+    @pending.push(@watches.size)
+    @watches.push(Watch { clause: at, position: 0 })
   }
-
-  @pending.push(at)
 }
 
 fn Solver.meets(self, clause: [Literal]) -> Bool {
@@ -97,7 +101,8 @@ fn Solver.assign(edit self, literal: Literal, forced_by: Size?) {
   @values[literal.variable] = literal.value
   @assignments[literal.variable] = Assignment { level: @level, forced_by }
   @trail.push(literal)
-  @pending.extend(@appears_in[literal.negated().slot()])
+  @pending.extend(@watching[literal.negated().slot()])
+  @watching[literal.negated().slot()].clear()
 }
 
 fn Solver.choose_from(edit self, broken: [Literal]) {
@@ -111,13 +116,30 @@ fn Solver.choose_from(edit self, broken: [Literal]) {
 
 // Assigns each literal that's the last hope of a clause. Returns a clause that has none left.
 fn Solver.propagate(edit self, clauses: [Clause]) -> Size? {
-  while @pending.pop() is some(at) {
+  while @pending.pop() is some(watch) {
+    Watch { clause: at, position } = @watches[watch]
     clause = clauses[at]
-    first = clause.find_where(literal => @could_be_true(literal)) else return at
-    hope = clause[first]
-    if @is_free(hope) and clause[first..].all(other => other == hope or not @could_be_true(other)) {
-      @assign(hope, at)
-    }
+    other = clause.get(@watches[watch ^ 1].position) else return at  // The clause is empty.
+    is_met = @could_be_true(other) and not @is_free(other)
+    hope: Size? = if is_met { none } else { @next_hope(clause, position, other) }
+
+    resting_place = hope else position
+    @watches[watch].position = resting_place
+    @watching[clause[resting_place].slot()].push(watch)
+    if is_met or hope is not none { continue }
+    if not @is_free(other) { return at }
+    @assign(other, at)
+  }
+
+  none
+}
+
+// Finds another literal that could be true. It goes round from where the last search stopped, so
+// that a long clause is read once as its literals fail, and not once for each.
+fn Solver.next_hope(self, clause: [Literal], from: Size, other: Literal) -> Size? {
+  for steps in 0..clause.size {
+    position = (from + steps) % clause.size
+    if clause[position] != other and @could_be_true(clause[position]) { return position }
   }
 
   none
@@ -172,6 +194,4 @@ fn Solver.back_up(edit self, learned: [Literal]) {
     @assignments[literal.variable] = none
     _ = @trail.pop()
   }
-
-  @pending.clear()
 }

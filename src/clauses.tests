@@ -24,6 +24,20 @@ test "the solver agrees with trying every assignment" (seed: u64) {
   }
 }
 
+test "clauses that were built around a solution are solved" (seed: u64) {
+  // This many take conflicts at many levels, and some of the clauses repeat a literal.
+  var rng = random.new(seed), clauses = List<Clause>()
+  solution = List.filled_by(40, _ => rng.below(2) == 0)
+  while clauses.size < 220 {
+    size = if rng.below(5) == 0 { 1 + rng.below(12) } else { 3 }
+    clause =
+      List.filled_by(size, _ => Literal { variable: rng.below(40), value: rng.below(2) == 0 })
+    if plainly_meets(solution, [clause]) { clauses.push(clause) }
+  }
+
+  expect solve(clauses, List.filled(40, false)) is some(values) and plainly_meets(values, clauses)
+}
+
 test "guesses that meet the clauses are kept, and an empty clause can't be met" {
   expect solve([[Literal { variable: 1, value: true }]], [false, true, true]) == [false, true, true]
   expect solve([], []) == []
