@@ -100,3 +100,10 @@ test "a comment in either file ends with its line, and no sooner, whatever chara
     expect (read_answers(book, "# note{c}a = yes").answers == [:yes]) == ends_line(c)
   }
 }
+
+test "a mistyped answer is reported, and doesn't erase the earlier one" {
+  var interview = Interview.new(read_rules("question seats: count"))
+  interview.answer("seats", Answer.read("24"))
+  expect interview.answer("seats", Answer.read("1,000")) fails _
+  expect interview.answers == [:number(24)]
+}
