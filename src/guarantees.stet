@@ -5,6 +5,7 @@ part lemmas/guarantees
 import ./explanations { any_applies, bears_out, changes_only_others, explains, is_met, were_given }
 import ./interview { Interview }
 import ./permits { assess }
+import ./questions { Answer }
 import ./reasons { CitedAnswer, CitedRule, Reason }
 import ./rulebook { Permit, leads_to }
 
@@ -74,6 +75,19 @@ pub fn no_result_has_a_hidden_reason(mine: Interview, theirs: Interview, permit:
   }
 
   assess(theirs)[permit].status == finding.status
+}
+
+// Whatever an owner types as an answer, it's either refused or leaves the question answered.
+pub fn no_typed_answer_is_dropped(interview: Interview, question: Size, typed: Str) -> Bool {
+  require question < interview.answers.size
+  claim result
+
+  var after = copy interview
+  after.answer(interview.book.questions.list[question].name, Answer.read(typed)) catch _ {
+    return after.answers == interview.answers
+  }
+
+  after.answers[question] is not none
 }
 
 fn answers_in(reason: Reason) -> [CitedAnswer] {
