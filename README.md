@@ -70,7 +70,7 @@ A question that's left out, left blank or marked `?` is unanswered.
         for question in finding.missing { Console.print("{finding.permit}: ask {question.name}") }
       }
 
-      interview.answer("seats", :number(24))
+      interview.answer("seats", permits.Answer.read("24"))  // This fails for a mistyped answer.
       Console.print(permits.report(permits.assess(interview)))
     }
 
@@ -103,7 +103,8 @@ questions as data, so you can word them your own way.
 - Putting permits in order keeps each one's title, prerequisites and rules, and is refused if there's
   a circle. This starts from what the parser hands over, and relies on the graph library's own proofs.
 - `Interview.answer` records every answer of the right kind, for the question of that name and no
-  other. It refuses any other answer, and then changes nothing.
+  other. It refuses any other answer, and then changes nothing. Text that's passed to it through
+  `Answer.read` is either refused or answers the question.
 - Once a comparison's sign and number have been read, it's exact, even for a count against 2.5.
 - The command prints a report only after it has read its files without a fault. If it then exits with
   0, it has printed the library's whole report on what it read.

@@ -31,7 +31,9 @@ pub fn parse(take book: Rulebook, text: Str) -> Interview {
 fn read_answer(edit input: Scanner) -> Answer? {
   if is_at_line_end(edit input) or input.eat("?") { return none }
   word = read_word(edit input)
-  Answer.read(word.text) else fail word.is_not("yes, no, ? or a number with {number_limits}", input)
+  Answer.read(word.text) catch _ {
+    fail word.is_not("yes, no, ? or a number with {number_limits}", input)
+  }
 }
 
 fn is_at_line_end(edit input: Scanner) -> Bool {

@@ -29,6 +29,7 @@ pub type CitedAnswer = reasons.CitedAnswer
 pub type Mistake = scan.ParseError
 pub type Circle = rulebook.Circle
 pub type AnswerError = interviews.AnswerError
+pub type NotAnAnswer = questions.NotAnAnswer
 
 pub fn read_rules(text: Str) -> Rulebook fails Mistake | Circle { rule_file.parse(text) }
 

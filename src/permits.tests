@@ -104,6 +104,11 @@ test "a comment in either file ends with its line, and no sooner, whatever chara
 test "a mistyped answer is reported, and doesn't erase the earlier one" {
   var interview = Interview.new(read_rules("question seats: count"))
   interview.answer("seats", Answer.read("24"))
-  expect interview.answer("seats", Answer.read("1,000")) fails _
-  expect interview.answers == [:number(24)]
+  interview.answer("seats", Answer.read("1,000")) catch NotAnAnswer(e) {
+    expect "{e}".starts_with("'1,000' isn't yes, no or a number")
+    expect interview.answers == [:number(24)]
+    return
+  }
+
+  expect false
 }

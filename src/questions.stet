@@ -73,11 +73,18 @@ Answer is Shown {
 // Returns none for a number that doesn't fit, and never rounds it.
 pub fn read_number(word: Str) -> Number? { Number.of(try SixPlaces.read(word)) }
 
-pub fn Answer.read(word: Str) -> Answer? {
+pub data NotAnAnswer { word: Text }
+
+NotAnAnswer is Shown {
+  fn text(self) -> Text { "'{@word}' isn't yes, no or a number with {number_limits}" }
+}
+
+// This fails, since an interview would take none to mean that the question is unanswered.
+pub fn Answer.read(word: Str) -> Answer fails NotAnAnswer {
   match word {
     "yes" => :yes
     "no" => :no
-    else => :number(try read_number(word))
+    else => :number(read_number(word) else fail NotAnAnswer { word })
   }
 }
 

@@ -3,7 +3,8 @@ test "answers are read exactly, or not at all" {
   expect Answer.read("-12.50") == :number(-12.5) and Answer.read("1e3") == :number(1000)
   expect Answer.read(each("0.1000000", "0000000000000.1")) == :number(0.1)
   expect Answer.read("999999999999.999999") == :number(999_999_999_999.999999)
-  expect Answer.read(each("", "maybe", "1,000", "1e-7", "0.0000001", "1000000000000", "-")) is none
+  wrong = each("", "maybe", "1,000", "1e-7", "0.0000001", "1000000000000", "-")
+  expect Answer.read(wrong) fails NotAnAnswer { .. }
 }
 
 test "an answer prints as it's read" (answer: Answer) { expect Answer.read("{answer}") == answer }
