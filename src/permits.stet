@@ -4,6 +4,8 @@
 //     var interview = permits.Interview.new(permits.read_rules(rules_text))
 //     interview.answer("serves_food", :yes)
 //     for finding in permits.assess(interview) { … }
+pub module
+
 import scan
 import ./answer_file
 import ./findings
