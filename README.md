@@ -53,9 +53,10 @@ A question that's left out, left blank or marked `?` is unanswered.
 
 ## The library
 
-[src/permits.stet](src/permits.stet) is the whole interface. From a file beside it:
+[src/permits.stet](src/permits.stet) is the whole interface. To use it in another project, run
+`stet add DIR/src adviser/permits` there, where DIR is this folder. Then:
 
-    import ./permits
+    import adviser/permits
 
     fn main() {
       book = permits.read_rules("""

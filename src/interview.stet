@@ -34,7 +34,7 @@ pub fn Interview.new(take book: Rulebook) -> Interview {
 }
 
 // Records an answer in place of any earlier one. With none, the question is unanswered again.
-pub fn Interview.answer(edit self, question: Str, answer: Answer?) {
+pub fn Interview.answer(edit self, question: Str, answer: Answer?) fails AnswerError {
   claim identical(@book, old @book)
   claim if fails { @answers == old @answers }
 
@@ -79,7 +79,7 @@ pub spec fn allows(kind: Kind, given: Answer?, value: Int) -> Bool {
 }
 
 // The answers that each question may still have.
-pub fn Interview.ranges(self) -> List<Range> {
+internal fn Interview.ranges(self) -> List<Range> {
   claim every case: List<Int> { fits(case, result) == @could_end_as(case) }
 
   List.filled_by(@answers.size, at => range_of(@book.questions.list[at].kind, @answers[at]))

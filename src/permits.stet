@@ -17,8 +17,13 @@ import ./rule_file
 import ./rulebook
 
 pub type Rulebook = rulebook.Rulebook
+pub type Permit = rulebook.Permit
+pub type Questions = questions.Questions
 pub type Question = questions.Question
+pub type Kind = questions.Kind
 pub type Answer = questions.Answer
+pub type Number = questions.Number
+pub type SixPlaces = questions.SixPlaces
 pub type Interview = interviews.Interview
 
 pub type Finding = findings.Finding

@@ -14,7 +14,7 @@ pub data Rule { name: Text, permit: Size, condition: Condition }
 pub type Rulebook {
   pub readonly questions: Questions,
   pub readonly permits: List<Permit>,
-  pub readonly rules: List<Rule>,
+  internal readonly rules: List<Rule>,
 }
   // Prerequisites come first.
   claim every at, permit in @permits {
@@ -34,7 +34,7 @@ Circle is Shown {
 }
 
 // Takes the permits in any order, and moves prerequisites ahead of the permits that need them.
-pub fn Rulebook.new(take questions: Questions, permits: [Permit], rules: [Rule]) -> Rulebook {
+internal fn Rulebook.new(take questions: Questions, permits: [Permit], rules: [Rule]) -> Rulebook {
   proved require permits.all_distinct(permit => permit.name)
   proved require rules.all_distinct(rule => rule.name)
   claim if succeeds {
@@ -169,7 +169,7 @@ pub spec fn is_same_permit(
 }
 
 // Whether the book has just these rules, in this order, and each is still for the same permit.
-pub spec fn Rulebook.has_rules(self, given: [Rule], permits: [Permit]) -> Bool {
+internal spec fn Rulebook.has_rules(self, given: [Rule], permits: [Permit]) -> Bool {
   @rules.size == given.size and every at, rule in given {
     @rules[at].name == rule.name
       and identical(@rules[at].condition, rule.condition)
@@ -201,7 +201,7 @@ pub spec fn Rulebook.requires(self, permit: Int, case: [Int]) -> Bool {
 
 // For each permit that leads to this one, returns the last link of a chain that does: the permit
 // that names this one as a prerequisite. The permit itself gets its own position.
-pub fn Rulebook.links_to(self, permit: Size) -> List<Size?> {
+internal fn Rulebook.links_to(self, permit: Size) -> List<Size?> {
   claim result.size == @permits.size
   claim every from in 0..result.size {
     (result[from] is not none) == leads_to(@permits, from, permit)
