@@ -120,7 +120,7 @@ program rather than let it give a wrong result.
 - Reading the two files, including numbers, how `not`, `and` and `or` bind, and reporting mistakes.
 - That permits otherwise keep the file's order, the order of reasons and of missing questions, that
   none of those is listed twice, and which answers are cited where several sets would do.
-- The report's wording, and the exit codes for failures.
+- That the command opens the right two files, the report's wording, and the exit codes for failures.
 - That reading and assessing finish, and don't panic.
 
 Besides hand-written cases, the tests draw small rulebooks as text, with circles, mixed binding and

@@ -23,6 +23,18 @@ fn mistake_in(file: cli.File, mistake: Mistake) -> Fault {
 }
 
 fn read_interview(options: Options) -> Interview {
+  // The library gets just the text that was read, and no fault in either file is passed over.
+  claim before permits.read_rules(text) { last io.read_text returned it and it == text }
+  claim before permits.read_answers(_, text) { last io.read_text returned it and it == text }
+  claim if succeeds {
+    permits.read_rules returned _
+      and io.read_text.calls.size == if options.answers is none { 1 } else { 2 }
+  }
+
+  claim if succeeds and options.answers is not none {
+    last permits.read_answers returned it and identical(it, result)
+  }
+
   rules_text = io.read_text(options.rules.path())
   book = permits.read_rules(rules_text) catch e {
     fail match e {
