@@ -11,6 +11,16 @@
 - **What "supports" an undetermined result?** We cite the rules that it still turns on, and not the
   rules that were ruled out or the answers that did so. So another owner who gave the cited answers
   may still find the permit required, by a rule that this owner has ruled out.
+  With `a = no`, the one rule `a or b` cites that answer, but the two rules `a` and `b` don't, so an
+  owner who said no by mistake isn't shown it. We could list the ruled-out rules as well.
+- **Should a `#` that touches a name be refused?** It starts a comment anywhere outside quotes. So if
+  a permit is declared as `form#12`, then `needs form#12, fire` loses `fire` with no warning, and
+  `fire` may be called not required. Refusing that would also refuse `seats = 12#note`.
+- **Are names that look the same one name?** We compare them exactly. Two that differ only by an
+  invisible character, or in how an accent is encoded, can both be declared and get different
+  findings. We could refuse the second as a repeat.
+- **Should a long search give up?** We always wait for the exact result, which takes minutes for
+  some large rulebooks that README.md describes. We could stop with a fault after a set time.
 
 ## Rules that must always hold
 

@@ -18,7 +18,7 @@ That prints [examples/cafe.findings](examples/cafe.findings), with prerequisites
 
 Leave out the answers to see every question that matters. The exit code is 0 whatever the findings
 are, 1 for a fault in the rules or the answers, such as circular prerequisites, 2 for a wrong command
-line or a file that can't be read, and 3 if output was lost.
+line or a file that can't be read, 3 if output was lost, and 141 if its reader closed the pipe.
 
 ## Rules
 
@@ -40,8 +40,10 @@ line or a file that can't be read, and 3 if output was lost.
 - A condition has `not`, `and` and `or`, which bind in that order, and parentheses. A number is
   compared by `<`, `<=`, `>`, `>=`, `=` or `!=`.
 - Declare a question above the rules that use it. Permits may come in any order.
-- Names have letters, digits and `_ - + .`, so a rule can be named for its clause, as in `12.4-b`.
-- Quoted text is optional, `#` starts a comment, and line breaks and indentation are free.
+- Names have letters, digits, `_ - + .` and symbols from outside ASCII, so a rule can be named for its
+  clause, as in `§12.4-b`.
+- `#` starts a comment, even in the middle of a name: `form#12` is just `form`.
+- Quoted text is optional, and line breaks and indentation are free.
 
 ## Answers
 
@@ -127,6 +129,14 @@ Besides hand-written cases, the tests draw small rulebooks as text, with circles
 fractional, negative and extreme thresholds. They compare the findings with a model that tries every
 way of answering.
 
-Settling a permit exactly is a satisfiability problem, so rules that are built to be hard can take
-very long. A thousand permits that share a prerequisite take under a second. A chain of a thousand,
-each with an open rule of its own, takes about 15 seconds and prints 40 MB.
+Settling a permit exactly is a satisfiability problem, and there's no limit on the time that it takes.
+A thousand permits that share a prerequisite, or two rules that share a list of 4,000 codes, take
+about a second. These are slow:
+
+- A chain of a thousand permits, each with an open rule of its own, takes about 20 seconds and prints
+  40 MB.
+- Hundreds of open rules behind one permit, if they ask the same questions and half of their terms
+  have a `not`. 600 such rules over 140 questions took 25 seconds, and 900 over 200 took more than
+  three minutes.
+- Two rules that share a list of a thousand codes, each with a question of its own, took more than
+  three minutes.
