@@ -2,25 +2,9 @@
 
 ## Open questions about the spec
 
-- **Which way does a prerequisite work?** We take "may depend on holding a third" to mean that
-  whoever needs a permit also needs its prerequisites. A prerequisite is never a condition that
-  switches a permit off, and the program doesn't track which permits a business already holds.
-- **When do the known answers "settle" a permit?** We take it at its word: when every way of
-  answering the rest gives the same result. So `late or not late` is settled with no answer at all.
-  Questions are taken to be independent, since the rules can't say that one answer implies another.
-- **What "supports" an undetermined result?** We cite the rules that it still turns on, and not the
-  rules that were ruled out or the answers that did so. So another owner who gave the cited answers
-  may still find the permit required, by a rule that this owner has ruled out.
-  With `a = no`, the one rule `a or b` cites that answer, but the two rules `a` and `b` don't, so an
-  owner who said no by mistake isn't shown it. We could list the ruled-out rules as well.
 - **Should a `#` that touches a name be refused?** It starts a comment anywhere outside quotes. So if
   a permit is declared as `form#12`, then `needs form#12, fire` loses `fire` with no warning, and
   `fire` may be called not required. Refusing that would also refuse `seats = 12#note`.
-- **Are names that look the same one name?** We compare them exactly. Two that differ only by an
-  invisible character, or in how an accent is encoded, can both be declared and get different
-  findings. We could refuse the second as a repeat.
-- **Should a long search give up?** We always wait for the exact result, which takes minutes for
-  some large rulebooks that README.md describes. We could stop with a fault after a set time.
 
 ## Rules that must always hold
 
@@ -36,13 +20,18 @@
 
 ## Other rules that a user would notice
 
+- Whoever needs a permit also needs its prerequisites. A prerequisite never switches a permit off,
+  and the program doesn't track which permits a business already holds.
+- A permit is settled when every way of answering the rest gives the same result, so `late or not
+  late` is settled with no answer at all. Questions are taken to be independent.
+- A search never gives up, however long it takes, so no result depends on the machine's speed.
 - A required permit cites every rule that applies, each with one set of answers from which none can
   be dropped. Where several sets would do, it prefers the answers that the rule mentions first.
 - If no single rule applies but one of several must, just enough of them are cited, as one reason.
 - A permit that isn't required cites every rule that could have called for it, including the rules
   of permits that need it.
-- An undetermined permit cites its open rules, apart from any that the other cited ones cover, and
-  the answers that narrowed them. Rules that were ruled out aren't cited.
+- An undetermined permit cites only the rules that it still turns on, apart from any that the other
+  cited ones cover, and the answers that narrowed them. Rules that were ruled out aren't listed.
 - A permit's own rules are cited first. Missing questions are in the order that they were declared.
 - Permits keep the file's order, except that prerequisites move ahead of what needs them.
 - A prerequisite that a permit names twice counts once.
@@ -50,8 +39,9 @@
   is answered" ranges over those. A longer number is refused, unless the extra digits are just
   leading or trailing zeros. `1e3` is read as 1000.
 - Parentheses and `not` can nest 200 deep.
-- Names are case-sensitive, and so are `yes` and `no`. Rule names are unique across the whole file.
-  A name can't be `question`, `permit`, `needs`, `rule`, `and`, `or`, `not` or `always`.
+- Names are compared exactly, even if they look alike, and so are `yes` and `no`.
+- Rule names are unique across the whole file.
+- A name can't be `question`, `permit`, `needs`, `rule`, `and`, `or`, `not` or `always`.
 - A line, and so a comment, ends at LF, CR LF, CR, a vertical tab, a form feed, or Unicode's U+0085,
   U+2028 or U+2029. Each of those counts as a line in a fault's position.
 - An answer to an unknown question, of the wrong kind, or listed twice is a fault.

@@ -42,6 +42,8 @@ line or a file that can't be read, 3 if output was lost, and 141 if its reader c
 - Declare a question above the rules that use it. Permits may come in any order.
 - Names have letters, digits, `_ - + .` and symbols from outside ASCII, so a rule can be named for its
   clause, as in `§12.4-b`.
+- Names are compared exactly, even if they look alike. Two that differ only in case, by an invisible
+  character or in how an accent is encoded are different names.
 - `#` starts a comment, even in the middle of a name: `form#12` is just `form`.
 - Quoted text is optional, and line breaks and indentation are free.
 

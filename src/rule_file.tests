@@ -59,6 +59,12 @@ test "a mistake in a declaration is reported where it is" {
     == "2:20: expected 'question', 'permit', 'needs' or 'rule', but found 'a'"
 }
 
+test "names that only look alike are different names" {
+  twin = each("Caf\u{E9}", "cafe\u{301}", "caf\u{200D}\u{E9}")
+  expect parse("permit caf\u{E9} permit {twin}").permits.size == 2
+  expect mistake_in("permit caf\u{E9} needs {twin}") == "1:19: no permit named '{twin}' is declared"
+}
+
 test "circular prerequisites are a fault, even if no rule calls for those permits" {
   expect parse("permit a needs b permit b needs a") fails Circle { permits: ["a", "b"] }
 }
