@@ -45,6 +45,90 @@ test "a fault in either file is reported in place of any findings" with scenario
   })
 }
 
+fn misplaced_sign_at(place: Str) -> CommandResult {
+  advice = "take it out of a name or a value, or put a space on each side of it to start a comment"
+  refused(1, "{place}: misplaced '#': {advice}")
+}
+
+test "a number sign in a name is refused, and doesn't hide the rest of its line" with scenarios {
+  (form, column) = each(("form#12", 13), ("form #12", 14))
+  rules = """
+    permit cafe
+      needs {form}, fire
+      rule everyone: always
+    permit {form} "Form 12"
+    permit fire "Fire inspection"
+    """
+  with_tool(() => {
+    write_file("town", rules)
+    expect run_command("town") == misplaced_sign_at("town:2:{column}")
+  })
+}
+
+test "a number sign doesn't cut a condition short" with scenarios {
+  rules =
+    "question zone: yes/no\nquestion late: yes/no\npermit noise\n  rule hours: zone#b or late\n"
+  with_tool(() => {
+    write_file("town", rules)
+    write_file("owner", "zone = no\nlate = yes\n")
+    expect run_command("town owner") == misplaced_sign_at("town:4:19")
+  })
+}
+
+test "a number sign that touches an answer is refused" with scenarios {
+  (answers, place) = each(("# Ann\nseats = 12#note\n", "2:11"), ("seats = #12\n", "1:9"))
+  with_tool(() => {
+    write_file("town", "question seats: count\npermit assembly\n  rule crowd: seats > 10\n")
+    write_file("owner", answers)
+    expect run_command("town owner") == misplaced_sign_at("owner:{place}")
+  })
+}
+
+test "comments and quoted text in the rules may have number signs" with scenarios {
+  rules = """
+    \u{FEFF}#1 of 2 files
+    permit cafe #the main one, see form#12
+      #2 is the old clause
+      needs form-12, fire\t# 12 is the form
+      rule everyone: always #
+    permit form-12 "Form#12, or #13"
+    permit fire "Fire inspection"
+
+    """
+  expected = """
+    form-12 (Form#12, or #13): required
+      rule everyone (for cafe, which needs this) always applies
+
+    fire (Fire inspection): required
+      rule everyone (for cafe, which needs this) always applies
+
+    cafe: required
+      prerequisites: form-12, fire
+      rule everyone always applies
+
+    """
+  with_tool(() => {
+    write_file("town", rules)
+    expect run_command("town") == CommandResult { stdout: expected }
+  })
+}
+
+test "a comment may stand before, after or in place of an answer" with scenarios {
+  rules = """
+    question music: yes/no
+    question seats: count
+    permit assembly
+      rule band: music
+      rule crowd: seats > 10
+    """
+  expected = "assembly: undetermined\n  rule crowd may apply\n  missing answer: seats\n"
+  with_tool(() => {
+    write_file("town", rules)
+    write_file("owner", "#1 visit\r\nmusic = no #for now\r\nseats = # 12 or so\r\n")
+    expect run_command("town owner") == CommandResult { stdout: expected }
+  })
+}
+
 test "a file that can't be read isn't taken as empty" with scenarios {
   with_tool(() => {
     expect run_command(each("x", "rules x")) == refused(2, "\"x\": no such file or folder")
