@@ -2,9 +2,7 @@
 
 ## Open questions about the spec
 
-- **Should a `#` that touches a name be refused?** It starts a comment anywhere outside quotes. So if
-  a permit is declared as `form#12`, then `needs form#12, fire` loses `fire` with no warning, and
-  `fire` may be called not required. Refusing that would also refuse `seats = 12#note`.
+None.
 
 ## Rules that must always hold
 
@@ -17,6 +15,9 @@
    bear it out.
 6. Circular prerequisites are reported as a fault in the rules, whatever the answers are.
 7. A mistake in the rules or the answers is reported. It's never skipped, rounded or guessed at.
+8. A misplaced `#` never hides the rest of my line. I'm told where it is, and get no findings.
+   README.md gives the rule for where a `#` may start a comment.
+9. Adding or removing a comment that follows that rule never changes a finding.
 
 ## Other rules that a user would notice
 
@@ -45,4 +46,7 @@
 - A line, and so a comment, ends at LF, CR LF, CR, a vertical tab, a form feed, or Unicode's U+0085,
   U+2028 or U+2029. Each of those counts as a line in a fault's position.
 - An answer to an unknown question, of the wrong kind, or listed twice is a fault.
-- Only the first fault or circle is reported, and then no findings are printed.
+- Only the first fault or circle is reported, and then no findings are printed. A misplaced `#` is
+  reported ahead of any other fault in its file, and the rules are read before the answers.
+- A `#` after a quote that's never closed on its line counts as quoted, so it isn't the fault.
+- A byte order mark at the start of a file isn't part of its first line.

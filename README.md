@@ -44,7 +44,6 @@ line or a file that can't be read, 3 if output was lost, and 141 if its reader c
   clause, as in `§12.4-b`.
 - Names are compared exactly, even if they look alike. Two that differ only in case, by an invisible
   character or in how an accent is encoded are different names.
-- `#` starts a comment, even in the middle of a name: `form#12` is just `form`.
 - Quoted text is optional, and line breaks and indentation are free.
 
 ## Answers
@@ -54,6 +53,21 @@ line or a file that can't be read, 3 if output was lost, and 141 if its reader c
     seats = ?
 
 A question that's left out, left blank or marked `?` is unanswered.
+
+## Comments
+
+In both files, a comment runs from a `#` to the end of its line. Outside quoted text and comments, a
+`#` starts one only if:
+
+- nothing but spaces and tabs comes before it on its line, or
+- it has a space or a tab just before it, and no digit from 0 to 9 just after it.
+
+Any other `#` is a mistake, which is reported with its line and column in place of any findings. So
+`form#12`, `form #12`, `seats = 12#note` and `seats = #12` are all refused. Write `form-12` for a name,
+or `seats = 12 # note` for a comment.
+
+The rule can't catch every `#` that was meant as part of a name: `form #b` is still `form` and a
+comment, so `needs form #b, fire` doesn't need `fire`.
 
 ## The library
 
@@ -122,6 +136,7 @@ program rather than let it give a wrong result.
 **Only tested:**
 
 - Reading the two files, including numbers, how `not`, `and` and `or` bind, and reporting mistakes.
+- That a misplaced `#` is reported where it is, and that proper comments never change a finding.
 - That permits otherwise keep the file's order, the order of reasons and of missing questions, that
   none of those is listed twice, and which answers are cited where several sets would do.
 - That the command opens the right two files, the report's wording, and the exit codes for failures.

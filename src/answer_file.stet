@@ -3,9 +3,7 @@ import scan { Scanner }
 import ./interview { Interview }
 import ./questions { Answer, number_limits }
 import ./rulebook { Rulebook }
-import ./syntax { read_name, read_word }
-
-const blanks = ascii_set(" \t")
+import ./syntax { blanks, read_name, read_word }
 
 pub fn parse(take book: Rulebook, text: Str) -> Interview {
   lines = syntax.with_line_feeds(text)

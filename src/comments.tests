@@ -83,6 +83,12 @@ test "neither a byte order mark nor the kind of line break moves a sign" {
   expect outcome("question n: count", "{start}#1{line_break}n = #2") == "misplaced at 2:5"
 }
 
+test "a misplaced sign is reported ahead of other faults in its file" {
+  expect outcome("permit form permit form#2", "") == "misplaced at 1:24"
+  expect outcome("typo\npermit p#1 permit p#2", "") == "misplaced at 2:9"
+  expect outcome("permit p \"Form#1", "") == "expected a closing quote before the end of the line"
+}
+
 // Ends each line with a comment, and puts another on a line of its own above it.
 fn with_comments(text: Str, remark: Str) -> Text {
   text.lines().map(line => "#{remark}\n{line} # {remark}\n").join("")

@@ -6,6 +6,8 @@ import ./questions { Operator, Questions, comparison, is_yes, number_limits, rea
 
 const keywords: List<Text> = ["question", "permit", "needs", "rule", "and", "or", "not", "always"]
 
+pub const blanks = ascii_set(" \t")
+
 // Only the stack limits how deeply parentheses and `not` can nest.
 const max_nesting = 200
 
@@ -20,8 +22,41 @@ pub fn with_line_feeds(text: Str) -> Text {
   plain
 }
 
+// A scanner takes any `#` between tokens for a comment, so a text with a misplaced one is refused
+// before it's read. Checking later could blame a name that the sign had cut short.
 pub fn scanner(text: Str) -> Scanner {
-  scan.new(text.trim_prefix("\u{FEFF}"), scan.Comments { line: "#" })
+  input = scan.new(text.trim_prefix("\u{FEFF}"), scan.Comments { line: "#" })
+  at = find_misplaced_sign(input.text) else return input
+  advice = "take it out of a name or a value, or put a space on each side of it to start a comment"
+  fail input.error_at(at, "misplaced '#': {advice}")
+}
+
+// Finds the first `#` that's outside quoted text and comments, and can't start a comment.
+fn find_misplaced_sign(text: Str) -> Size? {
+  var line_start = 0, is_quoted = false, is_comment = false
+  for at, byte in text.bytes {
+    match byte {
+      '\n' => {
+        line_start = at + 1
+        is_quoted = false
+        is_comment = false
+      }
+      '"' => is_quoted = not is_quoted
+      '#' if not is_quoted and not is_comment => {
+        if not starts_comment(text.bytes[line_start..at], text.bytes[at + 1..]) { return at }
+        is_comment = true
+      }
+      else => {}
+    }
+  }
+
+  none
+}
+
+// Whether a `#` starts a comment, given what's before it on its line and what follows it.
+fn starts_comment(before: [u8], after: [u8]) -> Bool {
+  if before.all(byte => blanks.has(byte)) { return true }
+  blanks.has(before[before.size - 1]) and after.first() is not some('0'..='9')
 }
 
 // A name, a keyword or a number, and where it starts. It's empty if something else came next.

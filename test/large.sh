@@ -61,3 +61,16 @@ awk 'BEGIN {
 timeout 30 "$PROGRAM" districts > out
 expect_count 1 '^license: required$'
 expect_count 2 ': undetermined$'
+
+# A misplaced number sign is found after 200,000 comments, and as many quoted signs on its own line.
+awk 'BEGIN {
+  for (i = 0; i < 200000; i++) print "  #" i " see form#" i
+  printf "permit p \""
+  for (i = 0; i < 200000; i++) printf "#"
+  print "\" needs form#12"
+}' > signs
+code=0
+timeout 30 "$PROGRAM" signs > findings 2> out || code=$?
+test "$code" = 1
+test ! -s findings
+expect_count 1 "^permits: signs:200001:200023: misplaced '#'"
