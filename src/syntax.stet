@@ -1,6 +1,7 @@
-// Reads the pieces that the rules and the answers are written in: names, quoted text and
-// conditions.
+// Reads the pieces that the rules and the answers are written in: names, quoted text,
+// conditions and the forms of an assumption.
 import scan { ParseError, Scanner }
+import ./assumptions { at_most_one_of, exactly_one_of, if_then }
 import ./conditions { Condition, all_of, any_of }
 import ./questions { Operator, Questions, comparison, is_yes, number_limits, read_number }
 
@@ -80,6 +81,11 @@ pub fn eat_keyword(edit input: Scanner, keyword: Str) -> Bool {
   true
 }
 
+fn expect_keyword(edit input: Scanner, keyword: Str) {
+  word = read_word(edit input)
+  if word.text != keyword { fail word.is_not("'{keyword}'", input) }
+}
+
 // Returns the error for finding this word where something else should be.
 pub fn Word.is_not(self, expected: Str, input: Scanner) -> ParseError {
   found = if @text.is_empty() { "" } else { ", but found '{@text}'" }
@@ -141,8 +147,7 @@ fn read_operand(edit input: Scanner, declared: Questions, depth: Int) -> Conditi
 fn read_test(edit input: Scanner, declared: Questions) -> Condition {
   word = read_name(edit input, "a question")
   name = word.text
-  question = declared.find(name)
-    else fail input.error_at(word.at, "no question named '{name}' is declared above this line")
+  question = find_question(word, declared, input)
   kind = declared.list[question].kind
   operator = read_operator(edit input)
   if kind == :yes_no {
@@ -158,10 +163,75 @@ fn read_test(edit input: Scanner, declared: Questions) -> Condition {
   comparison(question, kind, sign, threshold)
 }
 
+fn find_question(name: Word, declared: Questions, input: Scanner) -> Size {
+  declared.find(name.text)
+    else fail input.error_at(name.at, "no question named '{name.text}' is declared above this line")
+}
+
 fn read_operator(edit input: Scanner) -> Operator? {
   for operator in Operator.all {
     if input.eat_token(operator.sign) { return operator }
   }
 
   none
+}
+
+// Reads what follows an assumption's colon. Its words aren't reserved, so a form is told from a
+// question of the same name by what comes next.
+pub fn read_assumed(edit input: Scanner, declared: Questions) -> Condition {
+  var ahead = input
+  first = read_word(edit ahead).text
+  if first == "exactly" and eat_keyword(edit ahead, "one") {
+    input = ahead
+    return exactly_one_of(read_list(edit input, declared))
+  }
+
+  if first == "at" and eat_keyword(edit ahead, "most") {
+    input = ahead
+    expect_keyword(edit input, "one")
+    return at_most_one_of(read_list(edit input, declared))
+  }
+
+  if first == "if" and (declared.find("if") is none or starts_condition(ahead)) {
+    input = ahead
+    premise = read_condition(edit input, declared)
+    expect_keyword(edit input, "then")
+    return if_then(premise, read_condition(edit input, declared))
+  }
+
+  read_condition(edit input, declared)
+}
+
+// Whether a condition comes next, and not the rest of one, a declaration or the end of the text.
+fn starts_condition(input: Scanner) -> Bool {
+  var ahead = input
+  word = read_word(edit ahead).text
+  match word[..] {
+    "" => ahead.eat_token("(")
+    "not" | "always" => true
+    "assume" => read_word(edit ahead).text.is_empty() or not ahead.eat_token(":")
+    else => not keywords.has(word)
+  }
+}
+
+// Reads `of`, and then two or more different yes/no questions.
+fn read_list(edit input: Scanner, declared: Questions) -> List<Size> {
+  expect_keyword(edit input, "of")
+  var listed = Set<Size>()
+  loop {
+    name = read_name(edit input, "a question")
+    question = find_question(name, declared, input)
+    if declared.list[question].kind != :yes_no {
+      fail input.error_at(name.at, "'{name.text}' takes a number: list only yes/no questions")
+    }
+
+    if listed.has(question) {
+      fail input.error_at(name.at, "'{name.text}' is listed twice")
+    }
+
+    listed.add(question)
+    if input.eat_token(",") { continue }
+    if listed.size >= 2 { return listed.keys() }
+    fail input.error_at(name.at, "a list needs two or more questions, with commas between them")
+  }
 }
