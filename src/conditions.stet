@@ -110,6 +110,25 @@ pub fn Condition.renamed(self, from: Size, to: Size) -> Condition {
   }
 }
 
+// Returns the same condition, asked about question `to[n]` wherever this one asks about question n.
+pub fn Condition.renumbered(self, to: [Size]) -> Condition {
+  claim every case: List<Int> { holds(result, case) == holds(self, answers_to(to, case)) }
+
+  match self {
+    :compare(it) => :compare(Comparison { ..it, question: to[it.question] })
+    :all(parts) => all_of(parts.value.map(part => part.renumbered(to)))
+    :any(parts) => any_of(parts.value.map(part => part.renumbered(to)))
+  }
+}
+
+pub spec fn answers_to(questions: [Size], case: [Int]) -> [Int] {
+  questions.map(question => answer_in(case, question))
+}
+
+pub spec fn agree_on(questions: [Size], case: [Int], other: [Int]) -> Bool {
+  every question in questions { answer_in(case, question) == answer_in(other, question) }
+}
+
 // Whether two cases have the same answers, apart from this question's.
 pub spec fn differ_only_in(question: Int, case: [Int], other: [Int]) -> Bool {
   case.size == other.size and every at in 0..case.size { at == question or case[at] == other[at] }

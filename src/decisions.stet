@@ -4,7 +4,9 @@
 // condition is settled whenever all the cases that are still possible agree on it.
 part lemmas/decisions
 
-import ./conditions { Condition, all_of, any_of, holds, answer_in, differ_only_in, ignores }
+import ./conditions {
+  Condition, agree_on, all_of, any_of, holds, answer_in, answers_to, differ_only_in, ignores,
+}
 import ./search { Range, find_example, fits, guessing, is_within }
 
 pub fn can_hold(condition: Condition, ranges: [Range]) -> Bool {
@@ -159,4 +161,62 @@ fn tipping_goal(
   }
 
   all_of([any_of(with_twin), none_holds])
+}
+
+// Whether answering these questions is sure to settle the condition, where `assumed` holds.
+pub spec fn would_settle(
+  asked: [Size],
+  condition: Condition,
+  assumed: Condition,
+  ranges: [Range],
+) -> Bool {
+  every case: List<Int> {
+    every other: List<Int> {
+      if fits(case, ranges)
+          and fits(other, ranges)
+          and holds(assumed, case)
+          and holds(assumed, other)
+          and agree_on(asked, case, other) {
+        holds(condition, case) == holds(condition, other)
+      }
+    }
+  }
+}
+
+// Gives each open question that isn't asked a twin, and looks for a case where the condition fails,
+// but would hold with the twins' answers.
+pub fn is_sure_to_settle(
+  asked: [Size],
+  condition: Condition,
+  assumed: Condition,
+  ranges: [Range],
+) -> Bool {
+  claim result == would_settle(asked, condition, assumed, ranges)
+
+  own: List<Size> = List.filled_by(ranges.size, at => at)
+  var twins: List<Size> =
+    own.map(at => if ranges[at].low == ranges[at].high { at } else { ranges.size + at })
+  for at in asked { twins[at] = at }
+
+  // An alternative that has no twins in it can't be the one that starts to hold.
+  affected = disjuncts(condition).filter_map(it => {
+    with_twins = it.renumbered(twins)
+    if with_twins == it.renumbered(own) { none } else { with_twins }
+  })
+
+  fails_first = all_of([condition.negated(), assumed]).renumbered(own)
+  goal = all_of([any_of(affected), assumed.renumbered(twins), fails_first])
+  not can_hold(goal, ranges + ranges)
+}
+
+// Returns parts of which one holds just when the condition does.
+fn disjuncts(condition: Condition) -> List<Condition> {
+  claim every case: List<Int> {
+    holds(condition, case) == any part in result { holds(part, case) }
+  }
+
+  :any(parts) = condition else return [condition]
+  var found = List<Condition>()
+  for part in parts.value { found.append(disjuncts(part)) }
+  found
 }

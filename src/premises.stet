@@ -1,0 +1,100 @@
+// Picks out the answers, assumptions and missing questions that a conclusion really rests on.
+//
+// An assumption can tie any question to any other, so all three are weighed together here, where
+// `support` only has to look at the answers that a condition mentions.
+import ./conditions { Condition, all_of, answer_in, holds }
+import ./decisions { can_hold, is_sure_to_settle, would_settle }
+import ./search { Range, fits, is_within }
+import ./support { narrows }
+
+// `known` has the ranges with the answers given, and `blank` the ranges with none.
+pub data Setting { known: List<Range>, blank: List<Range>, assumed: List<Condition> }
+
+// Each holds the position of a question or an assumption.
+pub type Premise =
+  | answer(Size)      // The question has its known answer.
+  | assumption(Size)  // The assumption holds.
+  | asked(Size)       // The question will be answered, one way or another.
+
+pub type Conclusion = is_settled(Condition) | is_impossible
+
+// Whether both of these cases go with the premise.
+pub spec fn Setting.allows(self, premise: Premise, case: [Int], other: [Int]) -> Bool {
+  match premise {
+    :answer(at) => at < @known.size
+      and is_within(answer_in(case, at), @known[at])
+      and is_within(answer_in(other, at), @known[at])
+    :assumption(at) =>
+      at < @assumed.size and holds(@assumed[at], case) and holds(@assumed[at], other)
+    :asked(at) => answer_in(case, at) == answer_in(other, at)
+  }
+}
+
+pub spec fn Setting.allows_all(self, premises: [Premise], case: [Int], other: [Int]) -> Bool {
+  fits(case, @blank)
+    and fits(other, @blank)
+    and every premise in premises { @allows(premise, case, other) }
+}
+
+// Whether the premises leave no two cases that disagree on the condition, or else no case at all.
+pub spec fn Setting.follows(self, conclusion: Conclusion, premises: [Premise]) -> Bool {
+  every case: List<Int> {
+    every other: List<Int> {
+      if @allows_all(premises, case, other) {
+        conclusion is :is_settled(condition) and holds(condition, case) == holds(condition, other)
+      }
+    }
+  }
+}
+
+pub fn Setting.can_conclude(self, conclusion: Conclusion, premises: [Premise]) -> Bool {
+  proved require narrows(@known, @blank)
+  claim result == @follows(conclusion, premises)
+
+  var ranges = copy @blank, assumed = List<Condition>(), asked = List<Size>()
+  for premise in premises {
+    match premise {
+      :answer(at) => ranges[at] = @known[at]
+      :assumption(at) => assumed.push(@assumed[at])
+      :asked(at) => asked.push(at)
+    }
+  }
+
+  match conclusion {
+    :is_settled(condition) => is_sure_to_settle(asked, condition, all_of(assumed), ranges)
+    :is_impossible => not can_hold(all_of(assumed), ranges)
+  }
+}
+
+// Goes from the last candidate to the first, and drops each one that the conclusion can do without,
+// given the premises that are granted and the candidates that remain.
+pub fn Setting.needed(
+  self,
+  conclusion: Conclusion,
+  candidates: [Premise],
+  granted: [Premise] = [],
+) -> List<Premise> {
+  proved require narrows(@known, @blank) and @follows(conclusion, granted + candidates)
+  claim @follows(conclusion, granted + result) and result.all_distinct(it => it)
+  claim every premise in result {
+    candidates.has(premise)
+      and not @follows(conclusion, granted + result.filter(other => other != premise))
+  }
+
+  // Most candidates are usually spare, so they're tried in batches, which grow while they can go.
+  var untried = candidates.size, needed = List<Premise>(), batch = 1
+  while untried > 0 {
+    from = max(untried - batch, 0)
+    if @can_conclude(conclusion, granted + candidates[..from] + needed[..]) {
+      untried = from
+      batch *= 2
+    } else if untried - from > 1 {
+      batch = (untried - from) / 2
+    } else {
+      needed.insert(0, candidates[from])
+      untried = from
+    }
+  }
+
+  needed
+}

@@ -1,0 +1,51 @@
+import ./assumptions { if_then }
+import ./conditions { any_of }
+import ./questions { is_yes }
+
+const open = Range { low: 0, high: 1, guess: 0 }
+const yes = Range.exactly(1)
+const no = Range.exactly(0)
+
+// Assumption 0 leads from question 0 to 1, and assumption 1 from question 1 to 2.
+fn chain(known: [Range]) -> Setting {
+  assumed: List<Condition> = [if_then(is_yes(0), is_yes(1)), if_then(is_yes(1), is_yes(2))]
+  Setting { known, blank: [open, open, open], assumed }
+}
+
+test "the last candidates are the first to go" {
+  setting = chain([yes, yes, open])
+  settled = Conclusion.is_settled(is_yes(2))
+  expect setting.needed(settled, [:answer(0), :answer(1), :assumption(0), :assumption(1)])
+    == [:answer(1), :assumption(1)]
+  expect setting.needed(settled, [:answer(0), :assumption(0), :assumption(1), :answer(1)])
+    == [:answer(0), :assumption(0), :assumption(1)]
+}
+
+test "a clash can run through an unanswered question" {
+  all: List<Premise> = [:answer(0), :answer(2), :assumption(0), :assumption(1)]
+  expect chain([yes, open, no]).needed(:is_impossible, all) == all
+  expect not chain([no, open, no]).can_conclude(:is_impossible, all)
+}
+
+test "a question needn't be asked if what's granted lets another stand in for it" {
+  setting = chain([open, open, open])
+  either = Conclusion.is_settled(any_of([is_yes(0), is_yes(1)]))
+  expect setting.needed(either, [:asked(0), :asked(1)]) == [:asked(0), :asked(1)]
+  expect setting.needed(either, [:asked(0), :asked(1)], [:assumption(0)]) == [:asked(1)]
+}
+
+test "dropping in batches leaves what dropping one at a time would" (groups: [u16; 3]) {
+  // The condition is met by all the answers of any one group, each of which is a set of bits.
+  all: List<Size> = List.filled_by(16, at => at)
+  members = groups.map(bits => all.filter(at => ((Int(bits) >> at) & 1) == 1))
+  condition = any_of(members.map(group => all_of(group.map(at => is_yes(at)))))
+  var kept = all
+  for at in reverse all {
+    fewer = kept.filter(other => other != at)
+    if members.any(group => group.all(it => fewer.has(it))) { kept = fewer }
+  }
+
+  setting = Setting { known: List.filled(16, yes), blank: List.filled(16, open), assumed: [] }
+  expect setting.needed(:is_settled(condition), all.map(at => Premise.answer(at)))
+    == kept.map(at => Premise.answer(at))
+}
