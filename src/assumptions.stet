@@ -1,6 +1,45 @@
 // What the rules say about how questions relate, and each form of that as a condition.
 import ./conditions { Condition, all_of, answer_in, any_of, holds }
+import ./premises { Premise, Setting }
 import ./questions { is_yes }
+import ./search { Range, find_example, fits }
+
+// Only the cases in which the condition holds are taken into account.
+pub data Assumption { name: Text, condition: Condition }
+
+pub spec fn all_hold(assumptions: [Assumption], case: [Int]) -> Bool {
+  every assumption in assumptions { holds(assumption.condition, case) }
+}
+
+// These assumptions can't all hold, but they could without any one of them.
+pub data Clash { assumptions: List<Text> }
+
+Clash is Shown {
+  fn text(self) -> Text {
+    "there's no way to meet these assumptions: {@assumptions.join(", ")}"
+  }
+}
+
+// Returns a case that meets every assumption. `blank` has the answers that each question can have.
+pub fn example_of(assumptions: [Assumption], blank: [Range]) -> List<Int> fails Clash {
+  claim if succeeds { fits(result, blank) and all_hold(assumptions, result) }
+  claim if fails {
+    every case: List<Int> { not (fits(case, blank) and all_hold(assumptions, case)) }
+  }
+
+  assumed = assumptions.map(it => it.condition)
+  if find_example(all_of(copy assumed), blank) is some(case) { return case }
+
+  setting = Setting { known: blank, blank, assumed }
+  fail Clash {
+    assumptions: names_in(setting.needed(:is_impossible, setting.assumptions()), assumptions),
+  }
+}
+
+// Returns the names of the assumptions that are among the premises.
+pub fn names_in(premises: [Premise], assumptions: [Assumption]) -> List<Text> {
+  premises.filter_map(it => if it is :assumption(at) { assumptions[at].name } else { none })
+}
 
 pub fn if_then(premise: Condition, consequence: Condition) -> Condition {
   claim every case: List<Int> {

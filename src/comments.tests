@@ -10,6 +10,7 @@ fn outcome(rules: Str, answers: Str) -> Text {
       Mistake(m) if m.message.starts_with("misplaced '#'") => "misplaced at {m.line}:{m.column}"
       Mistake(m) => m.message
       permits.Circle(circle) => "{circle}"
+      permits.Clash(clash) => "{clash}"
     }
   }
 

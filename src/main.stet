@@ -5,7 +5,7 @@
 import cli
 import io
 import system
-import ./permits { Circle, Interview, Mistake }
+import ./permits { Circle, Clash, Interview, Mistake }
 
 // Prints which permits a business needs and why, with prerequisites first.
 data Options {
@@ -40,6 +40,7 @@ fn read_interview(options: Options) -> Interview {
     fail match e {
       Mistake(mistake) => mistake_in(options.rules, mistake)
       Circle(circle) => Fault { message: "{options.rules.text()}: {circle}" }
+      Clash(clash) => Fault { message: "{options.rules.text()}: {clash}" }
     }
   }
 

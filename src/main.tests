@@ -144,3 +144,63 @@ test "a reader that goes away ends the tool with 141" with scenarios {
     expect process.wait_for_exit(1m) == 141
   })
 }
+
+test "assumptions that clash, or are mistaken, are reported in place of findings" with scenarios {
+  clashing = """
+    question is_storefront: yes/no
+    question is_truck: yes/no
+    question is_cart: yes/no
+    assume premises: exactly one of is_storefront, is_truck, is_cart
+    assume mobile: is_truck or is_cart
+    assume base: if is_truck or is_cart then is_storefront
+    permit license
+      rule everyone: always
+    """
+  mistaken = """
+    question is_truck: yes/no
+    question seats: count
+    assume kind: exactly one of is_truck, seats
+    permit license
+      rule everyone: always
+    """
+  with_tool(() => {
+    write_file("town", clashing)
+    expect run_command(each("town", "town answers"))
+      == refused(1, "town: there's no way to meet these assumptions: premises, mobile, base")
+    write_file("town", mistaken)
+    expect run_command("town")
+      == refused(1, "town:3:39: 'seats' takes a number: list only yes/no questions")
+  })
+}
+
+fn expect_findings(rules: Str, answers: Str, expected: Str) {
+  with_tool(() => {
+    write_file("town", rules)
+    write_file("owner", answers)
+    expect run_command("town owner") == CommandResult { stdout: expected }
+  })
+}
+
+test "the words of an assumption can still be names" with scenarios {
+  rules = """
+    question if: yes/no
+    question one: yes/no
+    permit exactly
+      needs assume
+      rule then: if and not one
+    permit assume
+    """
+  expect_findings(
+    rules,
+    "if = yes\none = no\n",
+    """
+      assume: required
+        rule then (for exactly, which needs this) applies, given if = yes, one = no
+
+      exactly: required
+        prerequisites: assume
+        rule then applies, given if = yes, one = no
+
+      """,
+  )
+}

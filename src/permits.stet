@@ -8,6 +8,7 @@ pub module
 
 import scan
 import ./answer_file
+import ./assumptions
 import ./findings
 import ./interview as interviews
 import ./questions
@@ -35,10 +36,11 @@ pub type CitedAnswer = reasons.CitedAnswer
 // A mistake in the text of the rules or the answers, with its line and column.
 pub type Mistake = scan.ParseError
 pub type Circle = rulebook.Circle
+pub type Clash = assumptions.Clash
 pub type AnswerError = interviews.AnswerError
 pub type NotAnAnswer = questions.NotAnAnswer
 
-pub fn read_rules(text: Str) -> Rulebook fails Mistake | Circle { rule_file.parse(text) }
+pub fn read_rules(text: Str) -> Rulebook fails Mistake | Circle | Clash { rule_file.parse(text) }
 
 // Starts an interview with the answers in a text. It can take more afterward.
 pub fn read_answers(take book: Rulebook, text: Str) -> Interview fails Mistake {

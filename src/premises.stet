@@ -18,6 +18,11 @@ pub type Premise =
 
 pub type Conclusion = is_settled(Condition) | is_impossible
 
+// Returns a premise for each assumption, in order.
+pub fn Setting.assumptions(self) -> List<Premise> {
+  List.filled_by(@assumed.size, at => Premise.assumption(at))
+}
+
 // Whether both of these cases go with the premise.
 pub spec fn Setting.allows(self, premise: Premise, case: [Int], other: [Int]) -> Bool {
   match premise {

@@ -1,8 +1,11 @@
 // Reads a file of rules. README.md describes the format.
 import scan { Scanner }
+import ./assumptions { Assumption }
 import ./questions { Kind, Question, Questions }
 import ./rulebook { Permit, Rule, Rulebook }
-import ./syntax { Word, eat_keyword, read_condition, read_name, read_quoted, read_word }
+import ./syntax {
+  Word, eat_keyword, read_assumed, read_condition, read_name, read_quoted, read_word,
+}
 
 const letters = ascii_set_where(c => c.is_letter())
 
@@ -14,8 +17,10 @@ type Declarations {
   permits: Map<Text, Size> = Map(),  // The position of each one's draft.
   drafts: List<Draft> = [],
   rules: Map<Text, Rule> = Map(),
+  assumptions: Map<Text, Assumption> = Map(),
 }
   claim every name, rule in @rules { rule.name == name }
+  claim every name, assumption in @assumptions { assumption.name == name }
 
 pub fn parse(text: Str) -> Rulebook {
   lines = syntax.with_line_feeds(text)
@@ -24,13 +29,15 @@ pub fn parse(text: Str) -> Rulebook {
     word = read_word(edit input)
     match word.text[..] {
       "question" => declared.read_question(edit input)
+      "assume" => declared.read_assumption(edit input)
       "permit" => declared.read_permit(edit input)
       "needs" | "rule" => fail input.error_at(word.at, "'{word.text}' has to follow a permit")
-      else => fail word.is_not("'question', 'permit', 'needs' or 'rule'", input)
+      else => fail word.is_not("'question', 'assume', 'permit', 'needs' or 'rule'", input)
     }
   }
 
-  Rulebook.new(declared.questions, declared.resolve_permits(input), declared.rules.values())
+  permits = declared.resolve_permits(input)
+  Rulebook.new(declared.questions, permits, declared.rules.values(), declared.assumptions.values())
 }
 
 fn Declarations.read_question(edit self, edit input: Scanner) {
@@ -38,7 +45,7 @@ fn Declarations.read_question(edit self, edit input: Scanner) {
   input.expect_token(":")
   kind = read_kind(edit input)
   question = Question { name: name.text, kind, wording: read_quoted(edit input) }
-  if not @questions.add(question) { fail declared_twice("question", name, input) }
+  if not @questions.add(question) { fail declared_twice("a question", name, input) }
 }
 
 fn read_kind(edit input: Scanner) -> Kind {
@@ -50,7 +57,7 @@ fn read_kind(edit input: Scanner) -> Kind {
 
 fn Declarations.read_permit(edit self, edit input: Scanner) {
   name = read_name(edit input, "a permit")
-  if @permits.has(name.text) { fail declared_twice("permit", name, input) }
+  if @permits.has(name.text) { fail declared_twice("a permit", name, input) }
 
   var draft = Draft { title: read_quoted(edit input), needs: [] }
   loop {
@@ -70,10 +77,24 @@ fn Declarations.read_permit(edit self, edit input: Scanner) {
 
 fn Declarations.read_rule(edit self, edit input: Scanner, permit: Size) {
   name = read_name(edit input, "a rule")
-  if @rules.has(name.text) { fail declared_twice("rule", name, input) }
+  @expect_unused(name, input)
   input.expect_token(":")
   condition = read_condition(edit input, @questions)
   @rules[name.text] = Rule { name: name.text, permit, condition }
+}
+
+fn Declarations.read_assumption(edit self, edit input: Scanner) {
+  name = read_name(edit input, "an assumption")
+  @expect_unused(name, input)
+  input.expect_token(":")
+  condition = read_assumed(edit input, @questions)
+  @assumptions[name.text] = Assumption { name: name.text, condition }
+}
+
+// Reasons cite both rules and assumptions, so those share one set of names.
+fn Declarations.expect_unused(self, name: Word, input: Scanner) {
+  if @rules.has(name.text) { fail declared_twice("a rule", name, input) }
+  if @assumptions.has(name.text) { fail declared_twice("an assumption", name, input) }
 }
 
 fn Declarations.resolve_permits(self, input: Scanner) -> List<Permit> {
@@ -95,5 +116,5 @@ fn Declarations.resolve_permits(self, input: Scanner) -> List<Permit> {
 }
 
 fn declared_twice(what: Str, name: Word, input: Scanner) -> scan.ParseError {
-  input.error_at(name.at, "there's already a {what} named '{name.text}'")
+  input.error_at(name.at, "there's already {what} named '{name.text}'")
 }

@@ -1,3 +1,4 @@
+import ./assumptions { Clash }
 import ./conditions { all_of, at_least }
 import ./rulebook { Circle }
 
@@ -56,7 +57,7 @@ test "a mistake in a declaration is reported where it is" {
   expect mistake_in("permit p\nquestion a: yes/no\nrule r: a")
     == "3:1: 'rule' has to follow a permit"
   expect mistake_in("question a: yes/no\npermit p rule r: a a")
-    == "2:20: expected 'question', 'permit', 'needs' or 'rule', but found 'a'"
+    == "2:20: expected 'question', 'assume', 'permit', 'needs' or 'rule', but found 'a'"
 }
 
 test "names that only look alike are different names" {
@@ -81,4 +82,37 @@ test "a comment ends with its line, however lines are broken" {
   expect parse(cafe.replace("\n", line_break)).rules == parse(cafe).rules
   expect mistake_in("permit p # note{line_break}  needs q")
     == "2:9: no permit named 'q' is declared"
+}
+
+test "an assumption goes wherever a question may, below the questions that it uses" {
+  book = parse("""
+    question a: yes/no assume a: a
+    permit p needs q assume p: always
+    permit q rule r: a assume last: a
+    """)
+  expect book.assumptions.map(it => it.name) == ["a", "p", "last"]
+  expect mistake_in("assume x: a question a: yes/no")
+    == "1:11: no question named 'a' is declared above this line"
+  expect mistake_in("permit p assume x: always\nrule r: always")
+    == "2:1: 'rule' has to follow a permit"
+  expect mistake_in("assume: always") == "1:7: expected the name of an assumption"
+}
+
+test "an assumption can't share its name with a rule or another assumption" {
+  expect mistake_in("assume x: always\nassume x: always")
+    == "2:8: there's already an assumption named 'x'"
+  expect mistake_in("permit p rule x: always\nassume x: always")
+    == "2:8: there's already a rule named 'x'"
+  expect mistake_in("assume x: always\npermit p rule x: always")
+    == "2:15: there's already an assumption named 'x'"
+}
+
+test "assumptions that can't all hold are a fault, which names none to spare" {
+  asked = "question a: yes/no question b: yes/no question n: count"
+  expect parse(
+    "{asked} assume z: a assume idle: n > 3 assume y: if a then b assume x: not b"
+  ) fails Clash { assumptions: ["z", "y", "x"] }
+  impossible = each("n < 0", "n > 1 and n < 2", "not always")
+  expect parse("{asked} assume idle: a assume x: {impossible}") fails Clash { assumptions: ["x"] }
+  expect parse("permit p needs p assume x: not always") fails Circle { .. }
 }

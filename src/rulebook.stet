@@ -1,8 +1,11 @@
-// A checked set of questions, permits and rules, with each permit after its prerequisites.
+// A checked set of questions, assumptions, permits and rules, with each permit after its
+// prerequisites.
 part lemmas/rulebook
 
 import graph
+import ./assumptions { Assumption, Clash, all_hold, example_of }
 import ./conditions { Condition, holds }
+import ./interview { range_of }
 import ./questions { Questions }
 
 // `prerequisites` are positions in the list of permits.
@@ -15,13 +18,25 @@ pub type Rulebook {
   pub readonly questions: Questions,
   pub readonly permits: List<Permit>,
   internal readonly rules: List<Rule>,
+  internal readonly assumptions: List<Assumption>,
+  internal readonly example: List<Int>,
 }
+  // The assumptions don't contradict each other.
+  claim is_valid(@example, @questions) and all_hold(@assumptions, @example)
   // Prerequisites come first.
   claim every at, permit in @permits {
     every needed in permit.prerequisites { needed < at }
   }
-  // Findings refer to permits and rules by name, so no two may share one.
+  // Findings refer to permits, rules and assumptions by name, so no two may share one.
   claim @permits.all_distinct(permit => permit.name) and @rules.all_distinct(rule => rule.name)
+  claim @assumptions.all_distinct(assumption => assumption.name)
+
+// Whether a case has an answer of the right kind to each question.
+pub spec fn is_valid(case: [Int], questions: Questions) -> Bool {
+  case.size == questions.list.size and every at, question in questions.list {
+    question.kind.lowest <= case[at] <= question.kind.highest
+  }
+}
 
 // Each of these permits needs the next, and the last needs the first.
 pub data Circle { permits: List<Text> } where not permits.is_empty()
@@ -34,23 +49,37 @@ Circle is Shown {
 }
 
 // Takes the permits in any order, and moves prerequisites ahead of the permits that need them.
-internal fn Rulebook.new(take questions: Questions, permits: [Permit], rules: [Rule]) -> Rulebook {
+internal fn Rulebook.new(
+  take questions: Questions,
+  permits: [Permit],
+  rules: [Rule],
+  assumptions: [Assumption] = [],
+) -> Rulebook {
   proved require permits.all_distinct(permit => permit.name)
   proved require rules.all_distinct(rule => rule.name)
+  proved require assumptions.all_distinct(assumption => assumption.name)
   claim if succeeds {
     identical(result.questions, old questions)
+      and identical(result.assumptions, assumptions)
       and result.has_permits(permits)
       and result.has_rules(rules, permits)
   }
 
-  claim fails == any ring: List<Size> { is_circle(ring, permits) }
-  claim if fails circle {
+  claim (fails Circle(_)) == any ring: List<Size> { is_circle(ring, permits) }
+  claim if fails Circle(circle) {
     any ring: List<Size> {
       is_circle(ring, permits) and are_named(ring, permits, circle.permits)
     }
   }
 
+  claim if fails Clash(_) {
+    every case: List<Int> {
+      not (is_valid(case, old questions) and all_hold(assumptions, case))
+    }
+  }
+
   order = prerequisites_first(permits)
+  example = example_of(assumptions, questions.list.map(question => range_of(question.kind, none)))
   var moved_to = List<Size>.filled(permits.size, 0)
   for to, from in order {
     invariant every at in 0..to { moved_to[order[at]] == at }
@@ -69,6 +98,8 @@ internal fn Rulebook.new(take questions: Questions, permits: [Permit], rules: [R
       prerequisites: permits[from].prerequisites.map(needed => moved_to[needed]),
     }),
     rules: rules.map(rule => Rule { ..rule, permit: moved_to[rule.permit] }),
+    assumptions,
+    example,
   }
 
   prove every ring: List<Size> { not is_circle(ring, permits) } by {

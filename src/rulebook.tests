@@ -29,7 +29,7 @@ test "every set of prerequisites among three permits is ordered, or has a circle
   bits = each(0..512)
   all: List<Size> = [0, 1, 2]
   needs = all.map(from => all.filter(to => ((bits >> (3 * from + to)) & 1) == 1))
-  book = book_of(needs) catch circle {
+  book = book_of(needs) catch Circle(circle) {
     nodes = circle.permits.filter_map(name => name.to_int())
     expect nodes.size > 0
     for at, from in nodes { expect needs[from].has(nodes[(at + 1) % nodes.size]) }
