@@ -18,8 +18,13 @@ pub fn parse(take book: Rulebook, text: Str) -> Interview {
 
     input.expect_token("=")
     answer = read_answer(edit input)
-    interview.answer(name.text, answer) catch e { fail input.error_at(name.at, "{e}") }
-    if not is_at_line_end(edit input) { fail input.error("expected the end of the line") }
+    is_whole = is_at_line_end(edit input)
+    interview.answer(name.text, answer) catch e {
+      // The 1 of `1,000` isn't what the owner meant, so it's no contradiction of theirs.
+      if is_whole or e is not :contradiction(_, _) { fail input.error_at(name.at, "{e}") }
+    }
+
+    if not is_whole { fail input.error("expected the end of the line") }
   }
 
   interview

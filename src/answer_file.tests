@@ -1,12 +1,15 @@
 import ./rule_file
 
-fn answers_in(text: Str) -> List<Answer?> {
-  book = rule_file.parse("question food: yes/no question seats: count question area: number")
-  parse(book, text).answers
+fn answers_in(text: Str, assumed: Str = "") -> List<Answer?> {
+  asked = "question food: yes/no question seats: count question area: number"
+  parse(rule_file.parse("{asked} {assumed}"), text).answers
 }
 
-fn mistake_in(text: Str) -> Text {
-  _ = answers_in(text) catch scan.ParseError(e) { return "{e.line}:{e.column}: {e.message}" }
+fn mistake_in(text: Str, assumed: Str = "") -> Text {
+  _ = answers_in(text, assumed) catch scan.ParseError(e) {
+    return "{e.line}:{e.column}: {e.message}"
+  }
+
   "none"
 }
 
@@ -36,4 +39,18 @@ test "a comment or a blank ends with its line, however lines are broken" {
   line_break = each("\r", "\r\n", "\u{85}", "\u{2028}", "\u{2029}")
   text = "food = no # for now\nseats =\narea = 1".replace("\n", line_break)
   expect answers_in(text) == [:no, none, :number(1)]
+}
+
+test "the first answer that can't hold with those above it is reported" {
+  assumed = "assume size: area > 0 assume seated: if food then seats >= 20"
+  expect mistake_in("seats = 1\n  food = yes\narea = 0", assumed)
+    == "2:3: there's no way to have food = yes, seats = 1, assuming seated"
+  expect mistake_in("area = 0\ntypo", assumed)
+    == "1:1: there's no way to have area = 0, assuming size"
+}
+
+test "a mistyped answer isn't taken for a contradiction" {
+  expect mistake_in("seats = 1,000", "assume big: seats > 500")
+    == "1:10: expected the end of the line"
+  expect mistake_in("food = 1,000") == "1:1: the answer to 'food' has to be yes or no"
 }

@@ -45,8 +45,7 @@ pub fn no_result_is_taken_back(earlier: Interview, later: Interview, permit: Siz
   }
 
   // There's always some way for the later interview to end.
-  ending = later.ranges().map(range => range.guess)
-  prove later.could_end_as(ending)
+  prove later.could_end_as(later.example)
 
   status = assess(earlier)[permit].status
   status == :undetermined or assess(later)[permit].status == status
@@ -63,15 +62,13 @@ pub fn no_result_has_a_hidden_reason(mine: Interview, theirs: Interview, permit:
   if not finding.reasons.all(reason => has_given(theirs, answers_in(reason))) { return true }
 
   // There's always some way for each interview to end.
-  my_ending = mine.ranges().map(range => range.guess)
-  their_ending = theirs.ranges().map(range => range.guess)
-  prove mine.could_end_as(my_ending) and theirs.could_end_as(their_ending)
+  prove mine.could_end_as(mine.example) and theirs.could_end_as(theirs.example)
 
   spec is_required = finding.status == :required
   prove every case: List<Int> {
     if theirs.could_end_as(case) { mine.book.requires(permit, case) == is_required }
   } by {
-    reasons_carry_over(finding.reasons, is_required, mine, theirs, permit, my_ending, case)
+    reasons_carry_over(finding.reasons, is_required, mine, theirs, permit, mine.example, case)
   }
 
   assess(theirs)[permit].status == finding.status

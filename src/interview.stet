@@ -1,26 +1,42 @@
 // What one business owner has said so far, in answer to a rulebook's questions.
+import ./assumptions { all_hold, names_in }
+import ./conditions { all_of }
+import ./premises { Premise, Setting }
 import ./questions { Answer, Kind }
+import ./reasons { CitedAnswer }
 import ./rulebook { Rulebook }
-import ./search { Range, fits }
+import ./search { Range, find_example, fits }
 
 pub type Interview {
   pub readonly book: Frozen<Rulebook>,
   pub readonly answers: List<Answer?>,  // One for each question, and none where it's unanswered.
+  internal readonly example: List<Int>,
 } where answers.size == book.questions.list.size
   // Each answer is of the kind that its question takes.
   claim every at, answer in @answers { suits(answer, @book.questions.list[at].kind) }
+  // The answers never contradict the assumptions.
+  claim is_ending(@example, @book, @answers)
 
 pub spec fn suits(given: Answer?, kind: Kind) -> Bool {
   if given is some(answer) { kind.takes(answer) } else { true }
 }
 
-pub type AnswerError = unknown_question(Text) | wrong_kind(question: Text, kind: Kind)
+pub type AnswerError =
+  | unknown_question(Text)
+  | wrong_kind(question: Text, kind: Kind)
+
+  // These can't all hold, but they could without any one of them. The refused answer is among them.
+  | contradiction(answers: List<CitedAnswer>, assumptions: List<Text>)
 
 AnswerError is Shown {
   fn text(self) -> Text {
     match self {
       :unknown_question(name) => "the rules have no question named '{name}'"
       :wrong_kind(name, kind) => "the answer to '{name}' has to be {kind.expected}"
+      :contradiction(answers, assumptions) => {
+        given = answers.map(it => "{it.question} = {it.answer}").join(", ")
+        "there's no way to have {given}, assuming {assumptions.join(", ")}"
+      }
     }
   }
 }
@@ -30,7 +46,8 @@ pub fn Interview.new(take book: Rulebook) -> Interview {
   claim identical(result.book.value, old book)
   claim every answer in result.answers { answer is none }
 
-  Interview { answers: List<Answer?>.filled(book.questions.list.size, none), book: Frozen.of(book) }
+  answers = List<Answer?>.filled(book.questions.list.size, none)
+  Interview { answers, example: book.example, book: Frozen.of(book) }
 }
 
 // Records an answer in place of any earlier one. With none, the question is unanswered again.
@@ -38,13 +55,16 @@ pub fn Interview.answer(edit self, question: Str, answer: Answer?) fails AnswerE
   claim identical(@book, old @book)
   claim if fails { @answers == old @answers }
 
-  // An answer that suits the question of that name is recorded there, and any other is refused.
+  // An answer is recorded for the question of that name, just if it suits that question and leaves
+  // a way to meet the assumptions.
   claim every at, asked in @book.questions.list {
     if asked.name == question {
-      if suits(answer, asked.kind) {
+      if not suits(answer, asked.kind) {
+        fails AnswerError.wrong_kind(_, _)
+      } else if can_end(@book, (old @answers).with_item_at(at, answer)) {
         succeeds and @answers == (old @answers).with_item_at(at, answer)
       } else {
-        fails AnswerError.wrong_kind(_, _)
+        fails AnswerError.contradiction(_, _)
       }
     }
   }
@@ -55,19 +75,65 @@ pub fn Interview.answer(edit self, question: Str, answer: Answer?) fails AnswerE
 
   at = @book.questions.find(question) else fail AnswerError.unknown_question(question)
   kind = @book.questions.list[at].kind
-  if answer is some(given) and kind.encode(given) is none {
-    fail AnswerError.wrong_kind(question, kind)
+  if answer is some(given) {
+    value = kind.encode(given) else fail AnswerError.wrong_kind(question, kind)
+
+    // The example can usually take the new answer as it is, and then there's nothing to search for.
+    previous = replace(edit @example[at], value)
+    if not @book.assumptions.all(it => it.condition.is_met(@example)) {
+      @example[at] = previous
+      var answers = copy @answers
+      answers[at] = answer
+      @example = find_ending(@book, answers)
+    }
   }
 
   @answers[at] = answer
 }
 
-// Whether this is a way for the interview to end: it keeps each answer that was given, and has any
-// valid answer at all for each of the other questions.
-pub spec fn Interview.could_end_as(self, case: [Int]) -> Bool {
-  case.size == @answers.size and every at in 0..case.size {
-    allows(@book.questions.list[at].kind, @answers[at], case[at])
+fn find_ending(book: Rulebook, answers: [Answer?]) -> List<Int> fails AnswerError {
+  proved require answers.size == book.questions.list.size
+  proved require every at, answer in answers { suits(answer, book.questions.list[at].kind) }
+  claim if succeeds { is_ending(result, book, answers) }
+  claim if fails {
+    fails AnswerError.contradiction(_, _) and not can_end(book, answers)
   }
+
+  setting = setting_of(book, answers)
+  if find_example(all_of(copy setting.assumed), setting.known) is some(case) { return case }
+
+  clash = setting.needed(:is_impossible, setting.answers() + setting.assumptions())
+  fail AnswerError.contradiction(
+    answers_in(clash, book, answers),
+    names_in(clash, book.assumptions),
+  )
+}
+
+// Returns the answers that are among the premises.
+pub fn answers_in(premises: [Premise], book: Rulebook, answers: [Answer?]) -> List<CitedAnswer> {
+  premises.filter_map(it => {
+    :answer(at) = it else return none
+    answer = answers[at] else panic("only an answered question is a premise")
+    CitedAnswer { question: book.questions.list[at].name, answer }
+  })
+}
+
+// Whether this is a way for the interview to end: it keeps each answer that was given, has a valid
+// answer to each of the other questions, and meets every assumption.
+pub spec fn Interview.could_end_as(self, case: [Int]) -> Bool { is_ending(case, @book, @answers) }
+
+pub spec fn is_ending(case: [Int], book: Rulebook, answers: [Answer?]) -> Bool {
+  fills_in(case, book, answers) and all_hold(book.assumptions, case)
+}
+
+pub spec fn can_end(book: Rulebook, answers: [Answer?]) -> Bool {
+  any case: List<Int> { is_ending(case, book, answers) }
+}
+
+// Whether it would be a way to end if there were no assumptions.
+pub spec fn fills_in(case: [Int], book: Rulebook, answers: [Answer?]) -> Bool {
+  case.size == answers.size == book.questions.list.size
+    and every at in 0..case.size { allows(book.questions.list[at].kind, answers[at], case[at]) }
 }
 
 pub spec fn allows(kind: Kind, given: Answer?, value: Int) -> Bool {
@@ -78,11 +144,20 @@ pub spec fn allows(kind: Kind, given: Answer?, value: Int) -> Bool {
   }
 }
 
-// The answers that each question may still have.
+// The answers that each question may still have, leaving the assumptions aside.
 internal fn Interview.ranges(self) -> List<Range> {
-  claim every case: List<Int> { fits(case, result) == @could_end_as(case) }
+  claim every case: List<Int> { fits(case, result) == fills_in(case, @book, @answers) }
 
-  List.filled_by(@answers.size, at => range_of(@book.questions.list[at].kind, @answers[at]))
+  setting_of(@book, @answers).known
+}
+
+pub fn setting_of(book: Rulebook, answers: [Answer?]) -> Setting {
+  questions = book.questions.list
+  Setting {
+    known: List.filled_by(questions.size, at => range_of(questions[at].kind, answers[at])),
+    blank: questions.map(question => range_of(question.kind, none)),
+    assumed: book.assumptions.map(assumption => assumption.condition),
+  }
 }
 
 pub fn range_of(kind: Kind, given: Answer?) -> Range {

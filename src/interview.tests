@@ -24,3 +24,36 @@ test "an answer that doesn't suit its question is refused" {
   )
   expect interview.answers == [:yes, none]
 }
+
+fn bar_interview() -> Interview {
+  Interview.new(rule_file.parse("""
+    question spirits: yes/no question alcohol: yes/no question seats: count question area: number
+    assume seated: if alcohol then seats >= 20
+    assume size: area > 0
+    assume drinks: if spirits then alcohol
+    """))
+}
+
+test "an answer that contradicts the assumptions is refused, and the earlier ones are kept" {
+  var interview = bar_interview()
+  interview.answer("seats", :number(12))
+  interview.answer("area", :number(80))
+  expect interview.answer("spirits", :yes) fails :contradiction(
+    [CitedAnswer { question: "spirits", answer: :yes }, CitedAnswer { question: "seats", .. }],
+    ["seated", "drinks"],
+  )
+  expect interview.answer("area", :number(0)) fails :contradiction([_], ["size"])
+  expect interview.answers == [none, none, :number(12), :number(80)]
+  interview.answer("spirits", :no)
+}
+
+test "an answer that replaces another is judged without it" {
+  var interview = bar_interview()
+  interview.answer("alcohol", :no)
+  interview.answer("alcohol", :yes)
+  interview.answer("spirits", :yes)
+  expect interview.answer("alcohol", :no) fails :contradiction([_, _], ["drinks"])
+  interview.answer("spirits", none)
+  interview.answer("alcohol", :no)
+  expect interview.answers == [none, :no, none, none]
+}

@@ -204,3 +204,28 @@ test "the words of an assumption can still be names" with scenarios {
       """,
   )
 }
+
+const bar = """
+  question serves_spirits: yes/no
+  question serves_alcohol: yes/no
+  question seats: count
+  question floor_area: number
+  assume seated: if serves_alcohol then seats >= 20
+  assume size: floor_area > 0
+  assume drinks: if serves_spirits then serves_alcohol
+  permit seating
+    rule 15.01: seats > 10
+  permit kiosk
+    rule 4.20: seats < 5 and floor_area < 20
+  permit assembly
+    rule 15.05: seats >= 50
+  """
+
+test "answers that contradict the assumptions are reported in place of findings" with scenarios {
+  message = "there's no way to have serves_spirits = yes, seats = 12, assuming seated, drinks"
+  with_tool(() => {
+    write_file("town", bar)
+    write_file("owner", "seats = 12\nfloor_area = 80\nserves_spirits = yes\nserves_alcohol = yes\n")
+    expect run_command("town owner") == refused(1, "owner:3:1: {message}")
+  })
+}

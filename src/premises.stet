@@ -18,6 +18,12 @@ pub type Premise =
 
 pub type Conclusion = is_settled(Condition) | is_impossible
 
+// Returns a premise for each question that's answered, in order.
+pub fn Setting.answers(self) -> List<Premise> {
+  all: List<Size> = List.filled_by(@known.size, at => at)
+  all.filter(at => @known[at] != @blank[at]).map(at => Premise.answer(at))
+}
+
 // Returns a premise for each assumption, in order.
 pub fn Setting.assumptions(self) -> List<Premise> {
   List.filled_by(@assumed.size, at => Premise.assumption(at))
