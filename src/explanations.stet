@@ -1,22 +1,26 @@
 // What makes an explanation right. These definitions are only for claims. They speak of the
 // interview and of the names that a reason cites, and not of how the reasons are found.
-import ./conditions { Condition, holds }
-import ./interview { Interview, allows }
+import ./conditions { Condition, answer_in, holds }
+import ./interview { Interview, allows, fills_in }
+import ./questions { Question }
 import ./reasons { CitedAnswer, CitedRule, Reason }
-import ./rulebook { Rule, Rulebook, leads_to }
+import ./rulebook { Rule, Rulebook, is_valid, leads_to }
 
-// `is_required` is none for a permit that's undetermined.
+// `is_required` is none for a permit that's undetermined, and only then are questions missing.
 pub spec fn explains(
   reasons: [Reason],
+  missing: [Question],
   interview: Interview,
   permit: Int,
   is_required: Bool?,
 ) -> Bool {
-  are_right = every reason in reasons { is_right_reason(reason, interview, permit, is_required) }
+  are_right = every reason in reasons {
+    is_right_reason(reason, missing, interview, permit, is_required)
+  }
 
   // Rules are only cited as a group where none settles the permit by itself.
   group_stands_alone = every reason in reasons {
-    if reason is :one_must_apply(_, _) | :may_apply(_, _) { reasons.size == 1 }
+    if reason is :one_must_apply(_, _, _) | :may_apply(_, _, _) { reasons.size == 1 }
   }
 
   are_right
@@ -49,34 +53,38 @@ pub spec fn is_always(value: Bool, condition: Condition, interview: Interview) -
 }
 
 pub spec fn is_about(reason: Reason, rule: Str) -> Bool {
-  reason is :applies(cited, _) | :does_not_apply(cited, _) and cited.name == rule
+  reason is :applies(cited, _, _) | :does_not_apply(cited, _, _) and cited.name == rule
 }
 
 // Whether the reason cites enough to bear out the permit's status, and nothing else.
 pub spec fn is_right_reason(
   reason: Reason,
+  missing: [Question],
   interview: Interview,
   permit: Int,
   is_required: Bool?,
 ) -> Bool {
   match reason {
-    :applies(rule, answers) => is_required == true and bears_out([rule], answers, interview, permit)
-    :does_not_apply(rule, answers) =>
-      is_required == false and bears_out([rule], answers, interview, permit)
-    :one_must_apply(rules, answers) => is_required == true
-      and bears_out(rules, answers, interview, permit)
+    :applies(rule, answers, assumptions) =>
+      is_required == true and bears_out([rule], answers, assumptions, missing, interview, permit)
+    :does_not_apply(rule, answers, assumptions) =>
+      is_required == false and bears_out([rule], answers, assumptions, missing, interview, permit)
+    :one_must_apply(rules, answers, assumptions) => is_required == true
+      and bears_out(rules, answers, assumptions, missing, interview, permit)
       and has_no_spare_rule(rules, interview)
-    :may_apply(rules, answers) => is_required is none
-      and bears_out(rules, answers, interview, permit)
+    :may_apply(rules, answers, assumptions) => is_required is none
+      and bears_out(rules, answers, assumptions, missing, interview, permit)
       and has_no_spare_rule(rules, interview)
   }
 }
 
 // However the interview ends, the permit is required just if one of these rules applies, and the
-// answers are those that it takes to see that.
+// answers and assumptions are those that it takes to see that.
 pub spec fn bears_out(
   rules: [CitedRule],
   answers: [CitedAnswer],
+  assumptions: [Text],
+  missing: [Question],
   interview: Interview,
   permit: Int,
 ) -> Bool {
@@ -93,7 +101,8 @@ pub spec fn bears_out(
   are_real
     and decide_permit
     and were_given(answers, interview)
-    and are_just_enough(answers, rules, interview)
+    and were_made(assumptions, interview.book)
+    and are_just_enough(answers, assumptions, missing, rules, interview)
 }
 
 // Whether this names the rule and its permit, and a link by which that leads to the one explained.
@@ -139,48 +148,98 @@ pub spec fn were_given(answers: [CitedAnswer], interview: Interview) -> Bool {
   }
 }
 
-pub spec fn are_just_enough(
-  answers: [CitedAnswer],
-  rules: [CitedRule],
-  interview: Interview,
-) -> Bool {
-  are_enough_for(rules, answers, interview) and every cited in answers {
-    not are_enough_for(rules, answers.filter(other => other.question != cited.question), interview)
+// Whether the rules make each of these assumptions, and none is listed twice.
+pub spec fn were_made(assumptions: [Text], book: Rulebook) -> Bool {
+  assumptions.all_distinct(name => name) and every name in assumptions {
+    any assumption in book.assumptions { assumption.name == name }
   }
 }
 
-// Whether the owner could have answered anything else differently, to no effect on these rules.
+pub spec fn are_just_enough(
+  answers: [CitedAnswer],
+  assumptions: [Text],
+  missing: [Question],
+  rules: [CitedRule],
+  interview: Interview,
+) -> Bool {
+  needs_each_answer = every cited in answers {
+    fewer = answers.filter(other => other.question != cited.question)
+    not are_enough_for(rules, fewer, assumptions, missing, interview)
+  }
+
+  needs_each_assumption = every name in assumptions {
+    fewer = assumptions.filter(other => other != name)
+    not are_enough_for(rules, answers, fewer, missing, interview)
+  }
+
+  are_enough_for(rules, answers, assumptions, missing, interview)
+    and needs_each_answer
+    and needs_each_assumption
+    and (assumptions.is_empty() or not would_answers_do(rules, missing, interview))
+}
+
+// Whether these rules treat any two businesses alike, if both have these answers, meet these
+// assumptions, and answer the missing questions the same way.
 pub spec fn are_enough_for(
   rules: [CitedRule],
   answers: [CitedAnswer],
+  assumptions: [Text],
+  missing: [Question],
   interview: Interview,
 ) -> Bool {
-  every ending: List<Int> {
-    every changed: List<Int> {
-      if changes_only_others(answers, interview, ending, changed) {
-        any_applies(rules, interview.book, changed) == any_applies(rules, interview.book, ending)
+  every case: List<Int> {
+    every other: List<Int> {
+      if goes_with(answers, assumptions, interview, case)
+          and goes_with(answers, assumptions, interview, other)
+          and answer_alike(missing, interview.book, case, other) {
+        any_applies(rules, interview.book, case) == any_applies(rules, interview.book, other)
       }
     }
   }
 }
 
-// Whether `changed` is this ending of the interview, except that the answers which were given but
-// aren't cited may be anything.
-pub spec fn changes_only_others(
-  answers: [CitedAnswer],
+// The same, for all of the owner's answers and no assumption.
+pub spec fn would_answers_do(
+  rules: [CitedRule],
+  missing: [Question],
   interview: Interview,
-  ending: [Int],
-  changed: [Int],
 ) -> Bool {
-  interview.could_end_as(ending)
-    and changed.size == ending.size
-    and every at, question in interview.book.questions.list {
-      if interview.answers[at] is none or has_answer_to(question.name, answers) {
-        changed[at] == ending[at]
-      } else {
-        allows(question.kind, none, changed[at])
+  every case: List<Int> {
+    every other: List<Int> {
+      if fills_in(case, interview.book, interview.answers)
+          and fills_in(other, interview.book, interview.answers)
+          and answer_alike(missing, interview.book, case, other) {
+        any_applies(rules, interview.book, case) == any_applies(rules, interview.book, other)
       }
     }
+  }
+}
+
+// Whether a case keeps the cited answers and meets the cited assumptions. It may have any valid
+// answer to the other questions, even those that the owner answered, and break any other
+// assumption.
+pub spec fn goes_with(
+  answers: [CitedAnswer],
+  assumptions: [Text],
+  interview: Interview,
+  case: [Int],
+) -> Bool {
+  keeps_answers = is_valid(case, interview.book.questions)
+    and every at, question in interview.book.questions.list {
+      if has_answer_to(question.name, answers) {
+        allows(question.kind, interview.answers[at], case[at])
+      }
+    }
+
+  keeps_answers and every assumption in interview.book.assumptions {
+    if assumptions.has(assumption.name) { holds(assumption.condition, case) }
+  }
+}
+
+pub spec fn answer_alike(asked: [Question], book: Rulebook, case: [Int], other: [Int]) -> Bool {
+  every at, question in book.questions.list {
+    if asked.has(question) { answer_in(case, at) == answer_in(other, at) }
+  }
 }
 
 pub spec fn has_answer_to(question: Str, answers: [CitedAnswer]) -> Bool {

@@ -1,8 +1,9 @@
 // Works out what an interview's answers mean for each permit.
 import ./conditions { Condition, any_of, differ_only_in, holds }
-import ./decisions { bears_on, open_questions, settled_value }
+import ./decisions { bears_on, open_questions }
 import ./explanations { explains }
-import ./interview { Interview }
+import ./interview { Interview, fills_in, is_setting_of }
+import ./premises { Setting }
 import ./questions { Question }
 import ./reasons { Explainer, Reason }
 import ./rulebook { Permit, are_named }
@@ -22,8 +23,12 @@ pub data Finding {
 pub fn assess(interview: Interview) -> List<Finding> {
   claim are_right(result, interview)
 
+  setting = interview.setting()
   explainer = Explainer.new(interview)
-  List.filled_by(interview.book.permits.size, permit => assess_permit(interview, permit, explainer))
+  List.filled_by(
+    interview.book.permits.size,
+    permit => assess_permit(interview, permit, setting, explainer),
+  )
 }
 
 // Whether there's one finding for each permit, in the book's order, and every part of it is right.
@@ -61,9 +66,9 @@ pub spec fn has_right_status(finding: Finding, interview: Interview, permit: Int
 // A finding cites what supported its status, and nothing else.
 pub spec fn has_right_reasons(finding: Finding, interview: Interview, permit: Int) -> Bool {
   match finding.status {
-    :required => explains(finding.reasons, interview, permit, true)
-    :not_required => explains(finding.reasons, interview, permit, false)
-    :undetermined => explains(finding.reasons, interview, permit, none)
+    :required => explains(finding.reasons, finding.missing, interview, permit, true)
+    :not_required => explains(finding.reasons, finding.missing, interview, permit, false)
+    :undetermined => explains(finding.reasons, finding.missing, interview, permit, none)
   }
 }
 
@@ -97,7 +102,13 @@ pub spec fn could_change(interview: Interview, permit: Int, question: Int) -> Bo
   }
 }
 
-fn assess_permit(interview: Interview, permit: Size, explainer: Explainer) -> Finding {
+fn assess_permit(
+  interview: Interview,
+  permit: Size,
+  setting: Setting,
+  explainer: Explainer,
+) -> Finding {
+  proved require is_setting_of(setting, interview.book, interview.answers)
   proved require explainer.is_for(interview)
   claim describes(result, interview.book.permits, permit)
   claim has_right_status(result, interview, permit)
@@ -105,7 +116,6 @@ fn assess_permit(interview: Interview, permit: Size, explainer: Explainer) -> Fi
   claim has_right_reasons(result, interview, permit)
 
   book = interview.book
-  ranges = interview.ranges()
   links = book.links_to(permit)
   conditions = book.rules.filter(rule => links[rule.permit] is not none).map(rule => rule.condition)
   prove every case: List<Int> {
@@ -113,22 +123,29 @@ fn assess_permit(interview: Interview, permit: Size, explainer: Explainer) -> Fi
   }
 
   prove every at: Size {
-    bears_on(at, any_of(conditions), ranges) == could_change(interview, permit, at)
+    bears_on(at, any_of(conditions), setting.known) == could_change(interview, permit, at)
   }
 
-  is_required = settled_value(any_of(conditions), ranges)
+  is_required = setting.settled_value(any_of(conditions))
   status: Status = match is_required {
     some(true) => :required
     some(false) => :not_required
     none => :undetermined
   }
 
+  asked: List<Size> = if is_required is none {
+    open_questions(conditions, setting.known)
+  } else {
+    []
+  }
+
+  missing = asked.map(at => book.questions.list[at])
   Finding {
     permit: book.permits[permit].name,
     title: book.permits[permit].title,
     prerequisites: book.permits[permit].prerequisites.map(at => book.permits[at].name),
     status,
-    reasons: explainer.reasons(permit, is_required),
-    missing: open_questions(conditions, ranges).map(at => book.questions.list[at]),
+    reasons: explainer.reasons(permit, is_required, missing),
+    missing,
   }
 }

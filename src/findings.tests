@@ -158,7 +158,7 @@ test "rules that share a long list of codes or bands are compared quickly" {
   listed = List.filled_by(2500, n => part.replace("#", "{n}")).join(" or ")
   expect findings_for("permit p rule r: {listed} rule s: not ({listed})")[0].status == :required
   expect findings_for("permit p rule r: {listed} rule s: a and ({listed})")[0].reasons
-    == [:may_apply([own("r")], [])]
+    == [:may_apply([own("r")], [], [])]
 }
 
 fn own(name: Str) -> CitedRule { CitedRule { name, permit: "p" } }
@@ -167,34 +167,38 @@ fn said(question: Str, answer: Answer) -> CitedAnswer { CitedAnswer { question, 
 
 test "a required permit cites the rules that apply, and not those that failed or are open" {
   rules = "permit p rule r: a or b rule s: not a rule t: c rule u: seats > 5"
-  expect findings_for(rules, "a = yes; b = no; seats = 9; area = 1")[0].reasons
-    == [:applies(own("r"), [said("a", :yes)]), :applies(own("u"), [said("seats", :number(9))])]
+  expect findings_for(rules, "a = yes; b = no; seats = 9; area = 1")[0].reasons == [
+    :applies(own("r"), [said("a", :yes)], []),
+    :applies(own("u"), [said("seats", :number(9))], []),
+  ]
 }
 
 test "a permit that isn't required cites what rules out each rule" {
   expect findings_for(
     "permit p rule r: a and b rule s: c and not c",
     "a = yes; b = no; c = no",
-  )[0].reasons == [:does_not_apply(own("r"), [said("b", :no)]), :does_not_apply(own("s"), [])]
+  )[0].reasons
+    == [:does_not_apply(own("r"), [said("b", :no)], []), :does_not_apply(own("s"), [], [])]
   expect findings_for("permit p")[0].reasons.is_empty()
 }
 
 test "rules that settle a permit between them are cited together" {
   rules = "permit p rule r: a and b rule s: c rule t: a and not b"
   expect findings_for(rules, "a = yes; seats = 1")[0].reasons
-    == [:one_must_apply([own("r"), own("t")], [said("a", :yes)])]
+    == [:one_must_apply([own("r"), own("t")], [said("a", :yes)], [])]
 }
 
 test "an undetermined permit cites the rules that it turns on" {
   rules = "permit p rule r: a and b rule s: b and c rule t: not a"
-  expect findings_for(rules, "a = yes")[0].reasons == [:may_apply([own("r")], [said("a", :yes)])]
+  expect findings_for(rules, "a = yes")[0].reasons
+    == [:may_apply([own("r")], [said("a", :yes)], [])]
 }
 
 test "a prerequisite cites the rule at the far end of its chain, after its own" {
   rules = "permit top needs middle rule r: a permit middle needs p permit p rule s: a"
   far = CitedRule { name: "r", permit: "top", needed_by: "middle" }
   expect findings_for(rules, "a = yes")[0].reasons
-    == [:applies(own("s"), [said("a", :yes)]), :applies(far, [said("a", :yes)])]
+    == [:applies(own("s"), [said("a", :yes)], []), :applies(far, [said("a", :yes)], [])]
 }
 
 // For each ending, whether any of the cited rules is true in it.
@@ -239,10 +243,10 @@ test "every reason is true, bears out the status, and has nothing to spare" (see
     truth = all.map(ending => world.is_required(permit, ending))
     for reason in finding.reasons {
       (status, rules, answers): (Status, List<CitedRule>, List<CitedAnswer>) = match reason {
-        :applies(rule, given) => (:required, [rule], given)
-        :does_not_apply(rule, given) => (:not_required, [rule], given)
-        :one_must_apply(several, given) => (:required, several, given)
-        :may_apply(several, given) => (:undetermined, several, given)
+        :applies(rule, given, _) => (:required, [rule], given)
+        :does_not_apply(rule, given, _) => (:not_required, [rule], given)
+        :one_must_apply(several, given, _) => (:required, several, given)
+        :may_apply(several, given, _) => (:undetermined, several, given)
       }
 
       expect finding.status == status and world.results(rules, all) == truth
@@ -266,8 +270,8 @@ test "every reason is true, bears out the status, and has nothing to spare" (see
 test "a permit's own rules are cited first, and none is cited twice" (seed: u64) {
   for finding in random_world(seed).findings() {
     rules: List<CitedRule> = finding.reasons.flat_map(reason => match reason {
-      :applies(rule, _) | :does_not_apply(rule, _) => List.filled(1, rule)
-      :one_must_apply(several, _) | :may_apply(several, _) => several
+      :applies(rule, _, _) | :does_not_apply(rule, _, _) => List.filled(1, rule)
+      :one_must_apply(several, _, _) | :may_apply(several, _, _) => several
     })
 
     expect rules.map(rule => rule.permit != finding.permit).is_sorted()
@@ -280,7 +284,7 @@ test "a rule that applies cites the answers that it mentions first, where others
 ) {
   world = random_world(seed)
   for reason in world.findings().flat_map(finding => finding.reasons) {
-    :applies(rule, answers) = reason else continue
+    :applies(rule, answers, _) = reason else continue
     mentioned = world.rules[number_in(rule.name)].1.mentions()
     var kept = mentioned.map(question => said(question.name, :yes))  // Only the names count.
     for question in reverse mentioned {
@@ -311,8 +315,26 @@ test "the drawn worlds have every kind of condition, threshold and reason" {
   expect rules.any(rule => rule.contains(" and ") and rule.contains(" or ") and not rule.has('('))
 
   reasons = worlds.flat_map(world => world.findings().flat_map(finding => finding.reasons))
-  expect reasons.any(reason => reason is :applies(_, [_, _, ..]))
-  expect reasons.any(reason => reason is :does_not_apply(_, [_, _, ..]))
-  expect reasons.any(reason => reason is :one_must_apply(_, [_, ..]))
-  expect reasons.any(reason => reason is :may_apply([_, _, ..], [_, ..]))
+  expect reasons.any(reason => reason is :applies(_, [_, _, ..], []))
+  expect reasons.any(reason => reason is :does_not_apply(_, [_, _, ..], []))
+  expect reasons.any(reason => reason is :one_must_apply(_, [_, ..], []))
+  expect reasons.any(reason => reason is :may_apply([_, _, ..], [_, ..], []))
+}
+
+test "a reason cites no assumption where the answers alone would do" {
+  rules = "assume x: if a then b and c permit p rule r: b and c"
+  expect findings_for(rules, "a = yes; b = yes; c = yes")[0].reasons
+    == [:applies(own("r"), [said("b", :yes), said("c", :yes)], [])]
+  expect findings_for(rules, "a = yes; c = yes")[0].reasons
+    == [:applies(own("r"), [said("a", :yes)], ["x"])]
+}
+
+test "rules that settle a permit whatever is assumed are preferred as a group" {
+  rules = "assume x: b or c permit p rule r: b rule s: c rule t: a rule u: not a"
+  expect findings_for(rules)[0].reasons == [:one_must_apply([own("t"), own("u")], [], [])]
+}
+
+test "a rule that the assumptions rule out, or let another cover, isn't cited as open" {
+  rules = "assume x: not c assume y: if a then b permit p rule r: a rule s: b rule t: c"
+  expect findings_for(rules)[0].reasons == [:may_apply([own("s")], [], [])]
 }

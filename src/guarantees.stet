@@ -2,7 +2,7 @@
 // calls these functions: each is proved to return true.
 part lemmas/guarantees
 
-import ./explanations { any_applies, bears_out, changes_only_others, explains, is_met, were_given }
+import ./explanations { any_applies, bears_out, explains, goes_with, is_met, were_given }
 import ./interview { Interview }
 import ./permits { assess }
 import ./questions { Answer }
@@ -68,7 +68,7 @@ pub fn no_result_has_a_hidden_reason(mine: Interview, theirs: Interview, permit:
   prove every case: List<Int> {
     if theirs.could_end_as(case) { mine.book.requires(permit, case) == is_required }
   } by {
-    reasons_carry_over(finding.reasons, is_required, mine, theirs, permit, mine.example, case)
+    reasons_carry_over(finding.reasons, is_required, mine, permit, case)
   }
 
   assess(theirs)[permit].status == finding.status
@@ -89,8 +89,8 @@ pub fn no_typed_answer_is_dropped(interview: Interview, question: Size, typed: S
 
 fn answers_in(reason: Reason) -> [CitedAnswer] {
   match reason {
-    :applies(_, answers) | :does_not_apply(_, answers) => answers
-    :one_must_apply(_, answers) | :may_apply(_, answers) => answers
+    :applies(_, answers, _) | :does_not_apply(_, answers, _) => answers
+    :one_must_apply(_, answers, _) | :may_apply(_, answers, _) => answers
   }
 }
 

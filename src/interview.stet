@@ -6,6 +6,7 @@ import ./questions { Answer, Kind }
 import ./reasons { CitedAnswer }
 import ./rulebook { Rulebook }
 import ./search { Range, find_example, fits }
+import ./support { narrows }
 
 pub type Interview {
   pub readonly book: Frozen<Rulebook>,
@@ -144,14 +145,33 @@ pub spec fn allows(kind: Kind, given: Answer?, value: Int) -> Bool {
   }
 }
 
-// The answers that each question may still have, leaving the assumptions aside.
-internal fn Interview.ranges(self) -> List<Range> {
-  claim every case: List<Int> { fits(case, result) == fills_in(case, @book, @answers) }
+internal fn Interview.setting(self) -> Setting {
+  claim is_setting_of(result, @book, @answers)
 
-  setting_of(@book, @answers).known
+  setting_of(@book, @answers)
 }
 
-pub fn setting_of(book: Rulebook, answers: [Answer?]) -> Setting {
+// Whether the setting has just the answers that each question may still have, and the assumptions.
+pub spec fn is_setting_of(setting: Setting, book: Rulebook, answers: [Answer?]) -> Bool {
+  Setting { known, blank, assumed } = setting
+  has_assumptions = assumed.size == book.assumptions.size
+    and every at, assumption in book.assumptions { assumed[at] == assumption.condition }
+
+  has_assumptions
+    and known.size == answers.size == book.questions.list.size
+    and narrows(known, blank)
+    and every at, question in book.questions.list {
+      blank[at].low == question.kind.lowest
+        and blank[at].high == question.kind.highest
+        and (known[at] == blank[at]) == (answers[at] is none)
+        and (known[at].low == known[at].high) == (answers[at] is not none)
+        and allows(question.kind, answers[at], known[at].low)
+    }
+}
+
+fn setting_of(book: Rulebook, answers: [Answer?]) -> Setting {
+  claim is_setting_of(result, book, answers)
+
   questions = book.questions.list
   Setting {
     known: List.filled_by(questions.size, at => range_of(questions[at].kind, answers[at])),

@@ -8,9 +8,9 @@ test "an answer can be given, changed and taken back" {
   var interview = new_interview()
   interview.answer("seats", :number(12))
   interview.answer("seats", :number(30))
-  expect interview.ranges() == [Range { low: 0, high: 1, guess: 0 }, Range.exactly(30)]
+  expect interview.setting().known == [Range { low: 0, high: 1, guess: 0 }, Range.exactly(30)]
   interview.answer("seats", none)
-  expect interview.ranges() == new_interview().ranges()
+  expect interview.setting().known == new_interview().setting().known
 }
 
 test "an answer that doesn't suit its question is refused" {

@@ -229,3 +229,91 @@ test "answers that contradict the assumptions are reported in place of findings"
     expect run_command("town owner") == refused(1, "owner:3:1: {message}")
   })
 }
+
+test "one yes in a list rules out the others, for prerequisites too" with scenarios {
+  rules = """
+    question serves_food: yes/no
+    question is_storefront: yes/no
+    question is_truck: yes/no
+    question is_cart: yes/no
+    question is_home: yes/no
+    assume premises: exactly one of is_storefront, is_truck, is_cart, is_home
+    permit food_service
+      needs license
+      rule 8.10: serves_food and not is_home
+    permit license
+    permit mobile_vendor
+      needs commissary
+      rule 8.40: is_truck or is_cart
+    permit commissary
+    permit occupancy
+      rule 14.10: is_storefront
+    """
+  expected = """
+    license: required
+      rule 8.10 (for food_service, which needs this) applies, given serves_food = yes, is_storefront = yes, assuming premises
+
+    food_service: required
+      prerequisites: license
+      rule 8.10 applies, given serves_food = yes, is_storefront = yes, assuming premises
+
+    commissary: not required
+      rule 8.40 (for mobile_vendor, which needs this) doesn't apply, given is_storefront = yes, assuming premises
+
+    mobile_vendor: not required
+      prerequisites: commissary
+      rule 8.40 doesn't apply, given is_storefront = yes, assuming premises
+
+    occupancy: required
+      rule 14.10 applies, given is_storefront = yes
+
+    """
+  expect_findings(rules, "serves_food = yes\nis_storefront = yes\n", expected)
+}
+
+test "the noes in a list can leave one yes" with scenarios {
+  rules = """
+    question is_storefront: yes/no
+    question is_truck: yes/no
+    question is_cart: yes/no
+    question beer_only: yes/no
+    question serves_spirits: yes/no
+    assume premises: exactly one of is_storefront, is_truck, is_cart
+    assume bar: at most one of beer_only, serves_spirits
+    permit mobile_vendor
+      rule 8.40: is_truck or is_cart
+    permit occupancy
+      rule 14.10: is_storefront
+    permit liquor
+      rule 9.02: serves_spirits
+    """
+  expected = """
+    mobile_vendor: not required
+      rule 8.40 doesn't apply, given is_truck = no, is_cart = no
+
+    occupancy: required
+      rule 14.10 applies, given is_truck = no, is_cart = no, assuming premises
+
+    liquor: undetermined
+      rule 9.02 may apply
+      missing answer: serves_spirits
+
+    """
+  expect_findings(rules, "is_truck = no\nis_cart = no\nbeer_only = no\n", expected)
+}
+
+test "assumptions lead through unanswered questions, and are named in order" with scenarios {
+  expected = """
+    seating: required
+      rule 15.01 applies, given serves_spirits = yes, assuming seated, drinks
+
+    kiosk: not required
+      rule 4.20 doesn't apply, given serves_spirits = yes, assuming seated, drinks
+
+    assembly: undetermined
+      rule 15.05 may apply
+      missing answer: seats
+
+    """
+  expect_findings(bar, "serves_spirits = yes\n", expected)
+}

@@ -2,10 +2,10 @@
 //
 // An assumption can tie any question to any other, so all three are weighed together here, where
 // `support` only has to look at the answers that a condition mentions.
-import ./conditions { Condition, all_of, answer_in, holds }
+import ./conditions { Condition, agree_on, all_of, answer_in, holds }
 import ./decisions { can_hold, is_sure_to_settle, would_settle }
 import ./search { Range, fits, is_within }
-import ./support { narrows }
+import ./support { narrows, needed_answers }
 
 // `known` has the ranges with the answers given, and `blank` the ranges with none.
 pub data Setting { known: List<Range>, blank: List<Range>, assumed: List<Condition> }
@@ -17,6 +17,28 @@ pub type Premise =
   | asked(Size)       // The question will be answered, one way or another.
 
 pub type Conclusion = is_settled(Condition) | is_impossible
+
+// Whether a case has the known answers and meets every assumption.
+pub spec fn Setting.admits(self, case: [Int]) -> Bool {
+  fits(case, @known) and every condition in @assumed { holds(condition, case) }
+}
+
+// Returns the condition's value if the answers and assumptions settle it.
+pub fn Setting.settled_value(self, condition: Condition) -> Bool? {
+  proved require any case: List<Int> { @admits(case) }
+  claim (result == true) == every case: List<Int> {
+    if @admits(case) { holds(condition, case) }
+  }
+
+  claim (result == false) == every case: List<Int> {
+    if @admits(case) { not holds(condition, case) }
+  }
+
+  assumed = all_of(copy @assumed)
+  if not can_hold(all_of([condition, assumed]), @known) { return false }
+  if not can_hold(all_of([condition.negated(), assumed]), @known) { return true }
+  none
+}
 
 // Returns a premise for each question that's answered, in order.
 pub fn Setting.answers(self) -> List<Premise> {
@@ -108,4 +130,29 @@ pub fn Setting.needed(
   }
 
   needed
+}
+
+// Whether answering these questions is sure to settle the condition.
+pub spec fn Setting.is_settled_by(self, asked: [Size], condition: Condition) -> Bool {
+  every case: List<Int> {
+    every other: List<Int> {
+      if @admits(case) and @admits(other) and agree_on(asked, case, other) {
+        holds(condition, case) == holds(condition, other)
+      }
+    }
+  }
+}
+
+// Returns the answers and assumptions that it takes to settle the condition, once the missing
+// questions are answered. The answers that it mentions come first, and the assumptions last.
+pub fn Setting.grounds_for(self, condition: Condition, missing: [Size]) -> List<Premise> {
+  settled = Conclusion.is_settled(condition)
+  asked = missing.map(at => Premise.asked(at))
+  if @assumed.is_empty() or @can_conclude(settled, asked + @answers()) {
+    return needed_answers(condition, @known, @blank).map(at => Premise.answer(at))
+  }
+
+  mentioned = condition.questions().keys().filter(at => @known[at] != @blank[at])
+  answers = Set.of(mentioned.map(at => Premise.answer(at)) + @answers()).keys()
+  @needed(settled, answers + @assumptions(), asked)
 }

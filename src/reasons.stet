@@ -1,20 +1,19 @@
-// Says which rules and answers are behind a permit's status.
+// Says which rules, answers and assumptions are behind a permit's status.
 part lemmas/reasons
 
-import ./conditions { Condition, any_of, holds }
-import ./decisions { settled_value }
+import ./assumptions { names_in }
+import ./conditions { Condition, all_of, any_of, holds }
 import ./explanations {
-  any_applies, are_enough_for, are_just_enough, bears_out, changes_only_others,
-  cites_each_rule_that_agrees, explains, has_answer_to, has_no_spare_rule, is_about, is_always,
-  is_citation_of, is_met, is_right_reason, were_given,
+  answer_alike, any_applies, are_enough_for, are_just_enough, bears_out, goes_with, were_made,
+  would_answers_do, cites_each_rule_that_agrees, explains, has_answer_to, has_no_spare_rule,
+  is_about, is_always, is_citation_of, is_met, is_right_reason, were_given,
 }
-import ./interview { Interview, range_of }
-import ./questions { Answer }
+import ./interview { Interview, answers_in, fills_in, is_setting_of }
+import ./premises { Premise, Setting }
+import ./questions { Answer, Question }
 import ./rulebook { Rule, Rulebook, leads_to }
 import ./search { Range, fits }
-import ./support {
-  are_enough, keeps_answers, narrows, needed_alternatives, needed_answers, with_known,
-}
+import ./support { needed_alternatives }
 
 pub data CitedAnswer { question: Text, answer: Answer }
 
@@ -27,47 +26,53 @@ pub data CitedRule {
   needed_by: Text? = none,
 }
 
-// Each reason holds on the strength of its own answers, and needs all of them.
+// Each reason holds on the strength of its own answers and assumptions, and needs all of them. The
+// assumptions are named in the file's order.
 pub type Reason =
-  | applies(rule: CitedRule, answers: List<CitedAnswer>)
-  | does_not_apply(rule: CitedRule, answers: List<CitedAnswer>)
+  | applies(rule: CitedRule, answers: List<CitedAnswer>, assumptions: List<Text>)
+  | does_not_apply(rule: CitedRule, answers: List<CitedAnswer>, assumptions: List<Text>)
 
   // No one of these is settled, but however the missing questions are answered, one will apply.
-  | one_must_apply(rules: List<CitedRule>, answers: List<CitedAnswer>)
+  | one_must_apply(rules: List<CitedRule>, answers: List<CitedAnswer>, assumptions: List<Text>)
 
-  // The permit turns on these rules. The answers are those that have narrowed them so far.
-  | may_apply(rules: List<CitedRule>, answers: List<CitedAnswer>)
+  // The permit turns on these rules. The answers and assumptions are those that it takes for the
+  // missing answers to decide whether one applies.
+  | may_apply(rules: List<CitedRule>, answers: List<CitedAnswer>, assumptions: List<Text>)
 
-// The owner's answers, in the form that `support` takes them.
-type Evidence { interview: read Interview, known: List<Range>, blank: List<Range> }
-  claim are_ranges_of(@interview, @known, @blank)
+// The owner's answers and the assumptions, in the form that `premises` takes them.
+type Evidence { interview: read Interview, setting: Setting }
+  claim is_setting_of(@setting, @interview.book, @interview.answers)
 
-fn Evidence.new(interview: Interview) -> Evidence {
-  claim identical(result.interview, interview)
+data Grounds { answers: List<CitedAnswer>, assumptions: List<Text> }
 
-  blank = interview.book.questions.list.map(question => range_of(question.kind, none))
-  Evidence { interview, known: interview.ranges(), blank }
+fn Evidence.cite(self, condition: Condition, missing: [Question]) -> Grounds {
+  proved require would_answers_settle(missing, condition, @interview)
+  claim rests_on(condition, result, missing, @interview)
+
+  book = @interview.book
+  asked = missing.map(it => book.questions.find(it.name) else panic("it's one of the book's"))
+  premises = @setting.grounds_for(condition, asked)
+  Grounds {
+    answers: answers_in(premises, book, @interview.answers),
+    assumptions: names_in(premises, book.assumptions),
+  }
 }
 
-fn Evidence.cite_answers(self, condition: Condition) -> List<CitedAnswer> {
-  claim rests_on(condition, result, @interview)
-
-  needed = needed_answers(condition, @known, @blank)
-  answers = needed.map(at => CitedAnswer {
-    question: @interview.book.questions.list[at].name,
-    answer: @interview.answers[at] else panic("only an answered question is needed"),
-  })
-
-  proof names_stand_for_positions(answers, needed, condition, @interview, @known, @blank)
-  answers
-}
-
-data SettledRule { applies: Bool, answers: List<CitedAnswer> }
+data SettledRule { applies: Bool, grounds: Grounds }
 
 fn Evidence.settle(self, condition: Condition) -> SettledRule? {
   claim is_settled_as(result, condition, @interview)
 
-  SettledRule { applies: try settled_value(condition, @known), answers: @cite_answers(condition) }
+  SettledRule { applies: try @setting.settled_value(condition), grounds: @cite(condition, []) }
+}
+
+// Returns the positions of just enough of the alternatives. Those that are spare whatever is
+// assumed go first, since the rest may then need no assumption.
+fn Evidence.narrow(self, alternatives: [Condition]) -> List<Size> {
+  first = needed_alternatives(alternatives, @setting.known)
+  if @setting.assumed.is_empty() { return first }
+  left = first.map(at => alternatives[at])
+  needed_alternatives(left, @setting.known, all_of(copy @setting.assumed)).map(at => first[at])
 }
 
 // Holds what's the same for every permit, since one rule can be a reason for many.
@@ -80,7 +85,7 @@ pub type Explainer { evidence: Evidence, settled_rules: List<SettledRule?> }
 pub fn Explainer.new(interview: Interview) -> Explainer {
   claim result.is_for(interview)
 
-  evidence = Evidence.new(interview)
+  evidence = Evidence { interview, setting: interview.setting() }
   settled_rules = interview.book.rules.map(rule => evidence.settle(rule.condition))
   Explainer { evidence, settled_rules }
 }
@@ -104,14 +109,19 @@ pub spec fn Explainer.is_for(self, interview: Interview) -> Bool {
 }
 
 // `is_required` is none for a permit that's undetermined.
-pub fn Explainer.reasons(self, permit: Size, is_required: Bool?) -> List<Reason> {
+pub fn Explainer.reasons(
+  self,
+  permit: Size,
+  is_required: Bool?,
+  missing: [Question],
+) -> List<Reason> {
   proved require is_status_of(permit, is_required, @evidence.interview)
-  claim explains(result, @evidence.interview, permit, is_required)
+  claim explains(result, missing, @evidence.interview, permit, is_required)
 
   rules = rules_for(@evidence.interview.book, permit)
   agreeing = @settled_reasons(permit, rules, is_required)
   if is_required == false or not agreeing.is_empty() { return agreeing }
-  [@joint_reason(permit, rules, is_required)]
+  [@joint_reason(permit, rules, is_required, missing)]
 }
 
 // Returns a reason for each rule that's settled as the permit is. One that was settled the other
@@ -125,8 +135,8 @@ fn Explainer.settled_reasons(
   proved require is_status_of(permit, is_required, @evidence.interview)
   proved require are_rules_for(permit, rules, @evidence.interview.book)
   claim every reason in result {
-    reason is :applies(_, _) | :does_not_apply(_, _)
-      and is_right_reason(reason, @evidence.interview, permit, is_required)
+    reason is :applies(_, _, _) | :does_not_apply(_, _, _)
+      and is_right_reason(reason, [], @evidence.interview, permit, is_required)
   }
 
   claim cites_each_rule_that_agrees(result, @evidence.interview, permit, is_required)
@@ -140,17 +150,24 @@ fn Explainer.settled_reasons(
       }
     }
 
-    SettledRule { applies, answers } = @settled_rules[at] else continue
+    SettledRule { applies, grounds } = @settled_rules[at] else continue
     if is_required != applies { continue }
     proof a_settled_rule_bears_out(
       rule,
       interview.book.rules[at],
-      answers,
+      grounds,
       applies,
       interview,
       permit,
     )
-    reasons.push(if applies { :applies(rule, answers) } else { :does_not_apply(rule, answers) })
+    Grounds { answers, assumptions } = grounds
+    reasons.push(
+      if applies {
+        :applies(rule, answers, assumptions)
+      } else {
+        :does_not_apply(rule, answers, assumptions)
+      }
+    )
   }
 
   reasons
@@ -162,21 +179,22 @@ fn Explainer.joint_reason(
   permit: Size,
   rules: [(Size, CitedRule)],
   is_required: Bool?,
+  missing: [Question],
 ) -> Reason {
   proved require is_required != false and are_rules_for(permit, rules, @evidence.interview.book)
   proved require every (at, _) in rules {
     not is_always(true, @evidence.interview.book.rules[at].condition, @evidence.interview)
   }
 
-  claim is_right_reason(result, @evidence.interview, permit, is_required)
+  claim is_right_reason(result, missing, @evidence.interview, permit, is_required)
 
   interview = @evidence.interview
   open = rules.filter(((at, _)) => @settled_rules[at] is none)
   conditions = open.map(((at, _)) => interview.book.rules[at].condition)
-  needed = needed_alternatives(conditions, @evidence.known)
+  needed = @evidence.narrow(conditions)
   cited = needed.map(at => open[at].1)
   condition = any_of(needed.map(at => conditions[at]))
-  answers = @evidence.cite_answers(condition)
+  grounds = @evidence.cite(condition, missing)
 
   prove every nth, it in open {
     every case: List<Int> {
@@ -200,11 +218,16 @@ fn Explainer.joint_reason(
     }
   }
 
-  proof rules_rest_on(cited, condition, answers, interview)
-  prove bears_out(cited, answers, interview, permit)
+  Grounds { answers, assumptions } = grounds
+  proof rules_rest_on(cited, condition, grounds, missing, interview)
+  prove bears_out(cited, answers, assumptions, missing, interview, permit)
   prove has_no_spare_rule(cited, interview)
 
-  if is_required == true { :one_must_apply(cited, answers) } else { :may_apply(cited, answers) }
+  if is_required == true {
+    :one_must_apply(cited, answers, assumptions)
+  } else {
+    :may_apply(cited, answers, assumptions)
+  }
 }
 
 // Returns the rules that could call for the permit, with their positions. Its own come first.

@@ -34,14 +34,16 @@ fn labeled(name: Str, label: Text?) -> Text {
 
 fn explanation(reason: Reason) -> Text {
   match reason {
-    :applies(rule, []) => "{cited(rule)} always applies"
-    :applies(rule, answers) => "{cited(rule)} applies{given(answers)}"
-    :does_not_apply(rule, []) => "{cited(rule)} can never apply"
-    :does_not_apply(rule, answers) => "{cited(rule)} doesn't apply{given(answers)}"
-    :one_must_apply(rules, answers) =>
-      "one of these is sure to apply{given(answers)}:{listed(rules)}"
-    :may_apply([rule], answers) => "{cited(rule)} may apply{given(answers)}"
-    :may_apply(rules, answers) => "any of these may apply{given(answers)}:{listed(rules)}"
+    :applies(rule, [], []) => "{cited(rule)} always applies"
+    :applies(rule, answers, assumed) => "{cited(rule)} applies{grounds(answers, assumed)}"
+    :does_not_apply(rule, [], []) => "{cited(rule)} can never apply"
+    :does_not_apply(rule, answers, assumed) =>
+      "{cited(rule)} doesn't apply{grounds(answers, assumed)}"
+    :one_must_apply(rules, answers, assumed) =>
+      "one of these is sure to apply{grounds(answers, assumed)}:{listed(rules)}"
+    :may_apply([rule], answers, assumed) => "{cited(rule)} may apply{grounds(answers, assumed)}"
+    :may_apply(rules, answers, assumed) =>
+      "any of these may apply{grounds(answers, assumed)}:{listed(rules)}"
   }
 }
 
@@ -52,6 +54,11 @@ fn cited(rule: CitedRule) -> Text {
 }
 
 fn listed(rules: [CitedRule]) -> Text { rules.map(rule => "\n    {cited(rule)}").join("") }
+
+fn grounds(answers: [CitedAnswer], assumptions: [Text]) -> Text {
+  if assumptions.is_empty() { return given(answers) }
+  "{given(answers)}, assuming {assumptions.join(", ")}"
+}
 
 fn given(answers: [CitedAnswer]) -> Text {
   if answers.is_empty() { return "" }

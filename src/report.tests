@@ -85,8 +85,8 @@ test "a paragraph names all that its finding holds, and nothing more" (seed: u64
     var rules = List<CitedRule>(), answers = List<Text>()
     for reason in finding.reasons {
       (several, said): (List<CitedRule>, List<CitedAnswer>) = match reason {
-        :applies(rule, its) | :does_not_apply(rule, its) => ([rule], its)
-        :one_must_apply(group, its) | :may_apply(group, its) => (group, its)
+        :applies(rule, its, _) | :does_not_apply(rule, its, _) => ([rule], its)
+        :one_must_apply(group, its, _) | :may_apply(group, its, _) => (group, its)
       }
 
       rules.append(several)

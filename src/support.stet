@@ -98,15 +98,20 @@ pub spec fn narrows(known: [Range], blank: [Range]) -> Bool {
   }
 }
 
-// Returns the positions of alternatives that, between them, hold whenever any of them does.
-pub fn needed_alternatives(alternatives: [Condition], known: [Range]) -> List<Size> {
+// Returns the positions of alternatives that, between them, hold whenever any of them does. Only
+// the cases in which `assumed` holds count.
+pub fn needed_alternatives(
+  alternatives: [Condition],
+  known: [Range],
+  assumed: Condition = all_of([]),
+) -> List<Size> {
   claim result.all_distinct(at => at)
   claim every at in result {
-    at < alternatives.size and is_ever_alone(at, result, alternatives, known)
+    at < alternatives.size and is_ever_alone(at, result, alternatives, known, assumed)
   }
 
   claim every case: List<Int> {
-    if fits(case, known) {
+    if fits(case, known) and holds(assumed, case) {
       (any it in alternatives { holds(it, case) })
         == any at in result { at < alternatives.size and holds(alternatives[at], case) }
     }
@@ -115,7 +120,7 @@ pub fn needed_alternatives(alternatives: [Condition], known: [Range]) -> List<Si
   var opposites = alternatives.map(alternative => alternative.negated()), needed = List<Size>()
 
   // Each search starts from a case where none holds, and so usually has little to change.
-  start = find_example(all_of(opposites), known)
+  start = find_example(all_of([all_of(opposites), assumed]), known)
   ranges = if start is some(case) { guessing(known, case) } else { copy known }
   for at, alternative in reverse alternatives {
     invariant opposites.size == alternatives.size
@@ -128,7 +133,7 @@ pub fn needed_alternatives(alternatives: [Condition], known: [Range]) -> List<Si
     }
 
     invariant every case: List<Int> {
-      if fits(case, known) and any it in alternatives { holds(it, case) } {
+      if fits(case, known) and holds(assumed, case) and any it in alternatives { holds(it, case) } {
         any it in opposites { not holds(it, case) }
       }
     }
@@ -137,13 +142,14 @@ pub fn needed_alternatives(alternatives: [Condition], known: [Range]) -> List<Si
     invariant every i in needed {
       any case: List<Int> {
         fits(case, known)
+          and holds(assumed, case)
           and holds(alternatives[i], case)
           and every j in 0..alternatives.size { j == i or holds(opposites[j], case) }
       }
     }
 
     opposite = replace(edit opposites[at], alternative)
-    is_needed = can_hold(all_of(copy opposites), ranges)
+    is_needed = can_hold(all_of([all_of(copy opposites), assumed]), ranges)
     opposites[at] = if is_needed { opposite } else { all_of([]) }
     if is_needed { needed.push(at) }
   }
@@ -157,9 +163,10 @@ pub spec fn is_ever_alone(
   chosen: [Size],
   alternatives: [Condition],
   known: [Range],
+  assumed: Condition,
 ) -> Bool {
   any case: List<Int> {
-    fits(case, known) and every other in chosen {
+    fits(case, known) and holds(assumed, case) and every other in chosen {
       other < alternatives.size and holds(alternatives[other], case) == (other == at)
     }
   }

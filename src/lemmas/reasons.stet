@@ -1,115 +1,84 @@
 part of reasons
 
-spec fn are_ranges_of(interview: Interview, known: [Range], blank: [Range]) -> Bool {
-  known.size == interview.answers.size
-    and narrows(known, blank)
-    and (every case: List<Int> { fits(case, known) == interview.could_end_as(case) })
-    and every at, question in interview.book.questions.list {
-      blank[at].low == question.kind.lowest
-        and blank[at].high == question.kind.highest
-        and (known[at] == blank[at]) == (interview.answers[at] is none)
-        and (known[at].low == known[at].high) == (interview.answers[at] is not none)
-    }
-}
-
-// `are_enough_for` and `are_just_enough`, for a condition in place of the rules that it stands for.
-spec fn fixes(condition: Condition, answers: [CitedAnswer], interview: Interview) -> Bool {
-  every ending: List<Int> {
-    every changed: List<Int> {
-      if changes_only_others(answers, interview, ending, changed) {
-        holds(condition, changed) == holds(condition, ending)
+spec fn would_answers_settle(
+  missing: [Question],
+  condition: Condition,
+  interview: Interview,
+) -> Bool {
+  every case: List<Int> {
+    every other: List<Int> {
+      if interview.could_end_as(case)
+          and interview.could_end_as(other)
+          and answer_alike(missing, interview.book, case, other) {
+        holds(condition, case) == holds(condition, other)
       }
     }
   }
 }
 
-spec fn rests_on(condition: Condition, answers: [CitedAnswer], interview: Interview) -> Bool {
-  were_given(answers, interview)
-    and fixes(condition, answers, interview)
-    and every cited in answers {
-      not fixes(condition, answers.filter(other => other.question != cited.question), interview)
+// `are_enough_for`, `would_answers_do` and `are_just_enough`, for a condition in place of the rules
+// that it stands for.
+spec fn fixes(
+  condition: Condition,
+  answers: [CitedAnswer],
+  assumptions: [Text],
+  missing: [Question],
+  interview: Interview,
+) -> Bool {
+  every case: List<Int> {
+    every other: List<Int> {
+      if goes_with(answers, assumptions, interview, case)
+          and goes_with(answers, assumptions, interview, other)
+          and answer_alike(missing, interview.book, case, other) {
+        holds(condition, case) == holds(condition, other)
+      }
     }
+  }
+}
+
+spec fn answers_fix(condition: Condition, missing: [Question], interview: Interview) -> Bool {
+  every case: List<Int> {
+    every other: List<Int> {
+      if fills_in(case, interview.book, interview.answers)
+          and fills_in(other, interview.book, interview.answers)
+          and answer_alike(missing, interview.book, case, other) {
+        holds(condition, case) == holds(condition, other)
+      }
+    }
+  }
+}
+
+spec fn rests_on(
+  condition: Condition,
+  grounds: Grounds,
+  missing: [Question],
+  interview: Interview,
+) -> Bool {
+  Grounds { answers, assumptions } = grounds
+  needs_each_answer = every cited in answers {
+    fewer = answers.filter(other => other.question != cited.question)
+    not fixes(condition, fewer, assumptions, missing, interview)
+  }
+
+  needs_each_assumption = every name in assumptions {
+    not fixes(condition, answers, assumptions.filter(other => other != name), missing, interview)
+  }
+
+  were_given(answers, interview)
+    and were_made(assumptions, interview.book)
+    and fixes(condition, answers, assumptions, missing, interview)
+    and needs_each_answer
+    and needs_each_assumption
+    and (assumptions.is_empty() or not answers_fix(condition, missing, interview))
 }
 
 spec fn is_settled_as(settled: SettledRule?, condition: Condition, interview: Interview) -> Bool {
   if settled is some(it) {
     is_always(it.applies, condition, interview)
       and not is_always(not it.applies, condition, interview)
-      and rests_on(condition, it.answers, interview)
+      and rests_on(condition, it.grounds, [], interview)
   } else {
     not is_always(true, condition, interview) and not is_always(false, condition, interview)
-  }
-}
-
-proof fn enough_either_way(
-  answers: [CitedAnswer],
-  positions: [Size],
-  condition: Condition,
-  interview: Interview,
-  known: [Range],
-  blank: [Range],
-) {
-  require are_ranges_of(interview, known, blank)
-  require every at: Size {
-    if at < known.size {
-      positions.has(at) == has_answer_to(interview.book.questions.list[at].name, answers)
-    }
-  }
-
-  claim fixes(condition, answers, interview) == are_enough(positions, condition, known, blank)
-
-  prove every ending: List<Int> {
-    every changed: List<Int> {
-      if changes_only_others(answers, interview, ending, changed) {
-        keeps_answers(changed, positions, known, blank) and with_known(changed, known) == ending
-      }
-    }
-  }
-
-  prove every case: List<Int> {
-    if keeps_answers(case, positions, known, blank) and fixes(condition, answers, interview) {
-      holds(condition, case) == holds(condition, with_known(case, known))
-    }
-  } by {
-    prove fits(with_known(case, known), known)
-    prove changes_only_others(answers, interview, with_known(case, known), case)
-  }
-}
-
-proof fn names_stand_for_positions(
-  answers: [CitedAnswer],
-  positions: [Size],
-  condition: Condition,
-  interview: Interview,
-  known: [Range],
-  blank: [Range],
-) {
-  require are_ranges_of(interview, known, blank) and answers.size == positions.size
-  require every nth, at in positions {
-    at < known.size
-      and answers[nth].question == interview.book.questions.list[at].name
-      and interview.answers[at] == answers[nth].answer
-  }
-
-  require positions.all_distinct(at => at) and are_enough(positions, condition, known, blank)
-  require every at in positions {
-    not are_enough(positions.filter(other => other != at), condition, known, blank)
-  }
-
-  claim rests_on(condition, answers, interview)
-
-  enough_either_way(answers, positions, condition, interview, known, blank)
-  prove every nth, cited in answers {
-    not fixes(condition, answers.filter(other => other.question != cited.question), interview)
-  } by {
-    enough_either_way(
-      answers.filter(other => other.question != cited.question),
-      positions.filter(other => other != positions[nth]),
-      condition,
-      interview,
-      known,
-      blank,
-    )
   }
 }
 
@@ -129,29 +98,30 @@ spec fn are_rules_for(permit: Int, rules: [(Size, CitedRule)], book: Rulebook) -
 proof fn rules_rest_on(
   rules: [CitedRule],
   condition: Condition,
-  answers: [CitedAnswer],
+  grounds: Grounds,
+  missing: [Question],
   interview: Interview,
 ) {
   require every case: List<Int> {
     any_applies(rules, interview.book, case) == holds(condition, case)
   }
 
-  require rests_on(condition, answers, interview)
-  claim are_just_enough(answers, rules, interview)
+  require rests_on(condition, grounds, missing, interview)
+  claim are_just_enough(grounds.answers, grounds.assumptions, missing, rules, interview)
 }
 
 proof fn a_settled_rule_bears_out(
   cited: CitedRule,
   rule: Rule,
-  answers: [CitedAnswer],
+  grounds: Grounds,
   applies: Bool,
   interview: Interview,
   permit: Size,
 ) {
   require interview.book.rules.has(rule) and is_citation_of(cited, rule, interview.book, permit)
   require is_status_of(permit, applies, interview) and is_always(applies, rule.condition, interview)
-  require rests_on(rule.condition, answers, interview)
-  claim bears_out([cited], answers, interview, permit)
+  require rests_on(rule.condition, grounds, [], interview)
+  claim bears_out([cited], grounds.answers, grounds.assumptions, [], interview, permit)
 
-  rules_rest_on([cited], rule.condition, answers, interview)
+  rules_rest_on([cited], rule.condition, grounds, [], interview)
 }
