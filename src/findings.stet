@@ -1,7 +1,7 @@
 // Works out what an interview's answers mean for each permit.
 import ./conditions { Condition, any_of, differ_only_in, holds }
-import ./decisions { bears_on, open_questions }
-import ./explanations { explains }
+import ./decisions { bears_on }
+import ./explanations { answer_alike, explains }
 import ./interview { Interview, fills_in, is_setting_of }
 import ./premises { Setting }
 import ./questions { Question }
@@ -16,7 +16,7 @@ pub data Finding {
   prerequisites: List<Text>,
   status: Status,
   reasons: List<Reason>,    // Empty only if no rule could call for the permit.
-  missing: List<Question>,  // The unanswered questions that could still change the status.
+  missing: List<Question>,  // Just enough unanswered questions to be sure of settling it.
 }
 
 // Returns a finding for each permit, with prerequisites first.
@@ -72,29 +72,42 @@ pub spec fn has_right_reasons(finding: Finding, interview: Interview, permit: In
   }
 }
 
-// A finding asks every question that could change the permit, and no other.
+// A finding asks enough questions to settle the permit, and none that could be left off the list.
 pub spec fn asks_what_matters(finding: Finding, interview: Interview, permit: Int) -> Bool {
   questions = interview.book.questions.list
-  asks_all = every at in 0..questions.size {
-    if could_change(interview, permit, at) { finding.missing.has(questions[at]) }
-  }
-
   asks_no_other = every asked in finding.missing {
     any at in 0..questions.size {
       asked == questions[at] and could_change(interview, permit, at)
     }
   }
 
-  asks_all and asks_no_other
+  needs_each = every asked in finding.missing {
+    not would_settle(finding.missing.filter(other => other != asked), interview, permit)
+  }
+
+  would_settle(finding.missing, interview, permit) and needs_each and asks_no_other
 }
 
-// Whether the interview could end in two ways that differ only in this question's answer, and the
-// permit is required in just one of them.
+// Whether the permit comes out the same in any two endings that answer these questions alike.
+pub spec fn would_settle(asked: [Question], interview: Interview, permit: Int) -> Bool {
+  every case: List<Int> {
+    every other: List<Int> {
+      if interview.could_end_as(case)
+          and interview.could_end_as(other)
+          and answer_alike(asked, interview.book, case, other) {
+        interview.book.requires(permit, case) == interview.book.requires(permit, other)
+      }
+    }
+  }
+}
+
+// Whether, with no assumptions, the interview could end in two ways that differ only in this
+// question's answer, and the permit is required in just one of them.
 pub spec fn could_change(interview: Interview, permit: Int, question: Int) -> Bool {
   any before: List<Int> {
     any after: List<Int> {
-      interview.could_end_as(before)
-        and interview.could_end_as(after)
+      fills_in(before, interview.book, interview.answers)
+        and fills_in(after, interview.book, interview.answers)
         and differ_only_in(question, before, after)
         and not interview.book.requires(permit, before)
         and interview.book.requires(permit, after)
@@ -133,11 +146,7 @@ fn assess_permit(
     none => :undetermined
   }
 
-  asked: List<Size> = if is_required is none {
-    open_questions(conditions, setting.known)
-  } else {
-    []
-  }
+  asked: List<Size> = if is_required is none { setting.questions_for(conditions) } else { [] }
 
   missing = asked.map(at => book.questions.list[at])
   Finding {

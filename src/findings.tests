@@ -338,3 +338,23 @@ test "a rule that the assumptions rule out, or let another cover, isn't cited as
   rules = "assume x: not c assume y: if a then b permit p rule r: a rule s: b rule t: c"
   expect findings_for(rules)[0].reasons == [:may_apply([own("s")], [], [])]
 }
+
+fn missing_assuming(assumed: Str, condition: Str, answers: Str = "") -> List<Text> {
+  finding_for("{condition} assume x: {assumed}", answers).missing.map(question => question.name)
+}
+
+test "the last questions are dropped while the rest would still settle the permit" {
+  expect missing_assuming("exactly one of b, a", "b or a and seats > 10") == ["a", "seats"]
+  expect missing_assuming("if a then b", "a or b") == ["b"]
+  expect missing_assuming("at most one of a, b", "b or c", "a = yes") == ["c"]
+  expect missing_assuming("at most one of a, b", "a or b") == ["a", "b"]
+}
+
+test "a question that wouldn't be listed without the assumptions isn't listed with them" {
+  expect missing_assuming("exactly one of a, b, c", "b or c") == ["b", "c"]
+}
+
+test "an undetermined permit cites what lets a question go unasked" {
+  expect finding_for("b or c assume x: at most one of a, b", "a = yes").reasons
+    == [:may_apply([own("r")], [said("a", :yes)], ["x"])]
+}

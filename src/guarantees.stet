@@ -7,7 +7,7 @@ import ./interview { Interview }
 import ./permits { assess }
 import ./questions { Answer }
 import ./reasons { CitedAnswer, CitedRule, Reason }
-import ./rulebook { Permit, leads_to }
+import ./rulebook { Permit, is_valid, leads_to }
 
 // Nobody is told to get a permit but not its prerequisite, or that they can do without the
 // prerequisite of a permit that they may still need.
@@ -49,6 +49,39 @@ pub fn no_result_is_taken_back(earlier: Interview, later: Interview, permit: Siz
 
   status = assess(earlier)[permit].status
   status == :undetermined or assess(later)[permit].status == status
+}
+
+// Nobody who answers the questions that they were asked is left with "undetermined".
+pub fn no_question_is_held_back(earlier: Interview, later: Interview, permit: Size) -> Bool {
+  proved require identical(earlier.book, later.book) and permit < earlier.book.permits.size
+  proved require every at, answer in earlier.answers {
+    answer is none or later.answers[at] == answer
+  }
+
+  claim result
+
+  missing = assess(earlier)[permit].missing
+  is_unanswered = any at, question in later.book.questions.list {
+    missing.has(question) and later.answers[at] is none
+  }
+
+  is_unanswered or assess(later)[permit].status != :undetermined
+}
+
+// No result rests on an assumption that it kept quiet about. My "required" or "not required" goes
+// for any business that has the answers and meets the assumptions that it cites, even if it breaks
+// others.
+pub proof fn no_result_has_a_hidden_assumption(mine: Interview, permit: Size, business: List<Int>) {
+  require permit < mine.book.permits.size and assess(mine)[permit].status != :undetermined
+  require every reason in assess(mine)[permit].reasons {
+    goes_with(answers_in(reason), assumptions_in(reason), mine, business)
+  }
+
+  require is_valid(business, mine.book.questions)
+  claim mine.book.requires(permit, business) == (assess(mine)[permit].status == :required)
+
+  finding = assess(mine)[permit]
+  reasons_carry_over(finding.reasons, finding.status == :required, mine, permit, business)
 }
 
 // No result rests on an answer that it kept quiet about. Any other owner who gave the answers that

@@ -317,3 +317,47 @@ test "assumptions lead through unanswered questions, and are named in order" wit
     """
   expect_findings(bar, "serves_spirits = yes\n", expected)
 }
+
+test "assumptions can settle a permit, or spare a question, before any answer" with scenarios {
+  rules = """
+    question is_storefront: yes/no
+    question is_truck: yes/no
+    question seats: count
+    question floor_area: number
+    assume premises: exactly one of is_storefront, is_truck
+    assume size: floor_area > 0
+    permit license
+      rule shop: is_storefront
+      rule truck: is_truck
+    permit fire
+      rule crowd: is_truck or is_storefront and seats > 10
+    permit zoning
+      rule area: floor_area >= 0
+    permit hybrid
+      rule both: is_storefront and is_truck
+    permit tax_id
+      rule everyone: always
+    """
+  expected = """
+    license: required
+      one of these is sure to apply, assuming premises:
+        rule shop
+        rule truck
+
+    fire: undetermined
+      rule crowd may apply, assuming premises
+      missing answer: is_storefront
+      missing answer: seats
+
+    zoning: required
+      rule area applies, assuming size
+
+    hybrid: not required
+      rule both doesn't apply, assuming premises
+
+    tax_id: required
+      rule everyone always applies
+
+    """
+  expect_findings(rules, "", expected)
+}

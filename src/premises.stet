@@ -2,8 +2,8 @@
 //
 // An assumption can tie any question to any other, so all three are weighed together here, where
 // `support` only has to look at the answers that a condition mentions.
-import ./conditions { Condition, agree_on, all_of, answer_in, holds }
-import ./decisions { can_hold, is_sure_to_settle, would_settle }
+import ./conditions { Condition, agree_on, all_of, answer_in, any_of, holds }
+import ./decisions { bears_on, can_hold, is_sure_to_settle, open_questions, would_settle }
 import ./search { Range, fits, is_within }
 import ./support { narrows, needed_answers }
 
@@ -141,6 +141,24 @@ pub spec fn Setting.is_settled_by(self, asked: [Size], condition: Condition) -> 
       }
     }
   }
+}
+
+// Starts from the questions that bear on whether any of the alternatives holds, and drops those
+// that the assumptions make spare, last first.
+pub fn Setting.questions_for(self, alternatives: List<Condition>) -> List<Size> {
+  proved require narrows(@known, @blank)
+  claim @is_settled_by(result, any_of(alternatives))
+  claim every question in result {
+    bears_on(question, any_of(alternatives), @known)
+      and not @is_settled_by(result.filter(other => other != question), any_of(alternatives))
+  }
+
+  open = open_questions(alternatives, @known)
+  if @assumed.is_empty() { return open }
+
+  asked = open.map(at => Premise.asked(at))
+  needed = @needed(:is_settled(any_of(alternatives)), asked, @answers() + @assumptions())
+  needed.filter_map(it => if it is :asked(at) { at } else { none })
 }
 
 // Returns the answers and assumptions that it takes to settle the condition, once the missing
