@@ -138,12 +138,50 @@ fn World.random_formula(self, edit rng: random.Rng, depth: Int) -> Formula {
   }
 }
 
-// Permits are named p0, p1 and so on, and rules r0, r1 and so on.
+pub type Assumed =
+  | exactly_one(List<Asked>)
+  | at_most_one(List<Asked>)
+  | implies(Formula, Formula)
+  | plainly(Formula)
+
+fn Assumed.written(self) -> Text {
+  match self {
+    :exactly_one(listed) => "exactly one of {listed.map(it => it.name).join(", ")}"
+    :at_most_one(listed) => "at most one of {listed.map(it => it.name).join(", ")}"
+    :implies(first, second) => "if {first.written()} then {second.written()}"
+    :plainly(formula) => formula.written()
+  }
+}
+
+pub fn Assumed.is_true(self, ending: [Int]) -> Bool {
+  match self {
+    :exactly_one(listed) => listed.sum(it => ending[Int(it)]) == 1
+    :at_most_one(listed) => listed.sum(it => ending[Int(it)]) <= 1
+    :implies(first, second) => second.is_true(ending) or not first.is_true(ending)
+    :plainly(formula) => formula.is_true(ending)
+  }
+}
+
+fn World.random_assumption(self, edit rng: random.Rng) -> Assumed {
+  var listed: List<Asked> = [:a, :b, :c]
+  rng.shuffle(edit listed)
+  listed.truncate(2 + rng.below(2))
+  depth = rng.below(2)
+  match rng.below(6) {
+    0 => :exactly_one(listed)
+    1 => :at_most_one(listed)
+    2 => :plainly(@random_formula(edit rng, depth + 1))
+    else => :implies(@random_formula(edit rng, depth), @random_formula(edit rng, depth))
+  }
+}
+
+// Permits are named p0, p1 and so on, rules r0, r1 and so on, and assumptions s0, s1 and so on.
 pub data World {
   permit_count: Size = 4,
   thresholds: List<Int> = [],
   needs: List<(Int, Int)> = [],
   rules: List<(Int, Formula)> = [],
+  assumptions: List<Assumed> = [],
   answers: List<Int?> = [],
 }
 
@@ -167,6 +205,17 @@ pub fn random_world(seed: u64, permit_count: Size = 4) -> World {
   for asked in Asked.all {
     values = asked.values_near(world.thresholds)
     world.answers.push(if rng.below(2) == 0 { none } else { values[rng.below(values.size)] })
+  }
+
+  world
+}
+
+// A world with fewer answers and a few assumptions, which may contradict them or each other.
+pub fn assuming_world(seed: u64) -> World {
+  var rng = random.new(~seed), world = random_world(seed)
+  for _ in 0..1 + rng.below(4) { world.assumptions.push(world.random_assumption(edit rng)) }
+  for edit answer in world.answers {
+    if rng.below(3) == 0 { answer = none }
   }
 
   world
@@ -210,6 +259,7 @@ pub fn comparison_worlds(asked: Asked) -> List<World> {
 pub fn World.rules_text(self) -> Text {
   var text = ""
   for asked in Asked.all { text.add("question {asked.name}: {asked.kind}\n") }
+  for number, assumed in @assumptions { text.add("assume s{number}: {assumed.written()}\n") }
   for permit in 0..@permit_count {
     text.add("permit p{permit}\n")
     for (from, to) in @needs {
@@ -233,7 +283,7 @@ pub fn World.answers_text(self) -> Text {
   text
 }
 
-// Every way to fill in the missing answers.
+// Every way to fill in the missing answers, whether or not it meets the assumptions.
 pub fn World.endings(self, answers: [Int?]) -> List<List<Int>> {
   var all: List<List<Int>> = [[]]
   for asked in Asked.all {
