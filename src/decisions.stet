@@ -193,6 +193,13 @@ pub fn is_sure_to_settle(
 ) -> Bool {
   claim result == would_settle(asked, condition, assumed, ranges)
 
+  // With nothing asked, the two cases have nothing in common, and are quicker to find one at a
+  // time.
+  if asked.is_empty() {
+    return not can_hold(all_of([condition, assumed]), ranges)
+      or not can_hold(all_of([condition.negated(), assumed]), ranges)
+  }
+
   own: List<Size> = List.filled_by(ranges.size, at => at)
   var twins: List<Size> =
     own.map(at => if ranges[at].low == ranges[at].high { at } else { ranges.size + at })

@@ -74,3 +74,38 @@ timeout 30 "$PROGRAM" signs > findings 2> out || code=$?
 test "$code" = 1
 test ! -s findings
 expect_count 1 "^permits: signs:200001:200023: misplaced '#'"
+
+# A business is one of 200 types, each with a permit that needs one license. Each run takes under a
+# second.
+awk 'BEGIN {
+  listed = "t0"
+  for (i = 0; i < 200; i++) print "question t" i ": yes/no"
+  for (i = 1; i < 200; i++) listed = listed ", t" i
+  print "assume kind: exactly one of " listed "\npermit license"
+  for (i = 0; i < 200; i++) print "permit p" i " needs license rule r" i ": t" i
+}' > types
+timeout 30 "$PROGRAM" types > out
+expect_count 1 '^  one of these is sure to apply, assuming kind:$'
+expect_count 200 ': undetermined$'
+expect_count 200 'missing answer'
+echo 't150 = yes' > answers
+timeout 30 "$PROGRAM" types answers > out
+expect_count 2 ': required$'
+expect_count 199 "doesn't apply, given t150 = yes, assuming kind$"
+
+# It takes all of 199 noes to leave the last type, and one more is a contradiction.
+awk 'BEGIN { for (i = 0; i < 199; i++) print "t" i " = no" }' > answers
+timeout 30 "$PROGRAM" types answers > out
+expect_count 1 "^  rule r199 applies, given $(paste -s -d , answers | sed 's/,/, /g'), assuming kind$"
+echo 't199 = no' >> answers
+code=0
+timeout 30 "$PROGRAM" types answers > findings 2> out || code=$?
+test "$code" = 1
+test ! -s findings
+expect_count 1 "^permits: answers:200:1: .* t0 = no, .*, t199 = no, assuming kind$"
+
+# An assumption that has nothing to do with the 1,000 permits changes none of their findings.
+"$PROGRAM" wide > without
+echo 'question x: yes/no question y: yes/no assume idle: exactly one of x, y' >> wide
+timeout 60 "$PROGRAM" wide > out
+cmp without out
