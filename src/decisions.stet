@@ -183,6 +183,25 @@ pub spec fn would_settle(
   }
 }
 
+// Where nothing is assumed, it's enough to ask the questions that bear on a condition.
+pub proof fn bearing_questions_settle(asked: [Size], condition: Condition, ranges: [Range]) {
+  require every question: Size {
+    if bears_on(question, condition, ranges) { asked.has(question) }
+  }
+
+  claim would_settle(asked, condition, all_of([]), ranges)
+
+  prove every case: List<Int> {
+    every other: List<Int> {
+      if fits(case, ranges) and fits(other, ranges) and agree_on(asked, case, other) {
+        holds(condition, case) == holds(condition, other)
+      }
+    }
+  } by {
+    one_answer_at_a_time(asked, condition, ranges, case, other, ranges.size)
+  }
+}
+
 // Gives each open question that isn't asked a twin, and looks for a case where the condition fails,
 // but would hold with the twins' answers.
 pub fn is_sure_to_settle(
@@ -204,16 +223,41 @@ pub fn is_sure_to_settle(
   var twins: List<Size> =
     own.map(at => if ranges[at].low == ranges[at].high { at } else { ranges.size + at })
   for at in asked { twins[at] = at }
+  prove are_twins(twins, asked, ranges)
 
-  // An alternative that has no twins in it can't be the one that starts to hold.
-  affected = disjuncts(condition).filter_map(it => {
-    with_twins = it.renumbered(twins)
-    if with_twins == it.renumbered(own) { none } else { with_twins }
-  })
+  affected = affected_alternatives(condition, own, twins)
 
   fails_first = all_of([condition.negated(), assumed]).renumbered(own)
   goal = all_of([any_of(affected), assumed.renumbered(twins), fails_first])
-  not can_hold(goal, ranges + ranges)
+  doubled = ranges + ranges
+  proof twins_stand_for_another_case(asked, condition, assumed, goal, own, twins, ranges, doubled)
+  not can_hold(goal, doubled)
+}
+
+// Returns the alternatives that have twins in them, since no other can be the one that starts to
+// hold.
+fn affected_alternatives(condition: Condition, own: [Size], twins: [Size]) -> List<Condition> {
+  claim every case: List<Int> {
+    if not holds(condition, answers_to(own, case)) {
+      holds(condition, answers_to(twins, case)) == any it in result { holds(it, case) }
+    }
+  }
+
+  alternatives = disjuncts(condition)
+  var affected = List<Condition>()
+  for at, alternative in alternatives {
+    invariant every case: List<Int> {
+      if not holds(condition, answers_to(own, case)) {
+        (any i in 0..at { holds(alternatives[i], answers_to(twins, case)) })
+          == any it in affected { holds(it, case) }
+      }
+    }
+
+    with_twins = alternative.renumbered(twins)
+    if with_twins != alternative.renumbered(own) { affected.push(with_twins) }
+  }
+
+  affected
 }
 
 // Returns parts of which one holds just when the condition does.

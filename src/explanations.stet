@@ -236,6 +236,27 @@ pub spec fn goes_with(
   }
 }
 
+// Whether the permit comes out the same in any two endings that answer these questions alike.
+pub spec fn would_settle(asked: [Question], interview: Interview, permit: Int) -> Bool {
+  every case: List<Int> {
+    every other: List<Int> {
+      if interview.could_end_as(case)
+          and interview.could_end_as(other)
+          and answer_alike(asked, interview.book, case, other) {
+        interview.book.requires(permit, case) == interview.book.requires(permit, other)
+      }
+    }
+  }
+}
+
+pub spec fn are_unanswered(asked: [Question], interview: Interview) -> Bool {
+  every it in asked {
+    any at, question in interview.book.questions.list {
+      question == it and interview.answers[at] is none
+    }
+  }
+}
+
 pub spec fn answer_alike(asked: [Question], book: Rulebook, case: [Int], other: [Int]) -> Bool {
   every at, question in book.questions.list {
     if asked.has(question) { answer_in(case, at) == answer_in(other, at) }

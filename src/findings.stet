@@ -1,7 +1,9 @@
 // Works out what an interview's answers mean for each permit.
-import ./conditions { Condition, any_of, differ_only_in, holds }
+part lemmas/findings
+
+import ./conditions { Condition, agree_on, any_of, differ_only_in, holds }
 import ./decisions { bears_on }
-import ./explanations { answer_alike, explains }
+import ./explanations { answer_alike, are_unanswered, explains, would_settle }
 import ./interview { Interview, fills_in, is_setting_of }
 import ./premises { Setting }
 import ./questions { Question }
@@ -88,19 +90,6 @@ pub spec fn asks_what_matters(finding: Finding, interview: Interview, permit: In
   would_settle(finding.missing, interview, permit) and needs_each and asks_no_other
 }
 
-// Whether the permit comes out the same in any two endings that answer these questions alike.
-pub spec fn would_settle(asked: [Question], interview: Interview, permit: Int) -> Bool {
-  every case: List<Int> {
-    every other: List<Int> {
-      if interview.could_end_as(case)
-          and interview.could_end_as(other)
-          and answer_alike(asked, interview.book, case, other) {
-        interview.book.requires(permit, case) == interview.book.requires(permit, other)
-      }
-    }
-  }
-}
-
 // Whether, with no assumptions, the interview could end in two ways that differ only in this
 // question's answer, and the permit is required in just one of them.
 pub spec fn could_change(interview: Interview, permit: Int, question: Int) -> Bool {
@@ -149,6 +138,7 @@ fn assess_permit(
   asked: List<Size> = if is_required is none { setting.questions_for(conditions) } else { [] }
 
   missing = asked.map(at => book.questions.list[at])
+  proof questions_by_name(missing, asked, any_of(conditions), setting, interview, permit)
   Finding {
     permit: book.permits[permit].name,
     title: book.permits[permit].title,

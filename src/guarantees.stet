@@ -2,7 +2,10 @@
 // calls these functions: each is proved to return true.
 part lemmas/guarantees
 
-import ./explanations { any_applies, bears_out, explains, goes_with, is_met, were_given }
+import ./explanations {
+  answer_alike, any_applies, bears_out, would_settle, explains, goes_with, is_met, were_given,
+}
+import ./findings { Finding, asks_what_matters, has_right_reasons, has_right_status }
 import ./interview { Interview }
 import ./permits { assess }
 import ./questions { Answer }
@@ -65,7 +68,16 @@ pub fn no_question_is_held_back(earlier: Interview, later: Interview, permit: Si
     missing.has(question) and later.answers[at] is none
   }
 
-  is_unanswered or assess(later)[permit].status != :undetermined
+  if is_unanswered { return true }
+
+  prove every case: List<Int> {
+    if later.could_end_as(case) {
+      earlier.could_end_as(case) and answer_alike(missing, earlier.book, case, later.example)
+    }
+  }
+
+  prove earlier.could_end_as(later.example) and would_settle(missing, earlier, permit)
+  assess(later)[permit].status != :undetermined
 }
 
 // No result rests on an assumption that it kept quiet about. My "required" or "not required" goes
@@ -98,9 +110,17 @@ pub fn no_result_has_a_hidden_reason(mine: Interview, theirs: Interview, permit:
   prove mine.could_end_as(mine.example) and theirs.could_end_as(theirs.example)
 
   spec is_required = finding.status == :required
+  proof nothing_is_missing(finding, mine, permit)
   prove every case: List<Int> {
     if theirs.could_end_as(case) { mine.book.requires(permit, case) == is_required }
   } by {
+    prove every reason in finding.reasons {
+      goes_with(answers_in(reason), assumptions_in(reason), mine, case)
+    } by {
+      prove were_given(answers_in(reason), mine) and were_given(answers_in(reason), theirs)
+      both_go_with(answers_in(reason), assumptions_in(reason), mine, theirs, case)
+    }
+
     reasons_carry_over(finding.reasons, is_required, mine, permit, case)
   }
 

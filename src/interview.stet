@@ -1,6 +1,7 @@
 // What one business owner has said so far, in answer to a rulebook's questions.
 import ./assumptions { all_hold, names_in }
 import ./conditions { all_of }
+import ./explanations { has_answer_to }
 import ./premises { Premise, Setting }
 import ./questions { Answer, Kind }
 import ./reasons { CitedAnswer }
@@ -103,7 +104,7 @@ fn find_ending(book: Rulebook, answers: [Answer?]) -> List<Int> fails AnswerErro
   setting = setting_of(book, answers)
   if find_example(all_of(copy setting.assumed), setting.known) is some(case) { return case }
 
-  clash = setting.needed(:is_impossible, setting.answers() + setting.assumptions())
+  clash = setting.clash()
   fail AnswerError.contradiction(
     answers_in(clash, book, answers),
     names_in(clash, book.assumptions),
@@ -112,11 +113,33 @@ fn find_ending(book: Rulebook, answers: [Answer?]) -> List<Int> fails AnswerErro
 
 // Returns the answers that are among the premises.
 pub fn answers_in(premises: [Premise], book: Rulebook, answers: [Answer?]) -> List<CitedAnswer> {
+  claim if premises.all_distinct(it => it) { are_answers_in(result, premises, book, answers) }
+
   premises.filter_map(it => {
     :answer(at) = it else return none
     answer = answers[at] else panic("only an answered question is a premise")
     CitedAnswer { question: book.questions.list[at].name, answer }
   })
+}
+
+pub spec fn are_answers_in(
+  cited: [CitedAnswer],
+  premises: [Premise],
+  book: Rulebook,
+  answers: [Answer?],
+) -> Bool {
+  questions = book.questions.list
+  has_each = every at: Size {
+    if at < questions.size {
+      has_answer_to(questions[at].name, cited) == premises.has(:answer(at))
+    }
+  }
+
+  has_each and cited.all_distinct(it => it.question) and every it in cited {
+    any at, question in questions {
+      question.name == it.question and at < answers.size and answers[at] == it.answer
+    }
+  }
 }
 
 // Whether this is a way for the interview to end: it keeps each answer that was given, has a valid
@@ -160,6 +183,8 @@ pub spec fn is_setting_of(setting: Setting, book: Rulebook, answers: [Answer?]) 
   has_assumptions
     and known.size == answers.size == book.questions.list.size
     and narrows(known, blank)
+    and (every case: List<Int> { fits(case, known) == fills_in(case, book, answers) })
+    and (every case: List<Int> { setting.admits(case) == is_ending(case, book, answers) })
     and every at, question in book.questions.list {
       blank[at].low == question.kind.lowest
         and blank[at].high == question.kind.highest
@@ -170,6 +195,7 @@ pub spec fn is_setting_of(setting: Setting, book: Rulebook, answers: [Answer?]) 
 }
 
 fn setting_of(book: Rulebook, answers: [Answer?]) -> Setting {
+  proved require answers.size == book.questions.list.size
   claim is_setting_of(result, book, answers)
 
   questions = book.questions.list

@@ -2,10 +2,16 @@
 //
 // An assumption can tie any question to any other, so all three are weighed together here, where
 // `support` only has to look at the answers that a condition mentions.
+part lemmas/premises
+
 import ./conditions { Condition, agree_on, all_of, answer_in, any_of, holds }
-import ./decisions { bears_on, can_hold, is_sure_to_settle, open_questions, would_settle }
+import ./decisions {
+  bearing_questions_settle, bears_on, can_hold, is_sure_to_settle, open_questions, would_settle,
+}
 import ./search { Range, fits, is_within }
-import ./support { narrows, needed_answers }
+import ./support {
+  are_enough, keeps_answers, narrows, needed_alternatives, needed_answers, with_known,
+}
 
 // `known` has the ranges with the answers given, and `blank` the ranges with none.
 pub data Setting { known: List<Range>, blank: List<Range>, assumed: List<Condition> }
@@ -40,14 +46,26 @@ pub fn Setting.settled_value(self, condition: Condition) -> Bool? {
   none
 }
 
+pub spec fn Setting.is_answer(self, premise: Premise) -> Bool {
+  premise is :answer(at) and at < @known.size and at < @blank.size and @known[at] != @blank[at]
+}
+
+pub spec fn Setting.is_assumption(self, premise: Premise) -> Bool {
+  premise is :assumption(at) and at < @assumed.size
+}
+
 // Returns a premise for each question that's answered, in order.
 pub fn Setting.answers(self) -> List<Premise> {
+  claim every premise: Premise { result.has(premise) == @is_answer(premise) }
+
   all: List<Size> = List.filled_by(@known.size, at => at)
   all.filter(at => @known[at] != @blank[at]).map(at => Premise.answer(at))
 }
 
 // Returns a premise for each assumption, in order.
 pub fn Setting.assumptions(self) -> List<Premise> {
+  claim every premise: Premise { result.has(premise) == @is_assumption(premise) }
+
   List.filled_by(@assumed.size, at => Premise.assumption(at))
 }
 
@@ -85,7 +103,9 @@ pub fn Setting.can_conclude(self, conclusion: Conclusion, premises: [Premise]) -
   claim result == @follows(conclusion, premises)
 
   var ranges = copy @blank, assumed = List<Condition>(), asked = List<Size>()
-  for premise in premises {
+  for done, premise in premises {
+    invariant @gathers(premises[..done], ranges, assumed, asked)
+
     match premise {
       :answer(at) => ranges[at] = @known[at]
       :assumption(at) => assumed.push(@assumed[at])
@@ -93,6 +113,7 @@ pub fn Setting.can_conclude(self, conclusion: Conclusion, premises: [Premise]) -
     }
   }
 
+  proof gathered_stand_for_premises(self, premises, ranges, assumed, asked)
   match conclusion {
     :is_settled(condition) => is_sure_to_settle(asked, condition, all_of(assumed), ranges)
     :is_impossible => not can_hold(all_of(assumed), ranges)
@@ -117,19 +138,74 @@ pub fn Setting.needed(
   // Most candidates are usually spare, so they're tried in batches, which grow while they can go.
   var untried = candidates.size, needed = List<Premise>(), batch = 1
   while untried > 0 {
+    invariant untried <= candidates.size and batch >= 1
+    invariant @follows(conclusion, granted + candidates[..untried] + needed)
+    invariant needed.all_distinct(it => it) and every it in needed { candidates.has(it) }
+    invariant every it in needed {
+      @needs(conclusion, it, granted + candidates[..untried], needed)
+    }
+
     from = max(untried - batch, 0)
     if @can_conclude(conclusion, granted + candidates[..from] + needed[..]) {
+      proof dropping(
+        self,
+        conclusion,
+        granted + candidates[..untried],
+        granted + candidates[..from],
+        needed,
+      )
       untried = from
       batch *= 2
     } else if untried - from > 1 {
       batch = (untried - from) / 2
     } else {
+      prove granted + candidates[..untried] == granted + candidates[..from] + [candidates[from]]
+      proof keeping(self, conclusion, candidates[from], granted + candidates[..from], needed)
       needed.insert(0, candidates[from])
       untried = from
     }
   }
 
   needed
+}
+
+// Where no case is left, returns answers and assumptions that clash, with none to spare.
+pub fn Setting.clash(self) -> List<Premise> {
+  proved require narrows(@known, @blank) and every case: List<Int> { not @admits(case) }
+  claim @follows(:is_impossible, result)
+  claim every premise in result {
+    (@is_answer(premise) or @is_assumption(premise))
+      and not @follows(:is_impossible, result.filter(other => other != premise))
+  }
+
+  all = @answers() + @assumptions()
+  proof all_premises_admit(self, all)
+  @needed(:is_impossible, all)
+}
+
+// Returns the positions of just enough of the alternatives. Those that are spare whatever is
+// assumed go first, since the rest may then need no assumption.
+pub fn Setting.alternatives_for(self, alternatives: [Condition]) -> List<Size> {
+  claim result.all_distinct(at => at)
+  claim every at in result {
+    at < alternatives.size and any case: List<Int> {
+      @admits(case) and every other in result {
+        other < alternatives.size and holds(alternatives[other], case) == (other == at)
+      }
+    }
+  }
+
+  claim every case: List<Int> {
+    if @admits(case) {
+      (any it in alternatives { holds(it, case) })
+        == any at in result { at < alternatives.size and holds(alternatives[at], case) }
+    }
+  }
+
+  first = needed_alternatives(alternatives, @known)
+  if @assumed.is_empty() { return first }
+  left = first.map(at => alternatives[at])
+  needed_alternatives(left, @known, all_of(copy @assumed)).map(at => first[at])
 }
 
 // Whether answering these questions is sure to settle the condition.
@@ -154,23 +230,80 @@ pub fn Setting.questions_for(self, alternatives: List<Condition>) -> List<Size> 
   }
 
   open = open_questions(alternatives, @known)
-  if @assumed.is_empty() { return open }
+  proof bearing_questions_settle(open, any_of(alternatives), @known)
+  if @assumed.is_empty() {
+    proof none_is_spare(self, open, any_of(alternatives))
+    return open
+  }
 
   asked = open.map(at => Premise.asked(at))
-  needed = @needed(:is_settled(any_of(alternatives)), asked, @answers() + @assumptions())
-  needed.filter_map(it => if it is :asked(at) { at } else { none })
+  granted = @answers() + @assumptions()
+  proof asking_either_way(self, open, granted, asked, any_of(alternatives))
+  needed = @needed(:is_settled(any_of(alternatives)), asked, granted)
+  left = open.filter(at => needed.has(:asked(at)))
+  proof needed_questions(self, left, granted, needed, any_of(alternatives))
+  left
+}
+
+// Whether the premises leave no two cases that agree on the missing questions, but not the
+// condition.
+pub spec fn Setting.fixes(
+  self,
+  condition: Condition,
+  premises: [Premise],
+  missing: [Size],
+) -> Bool {
+  every case: List<Int> {
+    every other: List<Int> {
+      if @allows_all(premises, case, other) and agree_on(missing, case, other) {
+        holds(condition, case) == holds(condition, other)
+      }
+    }
+  }
+}
+
+// Whether these answers and assumptions are enough for that, with none to spare.
+pub spec fn Setting.are_grounds(
+  self,
+  premises: [Premise],
+  condition: Condition,
+  missing: [Size],
+) -> Bool {
+  @fixes(condition, premises, missing)
+    and premises.all_distinct(it => it)
+    and every premise in premises {
+      (@is_answer(premise) or @is_assumption(premise))
+        and not @fixes(condition, premises.filter(other => other != premise), missing)
+    }
 }
 
 // Returns the answers and assumptions that it takes to settle the condition, once the missing
 // questions are answered. The answers that it mentions come first, and the assumptions last.
 pub fn Setting.grounds_for(self, condition: Condition, missing: [Size]) -> List<Premise> {
+  proved require narrows(@known, @blank) and @is_settled_by(missing, condition)
+  proved require every at in missing { at < @known.size and @known[at].low < @known[at].high }
+  claim @are_grounds(result, condition, missing)
+
+  // Where the answers alone would do, there's no assumption among them.
+  claim if would_settle(missing, condition, all_of([]), @known) {
+    every premise in result { premise is :answer(_) }
+  }
+
   settled = Conclusion.is_settled(condition)
   asked = missing.map(at => Premise.asked(at))
-  if @assumed.is_empty() or @can_conclude(settled, asked + @answers()) {
-    return needed_answers(condition, @known, @blank).map(at => Premise.answer(at))
+  given = @answers()
+  proof answers_alone(self, given, asked, missing, condition)
+  if @assumed.is_empty() or @can_conclude(settled, asked + given[..]) {
+    needed = needed_answers(condition, @known, @blank)
+    premises = needed.map(at => Premise.answer(at))
+    proof answers_are_grounds(self, needed, premises, missing, condition)
+    return premises
   }
 
   mentioned = condition.questions().keys().filter(at => @known[at] != @blank[at])
-  answers = Set.of(mentioned.map(at => Premise.answer(at)) + @answers()).keys()
-  @needed(settled, answers + @assumptions(), asked)
+  candidates = Set.of(mentioned.map(at => Premise.answer(at)) + given).keys() + @assumptions()
+  proof all_together(self, candidates, asked, missing, condition)
+  premises = @needed(settled, candidates, asked)
+  proof needed_are_grounds(self, premises, asked, missing, condition)
+  premises
 }

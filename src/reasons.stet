@@ -1,19 +1,20 @@
 // Says which rules, answers and assumptions are behind a permit's status.
 part lemmas/reasons
 
-import ./assumptions { names_in }
-import ./conditions { Condition, all_of, any_of, holds }
+import ./assumptions { are_names_in, names_in }
+import ./conditions { Condition, agree_on, all_of, answer_in, any_of, holds }
+import ./decisions
 import ./explanations {
   answer_alike, any_applies, are_enough_for, are_just_enough, bears_out, goes_with, were_made,
   would_answers_do, cites_each_rule_that_agrees, explains, has_answer_to, has_no_spare_rule,
-  is_about, is_always, is_citation_of, is_met, is_right_reason, were_given,
+  is_about, is_always, is_citation_of, is_met, is_right_reason, were_given, are_unanswered,
+  would_settle,
 }
-import ./interview { Interview, answers_in, fills_in, is_setting_of }
+import ./interview { Interview, allows, answers_in, are_answers_in, fills_in, is_setting_of }
 import ./premises { Premise, Setting }
 import ./questions { Answer, Question }
-import ./rulebook { Rule, Rulebook, leads_to }
-import ./search { Range, fits }
-import ./support { needed_alternatives }
+import ./rulebook { Rule, Rulebook, is_valid, leads_to }
+import ./search { fits, is_within }
 
 pub data CitedAnswer { question: Text, answer: Answer }
 
@@ -46,16 +47,23 @@ type Evidence { interview: read Interview, setting: Setting }
 data Grounds { answers: List<CitedAnswer>, assumptions: List<Text> }
 
 fn Evidence.cite(self, condition: Condition, missing: [Question]) -> Grounds {
+  proved require are_unanswered(missing, @interview)
   proved require would_answers_settle(missing, condition, @interview)
   claim rests_on(condition, result, missing, @interview)
 
   book = @interview.book
   asked = missing.map(it => book.questions.find(it.name) else panic("it's one of the book's"))
+  proof asking_by_position(asked, missing, condition, @setting, @interview)
   premises = @setting.grounds_for(condition, asked)
-  Grounds {
+  grounds = Grounds {
     answers: answers_in(premises, book, @interview.answers),
     assumptions: names_in(premises, book.assumptions),
   }
+
+  proof names_stand_for_positions(
+    grounds, premises, missing, asked, condition, @setting, @interview,
+  )
+  grounds
 }
 
 data SettledRule { applies: Bool, grounds: Grounds }
@@ -64,15 +72,6 @@ fn Evidence.settle(self, condition: Condition) -> SettledRule? {
   claim is_settled_as(result, condition, @interview)
 
   SettledRule { applies: try @setting.settled_value(condition), grounds: @cite(condition, []) }
-}
-
-// Returns the positions of just enough of the alternatives. Those that are spare whatever is
-// assumed go first, since the rest may then need no assumption.
-fn Evidence.narrow(self, alternatives: [Condition]) -> List<Size> {
-  first = needed_alternatives(alternatives, @setting.known)
-  if @setting.assumed.is_empty() { return first }
-  left = first.map(at => alternatives[at])
-  needed_alternatives(left, @setting.known, all_of(copy @setting.assumed)).map(at => first[at])
 }
 
 // Holds what's the same for every permit, since one rule can be a reason for many.
@@ -116,9 +115,13 @@ pub fn Explainer.reasons(
   missing: [Question],
 ) -> List<Reason> {
   proved require is_status_of(permit, is_required, @evidence.interview)
+  proved require are_unanswered(missing, @evidence.interview)
+  proved require would_settle(missing, @evidence.interview, permit)
+  proved require is_required is none or missing.is_empty()
   claim explains(result, missing, @evidence.interview, permit, is_required)
 
   rules = rules_for(@evidence.interview.book, permit)
+  prove is_required is none or missing == []
   agreeing = @settled_reasons(permit, rules, is_required)
   if is_required == false or not agreeing.is_empty() { return agreeing }
   [@joint_reason(permit, rules, is_required, missing)]
@@ -186,15 +189,16 @@ fn Explainer.joint_reason(
     not is_always(true, @evidence.interview.book.rules[at].condition, @evidence.interview)
   }
 
+  proved require are_unanswered(missing, @evidence.interview)
+  proved require would_settle(missing, @evidence.interview, permit)
   claim is_right_reason(result, missing, @evidence.interview, permit, is_required)
 
   interview = @evidence.interview
   open = rules.filter(((at, _)) => @settled_rules[at] is none)
   conditions = open.map(((at, _)) => interview.book.rules[at].condition)
-  needed = @evidence.narrow(conditions)
+  needed = @evidence.setting.alternatives_for(conditions)
   cited = needed.map(at => open[at].1)
   condition = any_of(needed.map(at => conditions[at]))
-  grounds = @evidence.cite(condition, missing)
 
   prove every nth, it in open {
     every case: List<Int> {
@@ -218,10 +222,12 @@ fn Explainer.joint_reason(
     }
   }
 
+  prove has_no_spare_rule(cited, interview)
+
+  grounds = @evidence.cite(condition, missing)
   Grounds { answers, assumptions } = grounds
   proof rules_rest_on(cited, condition, grounds, missing, interview)
   prove bears_out(cited, answers, assumptions, missing, interview, permit)
-  prove has_no_spare_rule(cited, interview)
 
   if is_required == true {
     :one_must_apply(cited, answers, assumptions)

@@ -79,7 +79,6 @@ internal fn Rulebook.new(
   }
 
   order = prerequisites_first(permits)
-  example = example_of(assumptions, questions.list.map(question => range_of(question.kind, none)))
   var moved_to = List<Size>.filled(permits.size, 0)
   for to, from in order {
     invariant every at in 0..to { moved_to[order[at]] == at }
@@ -91,7 +90,12 @@ internal fn Rulebook.new(
     moved_to[from] < order.size and order[moved_to[from]] == from
   }
 
-  book = Rulebook {
+  prove every ring: List<Size> { not is_circle(ring, permits) } by {
+    an_order_rules_out_circles(permits, moved_to, ring)
+  }
+
+  example = example_of(assumptions, questions.list.map(question => range_of(question.kind, none)))
+  Rulebook {
     questions,
     permits: order.map(from => Permit {
       ..permits[from],
@@ -101,12 +105,6 @@ internal fn Rulebook.new(
     assumptions,
     example,
   }
-
-  prove every ring: List<Size> { not is_circle(ring, permits) } by {
-    an_order_rules_out_circles(permits, moved_to, ring)
-  }
-
-  book
 }
 
 // Returns the position of each permit once, after those of its prerequisites.

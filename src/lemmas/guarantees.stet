@@ -14,6 +14,30 @@ spec fn assumptions_in(reason: Reason) -> [Text] {
   }
 }
 
+proof fn nothing_is_missing(finding: Finding, mine: Interview, permit: Size) {
+  require finding.status != :undetermined and has_right_status(finding, mine, permit)
+  require asks_what_matters(finding, mine, permit) and has_right_reasons(finding, mine, permit)
+  claim explains(finding.reasons, [], mine, permit, finding.status == :required)
+
+  prove every it in finding.missing {
+    would_settle(finding.missing.filter(other => other != it), mine, permit)
+  }
+
+  prove finding.missing == []
+}
+
+proof fn both_go_with(
+  answers: [CitedAnswer],
+  assumptions: [Text],
+  mine: Interview,
+  theirs: Interview,
+  case: List<Int>,
+) {
+  require identical(mine.book, theirs.book) and theirs.could_end_as(case)
+  require were_given(answers, mine) and were_given(answers, theirs)
+  claim goes_with(answers, assumptions, mine, case)
+}
+
 proof fn reasons_carry_over(
   reasons: [Reason],
   is_required: Bool,

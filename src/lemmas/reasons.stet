@@ -82,6 +82,263 @@ spec fn is_settled_as(settled: SettledRule?, condition: Condition, interview: In
   }
 }
 
+// Whether the questions at these positions are just the missing ones.
+spec fn are_at(asked: [Size], missing: [Question], book: Rulebook) -> Bool {
+  (every at in asked { at < book.questions.list.size }) and every at: Size {
+    if at < book.questions.list.size { asked.has(at) == missing.has(book.questions.list[at]) }
+  }
+}
+
+proof fn alike_either_way(asked: [Size], missing: [Question], book: Rulebook) {
+  require are_at(asked, missing, book)
+  claim every case: List<Int> {
+    every other: List<Int> {
+      agree_on(asked, case, other) == answer_alike(missing, book, case, other)
+    }
+  }
+}
+
+proof fn asking_by_position(
+  asked: [Size],
+  missing: [Question],
+  condition: Condition,
+  setting: Setting,
+  interview: Interview,
+) {
+  spec questions = interview.book.questions.list
+
+  require is_setting_of(setting, interview.book, interview.answers)
+  require are_unanswered(missing, interview) and would_answers_settle(missing, condition, interview)
+  require asked.size == missing.size and every nth, at in asked {
+    at < questions.size and questions[at].name == missing[nth].name
+  }
+
+  claim are_at(asked, missing, interview.book) and setting.is_settled_by(asked, condition)
+  claim every at in asked {
+    at < setting.known.size and setting.known[at].low < setting.known[at].high
+  }
+
+  prove every nth, at in asked {
+    questions[at] == missing[nth] and interview.answers[at] is none
+  }
+
+  alike_either_way(asked, missing, interview.book)
+}
+
+// Whether the answers and the names are just those of the premises.
+spec fn stand_for(
+  answers: [CitedAnswer],
+  assumptions: [Text],
+  premises: [Premise],
+  setting: Setting,
+  book: Rulebook,
+) -> Bool {
+  has_answers = every at: Size {
+    if at < book.questions.list.size {
+      premises.has(:answer(at)) == has_answer_to(book.questions.list[at].name, answers)
+    }
+  }
+
+  has_assumptions = every at: Size {
+    if at < book.assumptions.size {
+      premises.has(:assumption(at)) == assumptions.has(book.assumptions[at].name)
+    }
+  }
+
+  has_answers
+    and has_assumptions
+    and every it in premises { setting.is_answer(it) or setting.is_assumption(it) }
+}
+
+proof fn goes_with_either_way(
+  answers: [CitedAnswer],
+  assumptions: [Text],
+  premises: [Premise],
+  setting: Setting,
+  interview: Interview,
+  case: List<Int>,
+) {
+  require is_setting_of(setting, interview.book, interview.answers)
+  require stand_for(answers, assumptions, premises, setting, interview.book)
+  claim goes_with(answers, assumptions, interview, case) == setting.allows_all(premises, case, case)
+
+  prove is_valid(case, interview.book.questions) == fits(case, setting.blank)
+  prove every at in 0..setting.known.size {
+    allows(interview.book.questions.list[at].kind, interview.answers[at], answer_in(case, at))
+      == is_within(answer_in(case, at), setting.known[at])
+  }
+
+  if setting.allows_all(premises, case, case) {
+    prove every at: Size {
+      if at < setting.known.size and premises.has(:answer(at)) {
+        setting.allows(:answer(at), case, case)
+      }
+    }
+
+    prove every at: Size {
+      if at < setting.assumed.size and premises.has(:assumption(at)) {
+        holds(interview.book.assumptions[at].condition, case)
+      }
+    }
+  }
+}
+
+proof fn enough_either_way(
+  answers: [CitedAnswer],
+  assumptions: [Text],
+  premises: [Premise],
+  missing: [Question],
+  asked: [Size],
+  condition: Condition,
+  setting: Setting,
+  interview: Interview,
+) {
+  require is_setting_of(setting, interview.book, interview.answers)
+    and are_at(asked, missing, interview.book)
+  require stand_for(answers, assumptions, premises, setting, interview.book)
+  claim fixes(condition, answers, assumptions, missing, interview)
+    == setting.fixes(condition, premises, asked)
+
+  alike_either_way(asked, missing, interview.book)
+  prove every case: List<Int> {
+    goes_with(answers, assumptions, interview, case) == setting.allows_all(premises, case, case)
+  } by {
+    goes_with_either_way(answers, assumptions, premises, setting, interview, case)
+  }
+
+  prove every case: List<Int> {
+    every other: List<Int> {
+      setting.allows_all(premises, case, other)
+        == (setting.allows_all(premises, case, case) and setting.allows_all(premises, other, other))
+    }
+  }
+}
+
+proof fn without_an_answer(
+  answers: [CitedAnswer],
+  assumptions: [Text],
+  premises: [Premise],
+  setting: Setting,
+  book: Rulebook,
+  at: Size,
+  name: Text,
+) {
+  require stand_for(answers, assumptions, premises, setting, book)
+  require at < book.questions.list.size and book.questions.list[at].name == name
+  claim stand_for(
+    answers.filter(other => other.question != name),
+    assumptions,
+    premises.filter(other => other != :answer(at)),
+    setting,
+    book,
+  )
+}
+
+proof fn without_an_assumption(
+  answers: [CitedAnswer],
+  assumptions: [Text],
+  premises: [Premise],
+  setting: Setting,
+  book: Rulebook,
+  at: Size,
+  name: Text,
+) {
+  require stand_for(answers, assumptions, premises, setting, book)
+  require at < book.assumptions.size and book.assumptions[at].name == name
+  claim stand_for(
+    answers,
+    assumptions.filter(other => other != name),
+    premises.filter(other => other != :assumption(at)),
+    setting,
+    book,
+  )
+}
+
+proof fn names_stand_for_positions(
+  grounds: Grounds,
+  premises: [Premise],
+  missing: [Question],
+  asked: [Size],
+  condition: Condition,
+  setting: Setting,
+  interview: Interview,
+) {
+  spec book = interview.book
+
+  require is_setting_of(setting, book, interview.answers) and are_at(asked, missing, book)
+  require are_answers_in(grounds.answers, premises, book, interview.answers)
+  require are_names_in(grounds.assumptions, premises, book.assumptions)
+  require setting.are_grounds(premises, condition, asked)
+  require if decisions.would_settle(asked, condition, all_of([]), setting.known) {
+    every premise in premises { premise is :answer(_) }
+  }
+
+  claim rests_on(condition, grounds, missing, interview)
+
+  Grounds { answers, assumptions } = grounds
+  prove stand_for(answers, assumptions, premises, setting, book)
+  prove were_given(answers, interview) and were_made(assumptions, book)
+  enough_either_way(answers, assumptions, premises, missing, asked, condition, setting, interview)
+  prove every cited in answers {
+    every at: Size {
+      if at < book.questions.list.size and book.questions.list[at].name == cited.question {
+        not fixes(
+          condition,
+          answers.filter(other => other.question != cited.question),
+          assumptions,
+          missing,
+          interview,
+        )
+      }
+    }
+  } by {
+    without_an_answer(answers, assumptions, premises, setting, book, at, cited.question)
+    prove premises.has(:answer(at))
+    enough_either_way(
+      answers.filter(other => other.question != cited.question),
+      assumptions,
+      premises.filter(other => other != :answer(at)),
+      missing,
+      asked,
+      condition,
+      setting,
+      interview,
+    )
+  }
+
+  prove every name in assumptions {
+    every at: Size {
+      if at < book.assumptions.size and book.assumptions[at].name == name {
+        not fixes(
+          condition,
+          answers,
+          assumptions.filter(other => other != name),
+          missing,
+          interview,
+        )
+      }
+    }
+  } by {
+    without_an_assumption(answers, assumptions, premises, setting, book, at, name)
+    prove premises.has(:assumption(at))
+    enough_either_way(
+      answers,
+      assumptions.filter(other => other != name),
+      premises.filter(other => other != :assumption(at)),
+      missing,
+      asked,
+      condition,
+      setting,
+      interview,
+    )
+  }
+
+  alike_either_way(asked, missing, book)
+  prove if answers_fix(condition, missing, interview) {
+    decisions.would_settle(asked, condition, all_of([]), setting.known)
+  }
+}
+
 // Whether these are all the rules that could call for the permit, each beside its position.
 spec fn are_rules_for(permit: Int, rules: [(Size, CitedRule)], book: Rulebook) -> Bool {
   are_real = every it in rules {

@@ -1,0 +1,74 @@
+part of findings
+
+proof fn settles_either_way(
+  missing: [Question],
+  asked: [Size],
+  condition: Condition,
+  setting: Setting,
+  interview: Interview,
+  permit: Size,
+) {
+  spec questions = interview.book.questions.list
+
+  require is_setting_of(setting, interview.book, interview.answers)
+  require every case: List<Int> {
+    holds(condition, case) == interview.book.requires(permit, case)
+  }
+
+  require every at in asked { at < questions.size }
+  require every at: Size {
+    if at < questions.size { asked.has(at) == missing.has(questions[at]) }
+  }
+
+  claim would_settle(missing, interview, permit) == setting.is_settled_by(asked, condition)
+
+  prove every case: List<Int> {
+    every other: List<Int> {
+      agree_on(asked, case, other) == answer_alike(missing, interview.book, case, other)
+    }
+  }
+}
+
+proof fn questions_by_name(
+  missing: [Question],
+  asked: [Size],
+  condition: Condition,
+  setting: Setting,
+  interview: Interview,
+  permit: Size,
+) {
+  spec questions = interview.book.questions.list
+
+  require is_setting_of(setting, interview.book, interview.answers)
+  require every case: List<Int> {
+    holds(condition, case) == interview.book.requires(permit, case)
+  }
+
+  require missing.size == asked.size
+    and every nth, at in asked { at < questions.size and missing[nth] == questions[at] }
+  require setting.is_settled_by(asked, condition)
+  require every at in asked {
+    bears_on(at, condition, setting.known)
+      and not setting.is_settled_by(asked.filter(other => other != at), condition)
+  }
+
+  claim are_unanswered(missing, interview) and would_settle(missing, interview, permit)
+  claim every it in missing {
+    not would_settle(missing.filter(other => other != it), interview, permit)
+  }
+
+  prove every at in asked { interview.answers[at] is none }
+  settles_either_way(missing, asked, condition, setting, interview, permit)
+  prove every nth, it in missing {
+    not would_settle(missing.filter(other => other != it), interview, permit)
+  } by {
+    settles_either_way(
+      missing.filter(other => other != it),
+      asked.filter(other => other != asked[nth]),
+      condition,
+      setting,
+      interview,
+      permit,
+    )
+  }
+}

@@ -1,0 +1,454 @@
+part of premises
+
+// Whether the ranges, the conditions and the questions say just what these premises do.
+spec fn Setting.gathers(
+  self,
+  premises: [Premise],
+  ranges: [Range],
+  assumed: [Condition],
+  asked: [Size],
+) -> Bool {
+  are_real = every premise in premises {
+    match premise {
+      :answer(at) => at < @known.size
+      :assumption(at) => at < @assumed.size
+      :asked(_) => true
+    }
+  }
+
+  has_ranges = ranges.size == @known.size == @blank.size and every at: Size {
+    if at < ranges.size {
+      ranges[at] == if premises.has(:answer(at)) { @known[at] } else { @blank[at] }
+    }
+  }
+
+  has_assumed = every case: List<Int> {
+    (every it in assumed { holds(it, case) }) == every premise in premises {
+      if premise is :assumption(at) and at < @assumed.size { holds(@assumed[at], case) }
+    }
+  }
+
+  are_real
+    and has_ranges
+    and has_assumed
+    and every at: Size { asked.has(at) == premises.has(:asked(at)) }
+}
+
+proof fn gathered_stand_for_premises(
+  setting: Setting,
+  premises: [Premise],
+  ranges: [Range],
+  assumed: List<Condition>,
+  asked: [Size],
+) {
+  require narrows(setting.known, setting.blank)
+    and setting.gathers(premises, ranges, assumed, asked)
+  claim every case: List<Int> {
+    every other: List<Int> {
+      setting.allows_all(premises, case, other)
+        == (fits(case, ranges)
+          and fits(other, ranges)
+          and holds(all_of(assumed), case)
+          and holds(all_of(assumed), other)
+          and agree_on(asked, case, other))
+    }
+  }
+
+  claim every case: List<Int> {
+    if fits(case, ranges) and holds(all_of(assumed), case) {
+      setting.allows_all(premises, case, case)
+    }
+  }
+}
+
+// Whether the conclusion would be lost if this one of the kept premises were dropped.
+spec fn Setting.needs(
+  self,
+  conclusion: Conclusion,
+  premise: Premise,
+  others: [Premise],
+  kept: [Premise],
+) -> Bool {
+  not @follows(conclusion, others + kept.filter(it => it != premise))
+}
+
+proof fn more_premises_do_no_harm(
+  setting: Setting,
+  conclusion: Conclusion,
+  fewer: [Premise],
+  more: [Premise],
+) {
+  require every it in fewer { more.has(it) }
+  claim if setting.follows(conclusion, fewer) { setting.follows(conclusion, more) }
+
+  prove every case: List<Int> {
+    every other: List<Int> {
+      if setting.allows_all(more, case, other) { setting.allows_all(fewer, case, other) }
+    }
+  }
+}
+
+proof fn dropping(
+  setting: Setting,
+  conclusion: Conclusion,
+  more: [Premise],
+  fewer: [Premise],
+  kept: [Premise],
+) {
+  require every it in fewer { more.has(it) }
+  require every it in kept { setting.needs(conclusion, it, more, kept) }
+  claim every it in kept { setting.needs(conclusion, it, fewer, kept) }
+
+  prove every it in kept { setting.needs(conclusion, it, fewer, kept) } by {
+    spec rest = kept.filter(other => other != it)
+    more_premises_do_no_harm(setting, conclusion, fewer + rest, more + rest)
+  }
+}
+
+proof fn keeping(
+  setting: Setting,
+  conclusion: Conclusion,
+  premise: Premise,
+  others: [Premise],
+  kept: [Premise],
+) {
+  require setting.follows(conclusion, others + [premise] + kept)
+  require not setting.follows(conclusion, others + kept)
+  require every it in kept { setting.needs(conclusion, it, others + [premise], kept) }
+  claim not kept.has(premise) and setting.follows(conclusion, others + ([premise] + kept))
+  claim every it in [premise] + kept { setting.needs(conclusion, it, others, [premise] + kept) }
+
+  if kept.has(premise) {
+    more_premises_do_no_harm(setting, conclusion, others + [premise] + kept, others + kept)
+  }
+
+  more_premises_do_no_harm(
+    setting,
+    conclusion,
+    others + [premise] + kept,
+    others + ([premise] + kept),
+  )
+  prove every it in [premise] + kept {
+    setting.needs(conclusion, it, others, [premise] + kept)
+  } by {
+    spec rest = ([premise] + kept).filter(other => other != it)
+    if it == premise {
+      more_premises_do_no_harm(setting, conclusion, others + rest, others + kept)
+    } else {
+      more_premises_do_no_harm(
+        setting,
+        conclusion,
+        others + rest,
+        others + [premise] + kept.filter(other => other != it),
+      )
+    }
+  }
+}
+
+// Whether these premises are to ask just those questions.
+spec fn are_asking(premises: [Premise], questions: [Size]) -> Bool {
+  (every it in premises { it is :asked(at) and questions.has(at) })
+    and every at in questions { premises.has(:asked(at)) }
+}
+
+// Whether these premises are all of the answers and assumptions, and nothing else.
+spec fn Setting.are_all(self, premises: [Premise]) -> Bool {
+  every it: Premise { premises.has(it) == (@is_answer(it) or @is_assumption(it)) }
+}
+
+proof fn asking_is_agreeing(
+  setting: Setting,
+  premises: [Premise],
+  asked: [Premise],
+  missing: [Size],
+  condition: Condition,
+) {
+  require are_asking(asked, missing)
+  claim setting.follows(:is_settled(condition), asked + premises)
+    == setting.fixes(condition, premises, missing)
+  claim setting.follows(:is_settled(condition), premises + asked)
+    == setting.fixes(condition, premises, missing)
+
+  prove every case: List<Int> {
+    every other: List<Int> {
+      setting.allows_all(asked + premises, case, other)
+        == (setting.allows_all(premises, case, other) and agree_on(missing, case, other))
+    }
+  }
+
+  more_premises_do_no_harm(setting, :is_settled(condition), asked + premises, premises + asked)
+  more_premises_do_no_harm(setting, :is_settled(condition), premises + asked, asked + premises)
+}
+
+proof fn answers_give_known(
+  setting: Setting,
+  premises: [Premise],
+  case: List<Int>,
+  other: List<Int>,
+) {
+  require narrows(setting.known, setting.blank) and setting.allows_all(premises, case, other)
+  require every it: Premise {
+    if setting.is_answer(it) { premises.has(it) }
+  }
+
+  claim fits(case, setting.known) and fits(other, setting.known)
+
+  prove every at: Size {
+    if at < setting.known.size and setting.known[at] != setting.blank[at] {
+      setting.is_answer(:answer(at)) and setting.allows(:answer(at), case, other)
+    }
+  }
+}
+
+proof fn all_premises_admit(setting: Setting, premises: [Premise]) {
+  require narrows(setting.known, setting.blank) and setting.are_all(premises)
+  claim every case: List<Int> {
+    every other: List<Int> {
+      setting.allows_all(premises, case, other) == (setting.admits(case) and setting.admits(other))
+    }
+  }
+
+  prove every case: List<Int> {
+    every other: List<Int> {
+      if setting.allows_all(premises, case, other) {
+        setting.admits(case) and setting.admits(other)
+      }
+    }
+  } by {
+    answers_give_known(setting, premises, case, other)
+    prove every at: Size {
+      if at < setting.assumed.size {
+        setting.is_assumption(:assumption(at)) and setting.allows(:assumption(at), case, other)
+      }
+    }
+  }
+}
+
+proof fn none_is_spare(setting: Setting, asked: [Size], condition: Condition) {
+  require setting.assumed.is_empty()
+    and every it in asked { bears_on(it, condition, setting.known) }
+  claim every it in asked {
+    not setting.is_settled_by(asked.filter(other => other != it), condition)
+  }
+}
+
+proof fn asking_either_way(
+  setting: Setting,
+  questions: [Size],
+  granted: [Premise],
+  asked: [Premise],
+  condition: Condition,
+) {
+  require narrows(setting.known, setting.blank)
+    and setting.are_all(granted)
+    and are_asking(asked, questions)
+  claim setting.follows(:is_settled(condition), granted + asked)
+    == setting.is_settled_by(questions, condition)
+
+  all_premises_admit(setting, granted)
+  asking_is_agreeing(setting, granted, asked, questions, condition)
+}
+
+proof fn needed_questions(
+  setting: Setting,
+  questions: [Size],
+  granted: [Premise],
+  asked: [Premise],
+  condition: Condition,
+) {
+  require narrows(setting.known, setting.blank)
+    and setting.are_all(granted)
+    and are_asking(asked, questions)
+  require setting.follows(:is_settled(condition), granted + asked)
+  require every it in asked {
+    not setting.follows(:is_settled(condition), granted + asked.filter(other => other != it))
+  }
+
+  claim setting.is_settled_by(questions, condition)
+  claim every it in questions {
+    not setting.is_settled_by(questions.filter(other => other != it), condition)
+  }
+
+  asking_either_way(setting, questions, granted, asked, condition)
+  prove every it in questions {
+    not setting.is_settled_by(questions.filter(other => other != it), condition)
+  } by {
+    spec premise = Premise.asked(it)
+    asking_either_way(
+      setting,
+      questions.filter(other => other != it),
+      granted,
+      asked.filter(other => other != premise),
+      condition,
+    )
+  }
+}
+
+proof fn answers_alone(
+  setting: Setting,
+  given: [Premise],
+  asked: [Premise],
+  missing: [Size],
+  condition: Condition,
+) {
+  require narrows(setting.known, setting.blank) and are_asking(asked, missing)
+  require every it: Premise { given.has(it) == setting.is_answer(it) }
+  claim setting.follows(:is_settled(condition), asked + given)
+    == would_settle(missing, condition, all_of([]), setting.known)
+
+  asking_is_agreeing(setting, given, asked, missing, condition)
+  prove every case: List<Int> {
+    every other: List<Int> {
+      if setting.allows_all(given, case, other) {
+        fits(case, setting.known) and fits(other, setting.known)
+      }
+    }
+  } by {
+    answers_give_known(setting, given, case, other)
+  }
+
+  prove every case: List<Int> {
+    every other: List<Int> {
+      if fits(case, setting.known) and fits(other, setting.known) {
+        setting.allows_all(given, case, other)
+      }
+    }
+  }
+}
+
+// Where the answers alone would do, `support` means the same by their being enough.
+proof fn enough_either_way(
+  setting: Setting,
+  questions: [Size],
+  premises: [Premise],
+  missing: [Size],
+  condition: Condition,
+) {
+  spec known = setting.known
+  spec blank = setting.blank
+
+  require narrows(known, blank) and would_settle(missing, condition, all_of([]), known)
+  require every at in missing { at < known.size and known[at].low < known[at].high }
+  require every it in premises { it is :answer(at) and questions.has(at) }
+  require every at in questions { at < known.size and premises.has(:answer(at)) }
+
+  claim are_enough(questions, condition, known, blank)
+    == setting.fixes(condition, premises, missing)
+
+  prove every case: List<Int> {
+    every other: List<Int> {
+      setting.allows_all(premises, case, other)
+        == (keeps_answers(case, questions, known, blank)
+          and keeps_answers(other, questions, known, blank))
+    }
+  }
+
+  prove every case: List<Int> {
+    if keeps_answers(case, questions, known, blank) {
+      fits(with_known(case, known), known)
+        and keeps_answers(with_known(case, known), questions, known, blank)
+        and agree_on(missing, case, with_known(case, known))
+    }
+  }
+
+  if are_enough(questions, condition, known, blank) {
+    prove every case: List<Int> {
+      every other: List<Int> {
+        if setting.allows_all(premises, case, other) and agree_on(missing, case, other) {
+          holds(condition, case) == holds(condition, other)
+        }
+      }
+    } by {
+      prove agree_on(missing, with_known(case, known), with_known(other, known))
+      prove holds(condition, with_known(case, known)) == holds(condition, with_known(other, known))
+    }
+  }
+
+  if setting.fixes(condition, premises, missing) {
+    prove every case: List<Int> {
+      if keeps_answers(case, questions, known, blank) {
+        holds(condition, case) == holds(condition, with_known(case, known))
+      }
+    } by {
+      prove setting.allows_all(premises, case, with_known(case, known))
+    }
+  }
+}
+
+proof fn answers_are_grounds(
+  setting: Setting,
+  questions: [Size],
+  premises: [Premise],
+  missing: [Size],
+  condition: Condition,
+) {
+  spec known = setting.known
+  spec blank = setting.blank
+
+  require narrows(known, blank) and would_settle(missing, condition, all_of([]), known)
+  require every at in missing { at < known.size and known[at].low < known[at].high }
+  require premises.size == questions.size
+    and every nth, at in questions { premises[nth] == :answer(at) }
+  require questions.all_distinct(at => at) and are_enough(questions, condition, known, blank)
+  require every at in questions {
+    at < known.size
+      and known[at] != blank[at]
+      and not are_enough(questions.filter(other => other != at), condition, known, blank)
+  }
+
+  claim setting.are_grounds(premises, condition, missing)
+
+  enough_either_way(setting, questions, premises, missing, condition)
+  prove every nth, premise in premises {
+    not setting.fixes(condition, premises.filter(other => other != premise), missing)
+  } by {
+    enough_either_way(
+      setting,
+      questions.filter(other => other != questions[nth]),
+      premises.filter(other => other != premise),
+      missing,
+      condition,
+    )
+  }
+}
+
+proof fn all_together(
+  setting: Setting,
+  premises: [Premise],
+  asked: [Premise],
+  missing: [Size],
+  condition: Condition,
+) {
+  require narrows(setting.known, setting.blank)
+    and setting.are_all(premises)
+    and are_asking(asked, missing)
+  require setting.is_settled_by(missing, condition)
+  claim setting.follows(:is_settled(condition), asked + premises)
+
+  all_premises_admit(setting, premises)
+  asking_is_agreeing(setting, premises, asked, missing, condition)
+}
+
+proof fn needed_are_grounds(
+  setting: Setting,
+  premises: [Premise],
+  asked: [Premise],
+  missing: [Size],
+  condition: Condition,
+) {
+  require are_asking(asked, missing) and premises.all_distinct(it => it)
+  require setting.follows(:is_settled(condition), asked + premises)
+  require every it in premises {
+    (setting.is_answer(it) or setting.is_assumption(it))
+      and not setting.follows(:is_settled(condition), asked + premises.filter(other => other != it))
+  }
+
+  claim setting.are_grounds(premises, condition, missing)
+
+  asking_is_agreeing(setting, premises, asked, missing, condition)
+  prove every it in premises {
+    not setting.fixes(condition, premises.filter(other => other != it), missing)
+  } by {
+    asking_is_agreeing(setting, premises.filter(other => other != it), asked, missing, condition)
+  }
+}
