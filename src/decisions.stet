@@ -223,7 +223,6 @@ pub fn is_sure_to_settle(
   var twins: List<Size> =
     own.map(at => if ranges[at].low == ranges[at].high { at } else { ranges.size + at })
   for at in asked { twins[at] = at }
-  prove are_twins(twins, asked, ranges)
 
   affected = affected_alternatives(condition, own, twins)
 

@@ -3,7 +3,7 @@
 part lemmas/guarantees
 
 import ./explanations {
-  answer_alike, any_applies, bears_out, would_settle, explains, goes_with, is_met, were_given,
+  answer_alike, any_applies, bears_out, explains, goes_with, is_met, were_given, would_settle,
 }
 import ./findings { Finding, asks_what_matters, has_right_reasons, has_right_status }
 import ./interview { Interview }
@@ -117,7 +117,6 @@ pub fn no_result_has_a_hidden_reason(mine: Interview, theirs: Interview, permit:
     prove every reason in finding.reasons {
       goes_with(answers_in(reason), assumptions_in(reason), mine, case)
     } by {
-      prove were_given(answers_in(reason), mine) and were_given(answers_in(reason), theirs)
       both_go_with(answers_in(reason), assumptions_in(reason), mine, theirs, case)
     }
 

@@ -103,9 +103,7 @@ pub fn Setting.can_conclude(self, conclusion: Conclusion, premises: [Premise]) -
   claim result == @follows(conclusion, premises)
 
   var ranges = copy @blank, assumed = List<Condition>(), asked = List<Size>()
-  for done, premise in premises {
-    invariant @gathers(premises[..done], ranges, assumed, asked)
-
+  for premise in premises {
     match premise {
       :answer(at) => ranges[at] = @known[at]
       :assumption(at) => assumed.push(@assumed[at])
@@ -139,8 +137,9 @@ pub fn Setting.needed(
   var untried = candidates.size, needed = List<Premise>(), batch = 1
   while untried > 0 {
     invariant untried <= candidates.size and batch >= 1
+
+    // What's left is still enough, and what has been kept still can't go.
     invariant @follows(conclusion, granted + candidates[..untried] + needed)
-    invariant needed.all_distinct(it => it) and every it in needed { candidates.has(it) }
     invariant every it in needed {
       @needs(conclusion, it, granted + candidates[..untried], needed)
     }
@@ -159,7 +158,6 @@ pub fn Setting.needed(
     } else if untried - from > 1 {
       batch = (untried - from) / 2
     } else {
-      prove granted + candidates[..untried] == granted + candidates[..from] + [candidates[from]]
       proof keeping(self, conclusion, candidates[from], granted + candidates[..from], needed)
       needed.insert(0, candidates[from])
       untried = from
@@ -231,10 +229,7 @@ pub fn Setting.questions_for(self, alternatives: List<Condition>) -> List<Size> 
 
   open = open_questions(alternatives, @known)
   proof bearing_questions_settle(open, any_of(alternatives), @known)
-  if @assumed.is_empty() {
-    proof none_is_spare(self, open, any_of(alternatives))
-    return open
-  }
+  if @assumed.is_empty() { return open }
 
   asked = open.map(at => Premise.asked(at))
   granted = @answers() + @assumptions()

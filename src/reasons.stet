@@ -2,19 +2,17 @@
 part lemmas/reasons
 
 import ./assumptions { are_names_in, names_in }
-import ./conditions { Condition, agree_on, all_of, answer_in, any_of, holds }
+import ./conditions { Condition, agree_on, all_of, any_of, holds }
 import ./decisions
 import ./explanations {
-  answer_alike, any_applies, are_enough_for, are_just_enough, bears_out, goes_with, were_made,
-  would_answers_do, cites_each_rule_that_agrees, explains, has_answer_to, has_no_spare_rule,
-  is_about, is_always, is_citation_of, is_met, is_right_reason, were_given, are_unanswered,
-  would_settle,
+  answer_alike, any_applies, are_just_enough, are_unanswered, bears_out,
+  cites_each_rule_that_agrees, explains, goes_with, has_answer_to, has_no_spare_rule, is_about,
+  is_always, is_citation_of, is_met, is_right_reason, were_given, were_made, would_settle,
 }
-import ./interview { Interview, allows, answers_in, are_answers_in, fills_in, is_setting_of }
+import ./interview { Interview, answers_in, are_answers_in, fills_in, is_setting_of }
 import ./premises { Premise, Setting }
 import ./questions { Answer, Question }
-import ./rulebook { Rule, Rulebook, is_valid, leads_to }
-import ./search { fits, is_within }
+import ./rulebook { Rule, Rulebook, leads_to }
 
 pub data CitedAnswer { question: Text, answer: Answer }
 
@@ -121,7 +119,6 @@ pub fn Explainer.reasons(
   claim explains(result, missing, @evidence.interview, permit, is_required)
 
   rules = rules_for(@evidence.interview.book, permit)
-  prove is_required is none or missing == []
   agreeing = @settled_reasons(permit, rules, is_required)
   if is_required == false or not agreeing.is_empty() { return agreeing }
   [@joint_reason(permit, rules, is_required, missing)]

@@ -138,7 +138,6 @@ pub fn needed_alternatives(
       }
     }
 
-    invariant needed.all_distinct(i => i)
     invariant every i in needed {
       any case: List<Int> {
         fits(case, known)

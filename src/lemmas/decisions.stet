@@ -68,18 +68,10 @@ proof fn one_answer_at_a_time(
   decreases same_from
   claim holds(condition, case) == holds(condition, other)
 
-  if same_from == 0 {
-    prove case == other
-  } else {
+  if same_from == 0 {} else {
     at = same_from - 1
     next = case.with_item_at(at, other[at])
     one_answer_at_a_time(asked, condition, ranges, next, other, at)
-    if asked.has(at) {
-      prove next == case
-    } else {
-      prove not tips(at, condition, ranges, case, next)
-        and not tips(at, condition, ranges, next, case)
-    }
   }
 }
 
@@ -121,18 +113,6 @@ proof fn twins_stand_for_another_case(
   claim would_settle(asked, condition, assumed, ranges)
     == not any both: List<Int> { fits(both, doubled) and holds(goal, both) }
 
-  prove every both: List<Int> {
-    if fits(both, doubled) and holds(goal, both) {
-      not would_settle(asked, condition, assumed, ranges)
-    }
-  } by {
-    spec case = answers_to(own, both)
-    spec other = answers_to(twins, both)
-    prove fits(case, ranges)
-    prove fits(other, ranges)
-    prove agree_on(asked, case, other)
-  }
-
   prove every case: List<Int> {
     every other: List<Int> {
       if fits(case, ranges)
@@ -149,6 +129,5 @@ proof fn twins_stand_for_another_case(
     spec both = case + other
     prove answers_to(own, both) == case
     prove answers_to(twins, both) == other
-    prove fits(both, doubled) and holds(goal, both)
   }
 }

@@ -19,10 +19,6 @@ proof fn nothing_is_missing(finding: Finding, mine: Interview, permit: Size) {
   require asks_what_matters(finding, mine, permit) and has_right_reasons(finding, mine, permit)
   claim explains(finding.reasons, [], mine, permit, finding.status == :required)
 
-  prove every it in finding.missing {
-    would_settle(finding.missing.filter(other => other != it), mine, permit)
-  }
-
   prove finding.missing == []
 }
 

@@ -80,12 +80,6 @@ proof fn more_premises_do_no_harm(
 ) {
   require every it in fewer { more.has(it) }
   claim if setting.follows(conclusion, fewer) { setting.follows(conclusion, more) }
-
-  prove every case: List<Int> {
-    every other: List<Int> {
-      if setting.allows_all(more, case, other) { setting.allows_all(fewer, case, other) }
-    }
-  }
 }
 
 proof fn dropping(
@@ -98,11 +92,6 @@ proof fn dropping(
   require every it in fewer { more.has(it) }
   require every it in kept { setting.needs(conclusion, it, more, kept) }
   claim every it in kept { setting.needs(conclusion, it, fewer, kept) }
-
-  prove every it in kept { setting.needs(conclusion, it, fewer, kept) } by {
-    spec rest = kept.filter(other => other != it)
-    more_premises_do_no_harm(setting, conclusion, fewer + rest, more + rest)
-  }
 }
 
 proof fn keeping(
@@ -120,28 +109,6 @@ proof fn keeping(
 
   if kept.has(premise) {
     more_premises_do_no_harm(setting, conclusion, others + [premise] + kept, others + kept)
-  }
-
-  more_premises_do_no_harm(
-    setting,
-    conclusion,
-    others + [premise] + kept,
-    others + ([premise] + kept),
-  )
-  prove every it in [premise] + kept {
-    setting.needs(conclusion, it, others, [premise] + kept)
-  } by {
-    spec rest = ([premise] + kept).filter(other => other != it)
-    if it == premise {
-      more_premises_do_no_harm(setting, conclusion, others + rest, others + kept)
-    } else {
-      more_premises_do_no_harm(
-        setting,
-        conclusion,
-        others + rest,
-        others + [premise] + kept.filter(other => other != it),
-      )
-    }
   }
 }
 
@@ -168,16 +135,6 @@ proof fn asking_is_agreeing(
     == setting.fixes(condition, premises, missing)
   claim setting.follows(:is_settled(condition), premises + asked)
     == setting.fixes(condition, premises, missing)
-
-  prove every case: List<Int> {
-    every other: List<Int> {
-      setting.allows_all(asked + premises, case, other)
-        == (setting.allows_all(premises, case, other) and agree_on(missing, case, other))
-    }
-  }
-
-  more_premises_do_no_harm(setting, :is_settled(condition), asked + premises, premises + asked)
-  more_premises_do_no_harm(setting, :is_settled(condition), premises + asked, asked + premises)
 }
 
 proof fn answers_give_known(
@@ -224,14 +181,6 @@ proof fn all_premises_admit(setting: Setting, premises: [Premise]) {
   }
 }
 
-proof fn none_is_spare(setting: Setting, asked: [Size], condition: Condition) {
-  require setting.assumed.is_empty()
-    and every it in asked { bears_on(it, condition, setting.known) }
-  claim every it in asked {
-    not setting.is_settled_by(asked.filter(other => other != it), condition)
-  }
-}
-
 proof fn asking_either_way(
   setting: Setting,
   questions: [Size],
@@ -246,7 +195,6 @@ proof fn asking_either_way(
     == setting.is_settled_by(questions, condition)
 
   all_premises_admit(setting, granted)
-  asking_is_agreeing(setting, granted, asked, questions, condition)
 }
 
 proof fn needed_questions(
@@ -269,7 +217,6 @@ proof fn needed_questions(
     not setting.is_settled_by(questions.filter(other => other != it), condition)
   }
 
-  asking_either_way(setting, questions, granted, asked, condition)
   prove every it in questions {
     not setting.is_settled_by(questions.filter(other => other != it), condition)
   } by {
@@ -296,7 +243,6 @@ proof fn answers_alone(
   claim setting.follows(:is_settled(condition), asked + given)
     == would_settle(missing, condition, all_of([]), setting.known)
 
-  asking_is_agreeing(setting, given, asked, missing, condition)
   prove every case: List<Int> {
     every other: List<Int> {
       if setting.allows_all(given, case, other) {
@@ -305,14 +251,6 @@ proof fn answers_alone(
     }
   } by {
     answers_give_known(setting, given, case, other)
-  }
-
-  prove every case: List<Int> {
-    every other: List<Int> {
-      if fits(case, setting.known) and fits(other, setting.known) {
-        setting.allows_all(given, case, other)
-      }
-    }
   }
 }
 
@@ -360,17 +298,6 @@ proof fn enough_either_way(
       }
     } by {
       prove agree_on(missing, with_known(case, known), with_known(other, known))
-      prove holds(condition, with_known(case, known)) == holds(condition, with_known(other, known))
-    }
-  }
-
-  if setting.fixes(condition, premises, missing) {
-    prove every case: List<Int> {
-      if keeps_answers(case, questions, known, blank) {
-        holds(condition, case) == holds(condition, with_known(case, known))
-      }
-    } by {
-      prove setting.allows_all(premises, case, with_known(case, known))
     }
   }
 }
@@ -398,7 +325,6 @@ proof fn answers_are_grounds(
 
   claim setting.are_grounds(premises, condition, missing)
 
-  enough_either_way(setting, questions, premises, missing, condition)
   prove every nth, premise in premises {
     not setting.fixes(condition, premises.filter(other => other != premise), missing)
   } by {
@@ -426,7 +352,6 @@ proof fn all_together(
   claim setting.follows(:is_settled(condition), asked + premises)
 
   all_premises_admit(setting, premises)
-  asking_is_agreeing(setting, premises, asked, missing, condition)
 }
 
 proof fn needed_are_grounds(
@@ -445,7 +370,6 @@ proof fn needed_are_grounds(
 
   claim setting.are_grounds(premises, condition, missing)
 
-  asking_is_agreeing(setting, premises, asked, missing, condition)
   prove every it in premises {
     not setting.fixes(condition, premises.filter(other => other != it), missing)
   } by {

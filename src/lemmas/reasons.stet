@@ -117,12 +117,6 @@ proof fn asking_by_position(
   claim every at in asked {
     at < setting.known.size and setting.known[at].low < setting.known[at].high
   }
-
-  prove every nth, at in asked {
-    questions[at] == missing[nth] and interview.answers[at] is none
-  }
-
-  alike_either_way(asked, missing, interview.book)
 }
 
 // Whether the answers and the names are just those of the premises.
@@ -161,26 +155,6 @@ proof fn goes_with_either_way(
   require is_setting_of(setting, interview.book, interview.answers)
   require stand_for(answers, assumptions, premises, setting, interview.book)
   claim goes_with(answers, assumptions, interview, case) == setting.allows_all(premises, case, case)
-
-  prove is_valid(case, interview.book.questions) == fits(case, setting.blank)
-  prove every at in 0..setting.known.size {
-    allows(interview.book.questions.list[at].kind, interview.answers[at], answer_in(case, at))
-      == is_within(answer_in(case, at), setting.known[at])
-  }
-
-  if setting.allows_all(premises, case, case) {
-    prove every at: Size {
-      if at < setting.known.size and premises.has(:answer(at)) {
-        setting.allows(:answer(at), case, case)
-      }
-    }
-
-    prove every at: Size {
-      if at < setting.assumed.size and premises.has(:assumption(at)) {
-        holds(interview.book.assumptions[at].condition, case)
-      }
-    }
-  }
 }
 
 proof fn enough_either_way(
@@ -276,7 +250,6 @@ proof fn names_stand_for_positions(
   claim rests_on(condition, grounds, missing, interview)
 
   Grounds { answers, assumptions } = grounds
-  prove stand_for(answers, assumptions, premises, setting, book)
   prove were_given(answers, interview) and were_made(assumptions, book)
   enough_either_way(answers, assumptions, premises, missing, asked, condition, setting, interview)
   prove every cited in answers {
