@@ -2,8 +2,8 @@
 
 A library and a command that work out which permits a business needs, from an adviser's rules and
 the owner's answers. Each permit is **required**, **not required** or **undetermined**, and comes with
-the rules and answers behind that. An undetermined one names the missing answers that could still
-change it.
+the rules, answers and assumptions behind that. An undetermined one names the missing answers that it
+takes to settle it.
 
 ## The command
 
@@ -16,9 +16,9 @@ That prints [examples/cafe.findings](examples/cafe.findings), with prerequisites
       rule crowd may apply, given live_music = no
       missing answer: seats (How many seats are indoors?)
 
-Leave out the answers to see every question that matters. The exit code is 0 whatever the findings
-are, 1 for a fault in the rules or the answers, such as circular prerequisites, 2 for a wrong command
-line or a file that can't be read, 3 if output was lost, and 141 if its reader closed the pipe.
+Leave out the answers to see what to ask first. The exit code is 0 whatever the findings are, 1 for a
+fault in the rules or the answers, such as circular prerequisites or a contradiction, 2 for a wrong
+command line or a file that can't be read, 3 if output was lost, and 141 if its reader closed the pipe.
 
 ## Rules
 
@@ -45,6 +45,42 @@ line or a file that can't be read, 3 if output was lost, and 141 if its reader c
 - Names are compared exactly, even if they look alike. Two that differ only in case, by an invisible
   character or in how an accent is encoded are different names.
 - Quoted text is optional, and line breaks and indentation are free.
+
+## Assumptions
+
+An assumption says how questions relate. It has one of four forms:
+
+    assume premises: exactly one of is_storefront, is_truck, is_cart, is_home
+    assume bar: at most one of beer_only, serves_spirits
+    assume drinks: if serves_spirits then serves_alcohol
+    assume size: floor_area > 0
+
+- A list has two or more different yes/no questions. `if` and `then` each take any condition, and the
+  last form is any condition. The forms don't nest.
+- An assumption goes wherever a question may, below the questions that it uses. It can't share its
+  name with a rule or another assumption. Its words, such as `if` and `one`, can still be names.
+
+**Results.** A permit is required, or not required, if that's so in every way of answering the rest
+that meets all of the assumptions.
+
+**Missing answers.** An undetermined permit starts from the questions that could change it if there
+were no assumptions. From the last declared to the first, each is dropped if answering those that
+remain would still be sure to settle the permit. So declare first the questions that you'd rather ask.
+
+**Explanations.** A reason names the assumptions that it relies on, in the file's order:
+
+    rule 8.40 doesn't apply, given is_storefront = yes, assuming premises
+
+Its answers and assumptions are enough to decide whether any of its rules applies, along with the
+missing answers if the permit is undetermined, and none could be left out. It cites only answers that
+were given, and no assumption where the answers alone would do.
+
+**Contradictions** are faults, so there are no findings. Assumptions that can't all hold are a fault in
+the rules. An answer is at fault if it's the first that leaves no way to meet the assumptions, even if
+no permit turns on it. Each message names a set that clashes, with none to spare:
+
+    town.rules: there's no way to meet these assumptions: premises, mobile, base
+    owner.answers:2:1: there's no way to have serves_spirits = yes, serves_alcohol = no, assuming drinks
 
 ## Answers
 
@@ -94,26 +130,38 @@ comment, so `needs form #b, fire` doesn't need `fire`.
     }
 
 A [`Finding`](src/findings.stet) holds the status, the [reasons](src/reasons.stet) and the missing
-questions as data, so you can word them your own way.
+questions as data, so you can word them your own way. Each reason has its rules, its answers and the
+names of its assumptions.
+
+`read_rules` fails with a `Clash` for assumptions that can't all hold. `Interview.answer` fails with
+`AnswerError.contradiction(answers, assumptions)` for an answer that can't hold with the others, and
+keeps those. An answer that replaces another is judged without the one that it replaces. `read_answers`
+reports a contradiction as a `Mistake`, with its line and column.
 
 ## How sure is it?
 
-**Proved of `permits.assess`,** for any rules and answers once they've been read, whenever it returns:
+**Proved of `permits.assess`,** for any rules and answers once they've been read, whenever it returns.
+Here "however the missing questions are answered" covers just the ways that meet every assumption.
 
 - Each permit has one finding, with its own name, title and prerequisites, and those come before it.
 - A permit is called required, or not required, exactly when that holds however the missing questions
   are answered. So a missing answer is never a no, and a settled permit is never left undetermined.
-- The questions named as missing are exactly those that could change the permit.
+- Answering the questions named as missing always settles the permit, and none could be left off the
+  list. Each is one that could change the permit if there were no assumptions.
 - A required permit's prerequisites are required, and an undetermined one's are never "not required".
 - Answering more questions never takes back a "required" or a "not required".
-- Each reason cites real rules, for the permit or for one that needs it, and answers that were given.
-  However the missing questions are answered, the permit is required just if one of those rules applies.
-- A reason's answers are enough, in that the owner's other answers make no difference to whether one
-  of its rules applies. None of its answers could be left out, and nor could any rule of a group.
+- Each reason cites real rules, for the permit or for one that needs it, real assumptions, and answers
+  that were given. However the missing questions are answered, the permit is required just if one of
+  those rules applies.
+- A reason's answers and assumptions are enough, with the permit's missing answers, to decide whether
+  one of its rules applies. None of them could be left out, and nor could any rule of a group. It
+  cites no assumption if the owner's answers would do for those rules.
 - A required permit cites every rule that's sure to apply, or else one group. One that isn't required
   cites every rule that could have called for it. An undetermined one cites one group.
 - Any other owner who gave the answers that a "required" or a "not required" cites is told the same.
   That doesn't go for "undetermined", which doesn't cite the rules that were ruled out.
+- A "required" or a "not required" is true of any business that has the answers and meets the
+  assumptions that it cites, even if it breaks the other assumptions.
 
 [src/explanations.stet](src/explanations.stet) defines a right explanation exactly.
 
@@ -121,10 +169,14 @@ questions as data, so you can word them your own way.
 
 - Putting permits in order keeps each one's title, prerequisites and rules, and is refused if there's
   a circle. This starts from what the parser hands over, and relies on the graph library's own proofs.
-- `Interview.answer` records every answer of the right kind, for the question of that name and no
-  other. It refuses any other answer, and then changes nothing. Text that's passed to it through
-  `Answer.read` is either refused or answers the question.
-- Once a comparison's sign and number have been read, it's exact, even for a count against 2.5.
+- The assumptions that the parser hands over are kept, and are refused as a clash only if they can't
+  all hold. Every rulebook and every interview leaves some way to meet them all, so there are never
+  findings from a contradiction.
+- `Interview.answer` records every answer of the right kind that leaves a way to meet the assumptions,
+  for the question of that name and no other. It refuses any other answer, and then changes no answer.
+  Text that's passed to it through `Answer.read` is either refused or answers the question.
+- Once a comparison's sign and number have been read, it's exact, even for a count against 2.5. Once
+  the parts of a list or an `if` have been read, the assumption means just what it says.
 - The command prints a report only after it has read its files without a fault. If it then exits with
   0, it has printed the library's whole report on what it read.
 
@@ -135,20 +187,26 @@ program rather than let it give a wrong result.
 
 **Only tested:**
 
-- Reading the two files, including numbers, how `not`, `and` and `or` bind, and reporting mistakes.
+- Reading the two files, including numbers, how `not`, `and` and `or` bind, the forms of an
+  assumption, and reporting mistakes.
+- That a contradiction in the answers is reported at the right line, and that either kind's message
+  names a set that clashes, with none to spare.
 - That a misplaced `#` is reported where it is, and that proper comments never change a finding.
-- That permits otherwise keep the file's order, the order of reasons and of missing questions, that
-  none of those is listed twice, and which answers are cited where several sets would do.
+- That permits otherwise keep the file's order, the order of reasons, assumptions and missing
+  questions, and that no reason or missing question is listed twice.
+- Which rules, answers and assumptions are cited, and which questions are asked, where several sets
+  would do.
 - That the command opens the right two files, the report's wording, and the exit codes for failures.
 - That reading and assessing finish, and don't panic.
 
-Besides hand-written cases, the tests draw small rulebooks as text, with circles, mixed binding and
-fractional, negative and extreme thresholds. They compare the findings with a model that tries every
-way of answering.
+Besides hand-written cases, the tests draw small rulebooks as text, with circles, assumptions, mixed
+binding and fractional, negative and extreme thresholds. They compare the findings with a model that
+tries every way of answering.
 
 Settling a permit exactly is a satisfiability problem, and there's no limit on the time that it takes.
 A thousand permits that share a prerequisite, or two rules that share a list of 4,000 codes, take
-about a second. These are slow:
+about a second. A list of 200 business types, with a permit for each, takes less, and one of 1,000
+takes about three seconds. These are slow:
 
 - A chain of a thousand permits, each with an open rule of its own, takes about 20 seconds and prints
   40 MB.
@@ -157,3 +215,6 @@ about a second. These are slow:
   three minutes.
 - Two rules that share a list of a thousand codes, each with a question of its own, took more than
   three minutes.
+- 200 business types whose permits form one chain of prerequisites take about 7 seconds.
+- Many reasons that each need a hundred answers and a hundred assumptions. A hundred of those took
+  11 seconds.

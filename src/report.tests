@@ -100,3 +100,13 @@ test "a paragraph names all that its finding holds, and nothing more" (seed: u64
     expect shown.map(rest => "{rest.trim_suffix(":")}") == answers
   }
 }
+
+test "a group names its assumptions after its answers" {
+  rules = """
+    question b: yes/no question c: yes/no
+    assume z: if a then area > 5 assume y: if area > 5 then b
+    permit p rule r: b and c rule s: area > 9
+    """
+  expect report_on(rules, "a = yes")
+    .contains("  any of these may apply, given a = yes, assuming z, y:\n    rule r\n    rule s\n")
+}
