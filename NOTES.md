@@ -2,7 +2,12 @@
 
 ## Open questions about the spec
 
-None.
+- **Should `--only` leave out the prerequisites of a required permit?** Its ticket asks for just the
+  named permits, in the order named, and doesn't mention rule 4 below. The two clash when a named
+  permit is required, and one of its prerequisites isn't named or is named after it. There we keep
+  rule 4, so that nobody is sent a permit to get without those that it needs: `--only food_service`
+  and `--only food_service,license` both give `license` and then `food_service`. If the report
+  should have just the named permits even then, rule 4 needs an exception for `--only`.
 
 ## Rules that must always hold
 
@@ -22,6 +27,9 @@ None.
 9. Adding or removing a comment that follows that rule never changes a finding.
 10. I never get findings from answers or assumptions that contradict each other, and I'm never
     refused for a contradiction that isn't there.
+11. Every permit that I name with `--only` is in the report exactly once, or else I get no findings
+    and am told why.
+12. A permit's paragraph is the same with `--only` as without it.
 
 ## Other rules that a user would notice
 
@@ -43,7 +51,12 @@ None.
 - An undetermined permit cites only the rules that it still turns on, apart from any that the other
   cited ones cover, and the answers that narrowed them. Rules that were ruled out aren't listed.
 - A permit's own rules are cited first. Missing questions are in the order that they were declared.
-- Permits keep the file's order, except that prerequisites move ahead of what needs them.
+- Permits keep the file's order, or with `--only` the order that they're named in, except that
+  prerequisites move ahead of what needs them. With `--only`, just a required permit's do.
+- The prerequisites that `--only` brings in ahead of a permit are in the full report's order.
+- An empty name after `--only` is an unknown name like any other, so a fault in a file comes first.
+- The argument after `--only` is always its names, even if it starts with a dash, as a name may.
+  Spaces around a comma are part of a name.
 - A prerequisite that a permit names twice counts once.
 - Numbers are exact, with at most 12 digits before the point and 6 after it, and "however the rest
   is answered" ranges over those. A longer number is refused, unless the extra digits are just
