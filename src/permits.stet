@@ -16,6 +16,7 @@ import ./reasons
 import ./report as reports
 import ./rule_file
 import ./rulebook
+import ./selection
 
 pub type Rulebook = rulebook.Rulebook
 pub type Permit = rulebook.Permit
@@ -39,6 +40,7 @@ pub type Circle = rulebook.Circle
 pub type Clash = assumptions.Clash
 pub type AnswerError = interviews.AnswerError
 pub type NotAnAnswer = questions.NotAnAnswer
+pub type UnknownPermit = selection.UnknownPermit
 
 pub fn read_rules(text: Str) -> Rulebook fails Mistake | Circle | Clash { rule_file.parse(text) }
 
@@ -54,6 +56,13 @@ pub fn assess(interview: Interview) -> List<Finding> {
   claim findings.are_right(result, interview)
 
   findings.assess(interview)
+}
+
+// Returns the findings for the named permits, once each and in that order, except that a required
+// permit comes after all of its prerequisites, whether or not they're named. It fails with the
+// first name that isn't a permit's.
+pub fn assess_only(interview: Interview, names: [Text]) -> List<Finding> fails UnknownPermit {
+  selection.assess_only(interview, names)
 }
 
 // Puts findings into words, as the command prints them.

@@ -112,3 +112,9 @@ test "a mistyped answer is reported, and doesn't erase the earlier one" {
 
   expect false
 }
+
+test "a caller can name the permits that it wants, and is told of an unknown one" {
+  interview = Interview.new(read_rules("permit a permit b permit c rule r: always"))
+  expect assess_only(interview, ["c", "a"]) == [assess(interview)[2], assess(interview)[0]]
+  expect assess_only(interview, ["c", "d"]) fails UnknownPermit { name: "d" }
+}
