@@ -1,19 +1,29 @@
-// permits RULES [ANSWERS]
+// permits [--only NAME,NAME] RULES [ANSWERS]
 //
 // Exits with 0 whatever the findings are, with 1 for a fault in either file, with 2 if one of them
-// can't be read, and with 3 if the output is lost.
+// can't be read or a name isn't a permit's, and with 3 if the output is lost.
 import cli
 import io
 import system
-import ./permits { Circle, Clash, Interview, Mistake }
+import ./permits { Circle, Clash, Interview, Mistake, UnknownPermit }
 
 // Prints which permits a business needs and why, with prerequisites first.
 data Options {
   rules: cli.File,     // the questions, permits and rules
   answers: cli.File?,  // the owner's answers so far
+
+  // just these permits, in this order, and any prerequisites ahead of a required one
+  only: List<cli.AnyText>,
 }
 
-Options is cli.Cli { rules as "RULES", answers as "ANSWERS" }
+Options is cli.Cli {
+  rules as "RULES", answers as "ANSWERS", only as "--only NAME,NAME"
+}
+
+// Empty names are kept, so that they're refused and `--only ''` can't mean the full report.
+fn names_in(lists: [cli.AnyText]) -> List<Text> {
+  lists.flat_map(list => list.text().split(',').map(name => "{name}"))
+}
 
 // A fault in a file, with a message that says where it is.
 data Fault { message: Text }
@@ -49,18 +59,28 @@ fn read_interview(options: Options) -> Interview {
   permits.read_answers(book, answers_text) catch mistake { fail mistake_in(file, mistake) }
 }
 
-fn print_findings(interview: Interview) {
-  claim if succeeds {
+fn print_findings(interview: Interview, only: [Text]) {
+  claim if succeeds and only.is_empty() {
     io.printed() == permits.report(permits.assess(interview)).bytes
   }
 
-  report = permits.report(permits.assess(interview))
+  claim if succeeds and not only.is_empty() {
+    io.printed() == permits.report(permits.assess_only(interview, only)).bytes
+  }
+
+  found = if only.is_empty() {
+    permits.assess(interview)
+  } else {
+    permits.assess_only(interview, only)
+  }
+
+  report = permits.report(found)
   io.with_stdout(print => print(report))
 }
 
 fn main() -> u8 {
   // Findings are only printed for what was read, and so never after a fault.
-  claim before print_findings(interview) {
+  claim before print_findings(interview, _) {
     last read_interview returned it and identical(it, interview)
   }
 
@@ -77,8 +97,11 @@ fn main() -> u8 {
     }
   }
 
-  print_findings(interview) catch e {
-    return io.report(3, "permits: the output is incomplete: {e}")
+  print_findings(interview, names_in(options.only)) catch e {
+    return match e {
+      UnknownPermit(unknown) => io.report(2, "permits: --only: {system.unquoted_line("{unknown}")}")
+      io.Error(error) => io.report(3, "permits: the output is incomplete: {error}")
+    }
   }
 
   0
