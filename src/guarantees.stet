@@ -7,10 +7,10 @@ import ./explanations {
 }
 import ./findings { Finding, asks_what_matters, has_right_reasons, has_right_status }
 import ./interview { Interview }
-import ./permits { assess }
+import ./permits { assess, assess_only }
 import ./questions { Answer }
 import ./reasons { CitedAnswer, CitedRule, Reason }
-import ./rulebook { Permit, is_valid, leads_to }
+import ./rulebook { chain_goes_on, is_valid, leads_to }
 
 // Nobody is told to get a permit but not its prerequisite, or that they can do without the
 // prerequisite of a permit that they may still need.
@@ -32,6 +32,39 @@ pub fn no_prerequisite_is_left_out(interview: Interview, permit: Size, needed: S
     :undetermined => findings[needed].status != :not_required
     :not_required => true
   }
+}
+
+// Nor does naming just some permits hide a prerequisite. Each of a required permit's is above it in
+// the report, and is called required.
+pub fn no_choice_hides_a_prerequisite(
+  interview: Interview,
+  names: [Text],
+  place: Size,
+  step: Size,
+) -> Bool {
+  claim result
+
+  chosen = assess_only(interview, names) catch _ { return true }
+  if place >= chosen.size or chosen[place].status != :required { return true }
+  if step >= chosen[place].prerequisites.size { return true }
+
+  listed = interview.book.permits
+  permit = listed.find_where(it => it.name == chosen[place].permit) else return false
+  prove identical(chosen[place], assess(interview)[permit])
+
+  needed = listed[permit].prerequisites[step]
+  prove every from: Size {
+    if leads_to(listed, from, permit) { leads_to(listed, from, needed) }
+  } by {
+    chain_goes_on(listed, from, permit, needed)
+  }
+
+  prove assess(interview)[needed].status == :required
+
+  above = chosen.find_where(it => it.permit == chosen[place].prerequisites[step]) else return false
+  prove identical(chosen[above], assess(interview)[needed])
+
+  above < place and chosen[above].status == :required
 }
 
 // Answering more questions never takes back a "required" or a "not required".

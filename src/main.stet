@@ -68,6 +68,8 @@ fn print_findings(interview: Interview, only: [Text]) {
     io.printed() == permits.report(permits.assess_only(interview, only)).bytes
   }
 
+  claim if fails UnknownPermit(_) { io.with_stdout never called }
+
   found = if only.is_empty() {
     permits.assess(interview)
   } else {

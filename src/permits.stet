@@ -62,6 +62,15 @@ pub fn assess(interview: Interview) -> List<Finding> {
 // permit comes after all of its prerequisites, whether or not they're named. It fails with the
 // first name that isn't a permit's.
 pub fn assess_only(interview: Interview, names: [Text]) -> List<Finding> fails UnknownPermit {
+  claim succeeds == every name in names { selection.is_permit(name, interview.book) }
+  claim if fails unknown {
+    selection.is_first_unknown(unknown.name, names, interview.book)
+  }
+
+  claim if succeeds {
+    selection.are_chosen(result, names, assess(interview), interview.book)
+  }
+
   selection.assess_only(interview, names)
 }
 

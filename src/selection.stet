@@ -1,7 +1,9 @@
 // Picks out the findings for the permits that someone names.
-import ./findings { Finding, assess }
+part lemmas/selection
+
+import ./findings { Finding, assess, describes }
 import ./interview { Interview }
-import ./rulebook { Permit }
+import ./rulebook { Rulebook, chain_goes_on, leads_to }
 
 pub data UnknownPermit { name: Text }
 
@@ -12,22 +14,98 @@ UnknownPermit is Shown {
 // Returns the findings for the named permits, once each and in that order, except that a required
 // permit comes after all of its prerequisites, whether or not they're named.
 pub fn assess_only(interview: Interview, names: [Text]) -> List<Finding> fails UnknownPermit {
-  permits = interview.book.permits
-  named = names.map(name => position_of(name, permits))
+  claim succeeds == every name in names { is_permit(name, interview.book) }
+  claim if fails unknown { is_first_unknown(unknown.name, names, interview.book) }
+  claim if succeeds { are_chosen(result, names, assess(interview), interview.book) }
+
+  named = names.map(name => position_of(name, interview.book))
   found = assess(interview)
-  positions_to_give(named, found, permits).map(at => found[at])
+  given = positions_to_give(named, found, interview.book)
+  chosen = given.map(at => found[at])
+  proof prerequisites_by_name(chosen, given, found, interview.book)
+  chosen
 }
 
-fn position_of(name: Str, permits: [Permit]) -> Size {
-  permits.find_where(permit => permit.name == name) else fail UnknownPermit { name }
+pub spec fn is_permit(name: Str, book: Rulebook) -> Bool {
+  any permit in book.permits { permit.name == name }
 }
 
-fn positions_to_give(named: [Size], found: [Finding], permits: [Permit]) -> List<Size> {
+pub spec fn is_first_unknown(unknown: Str, names: [Text], book: Rulebook) -> Bool {
+  not is_permit(unknown, book) and any at, name in names {
+    name == unknown and every earlier in 0..at { is_permit(names[earlier], book) }
+  }
+}
+
+// Whether each named permit is there once, with its finding from the full report, and the only
+// others are those that a named and required one needs.
+pub spec fn are_chosen(chosen: [Finding], names: [Text], all: [Finding], book: Rulebook) -> Bool {
+  has_each = every name in names {
+    any finding in chosen { finding.permit == name }
+  }
+
+  has_no_other = every finding in chosen {
+    any at, same in all {
+      identical(finding, same) and is_asked_for(at, names, all, book)
+    }
+  }
+
+  has_each
+    and has_no_other
+    and chosen.all_distinct(finding => finding.permit)
+    and has_prerequisites_first(chosen)
+}
+
+pub spec fn has_prerequisites_first(chosen: [Finding]) -> Bool {
+  every place, finding in chosen {
+    if finding.status == :required {
+      every needed in finding.prerequisites {
+        any above in 0..place { chosen[above].permit == needed }
+      }
+    }
+  }
+}
+
+pub spec fn is_asked_for(permit: Int, names: [Text], all: [Finding], book: Rulebook) -> Bool {
+  any from, named in all {
+    names.has(named.permit)
+      and (from == permit or (named.status == :required and leads_to(book.permits, from, permit)))
+  }
+}
+
+fn position_of(name: Str, book: Rulebook) -> Size {
+  claim succeeds == is_permit(name, book)
+  claim if succeeds {
+    result < book.permits.size and book.permits[result].name == name
+  }
+
+  claim if fails unknown { unknown.name == name }
+
+  book.permits.find_where(permit => permit.name == name) else fail UnknownPermit { name }
+}
+
+fn positions_to_give(named: [Size], found: [Finding], book: Rulebook) -> List<Size> {
+  proved require found.size == book.permits.size and every permit in named { permit < found.size }
+  claim result.all_distinct(at => at) and every permit in named { result.has(permit) }
+  claim every at in result { is_called_for(at, named, found, book) }
+  claim follow_prerequisites(result, found, book)
+
   var given = Set<Size>()
-  for permit in named {
+  for done, permit in named {
+    invariant every at in 0..done { given.has(named[at]) }
+    invariant every at in given.keys() { is_called_for(at, named, found, book) }
+    invariant follow_prerequisites(given.keys(), found, book)
+
     if given.has(permit) { continue }
     if found[permit].status == :required {
-      for at, is_needed in needed_for(permit, permits) {
+      needs = needed_for(permit, book)
+      for at, is_needed in needs {
+        invariant every earlier in 0..at {
+          if needs[earlier] { given.has(earlier) }
+        }
+
+        invariant every other in given.keys() { is_called_for(other, named, found, book) }
+        invariant follow_prerequisites(given.keys(), found, book)
+
         if is_needed { given.add(at) }
       }
     }
@@ -38,14 +116,55 @@ fn positions_to_give(named: [Size], found: [Finding], permits: [Permit]) -> List
   given.keys()
 }
 
+spec fn is_called_for(permit: Size, named: [Size], found: [Finding], book: Rulebook) -> Bool {
+  permit < found.size
+    and (named.has(permit) or any from in named {
+      from < found.size and found[from].status == :required and leads_to(book.permits, from, permit)
+    })
+}
+
+// Whether each required permit among these comes after its prerequisites.
+spec fn follow_prerequisites(given: [Size], found: [Finding], book: Rulebook) -> Bool {
+  every place, at in given {
+    if at < found.size and at < book.permits.size and found[at].status == :required {
+      every needed in book.permits[at].prerequisites {
+        any earlier in 0..place { given[earlier] == needed }
+      }
+    }
+  }
+}
+
 // For each permit up to this one, returns whether needing this one means needing it. Prerequisites
 // come first in a rulebook, so one pass backward finds them all.
-fn needed_for(permit: Size, permits: [Permit]) -> List<Bool> {
+fn needed_for(permit: Size, book: Rulebook) -> List<Bool> {
+  proved require permit < book.permits.size
+  claim result.size == permit + 1 and result[permit]
+  claim every at, is_needed in result {
+    if is_needed {
+      leads_to(book.permits, permit, at)
+        and every needed in book.permits[at].prerequisites { result[needed] }
+    }
+  }
+
   var is_needed = List.filled(permit + 1, false)
   is_needed[permit] = true
   for at in reverse 0..permit + 1 {
+    invariant is_needed.size == permit + 1 and is_needed[permit]
+    invariant every other in 0..permit + 1 {
+      if is_needed[other] { leads_to(book.permits, permit, other) }
+    }
+
+    invariant every done in at..permit + 1 {
+      if is_needed[done] {
+        every needed in book.permits[done].prerequisites { is_needed[needed] }
+      }
+    }
+
     if not is_needed[at] { continue }
-    for needed in permits[at].prerequisites { is_needed[needed] = true }
+    for needed in book.permits[at].prerequisites {
+      proof chain_goes_on(book.permits, permit, at, needed)
+      is_needed[needed] = true
+    }
   }
 
   is_needed

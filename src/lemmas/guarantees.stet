@@ -64,15 +64,3 @@ proof fn reasons_carry_over(
     }
   }
 }
-
-proof fn chain_goes_on(permits: [Permit], from: Size, permit: Size, needed: Size) {
-  require needed < permit < permits.size and permits[permit].prerequisites.has(needed)
-  decreases from
-  claim if leads_to(permits, from, permit) { leads_to(permits, from, needed) }
-
-  prove every next in 0..from {
-    if leads_to(permits, next, permit) { leads_to(permits, next, needed) }
-  } by {
-    chain_goes_on(permits, next, permit, needed)
-  }
-}
