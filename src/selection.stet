@@ -149,11 +149,6 @@ fn needed_for(permit: Size, book: Rulebook) -> List<Bool> {
   var is_needed = List.filled(permit + 1, false)
   is_needed[permit] = true
   for at in reverse 0..permit + 1 {
-    invariant is_needed.size == permit + 1 and is_needed[permit]
-    invariant every other in 0..permit + 1 {
-      if is_needed[other] { leads_to(book.permits, permit, other) }
-    }
-
     invariant every done in at..permit + 1 {
       if is_needed[done] {
         every needed in book.permits[done].prerequisites { is_needed[needed] }

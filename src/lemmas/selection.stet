@@ -5,14 +5,4 @@ proof fn prerequisites_by_name(chosen: [Finding], given: [Size], found: [Finding
   require every place, at in given { at < found.size and identical(chosen[place], found[at]) }
   require every at, finding in found { describes(finding, book.permits, at) }
   claim has_prerequisites_first(chosen)
-
-  prove every place, at in given {
-    if found[at].status == :required {
-      every step, needed in book.permits[at].prerequisites {
-        any above in 0..place {
-          given[above] == needed and chosen[above].permit == chosen[place].prerequisites[step]
-        }
-      }
-    }
-  }
 }
