@@ -21,6 +21,14 @@ echo 'exempt = no' > answers
 "$PROGRAM" chain answers > out
 expect_count 5000 ': required$'
 
+# Naming every permit, from the top of the chain down, gives them in that order while they're open.
+# Once the top one is required, it brings the whole chain in ahead of it, even if it's named alone.
+names=$(awk 'BEGIN { for (i = 0; i < 5000; i++) print "p" i }' | paste -s -d , -)
+timeout 60 "$PROGRAM" --only "$names" --only "$names" chain > chosen
+test "$(sed -n 's/: undetermined$//p' chosen | paste -s -d , -)" = "$names"
+timeout 60 "$PROGRAM" --only p0 chain answers > chosen
+cmp out chosen
+
 # One more link closes that chain into a circle, all of which is named, whatever the answers are.
 echo '  needs p0' >> chain
 code=0
