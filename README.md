@@ -20,6 +20,24 @@ Leave out the answers to see what to ask first. The exit code is 0 whatever the 
 fault in the rules or the answers, such as circular prerequisites or a contradiction, 2 for a wrong
 command line or a file that can't be read, 3 if output was lost, and 141 if its reader closed the pipe.
 
+### Just some permits
+
+    tmp/main --only assembly,liquor examples/cafe.rules examples/cafe.answers
+
+`--only` gives the permits that you name, in that order, and each paragraph is word for word as in the
+full report. It may come before or after the files, and giving it again adds to the list. A permit
+that's named twice is given once, at its first place.
+
+The rest are left out, with one exception: **a required permit always comes after all of its
+prerequisites,** even if you didn't name them, or named them later. So in this example
+`--only food_service` gives `business_license` and then `food_service`. A permit that's not required,
+or is undetermined, brings in no others.
+
+Names are compared exactly. One that's empty, or isn't a permit's, is a wrong command line: there are
+no findings, the message names the first such one, and the exit code is 2. Both files are still checked
+in full, and a fault in either is reported ahead of that. Every permit is still worked out, so the
+option saves no time.
+
 ## Rules
 
     question serves_food: yes/no "Will you serve food?"
@@ -133,6 +151,10 @@ A [`Finding`](src/findings.stet) holds the status, the [reasons](src/reasons.ste
 questions as data, so you can word them your own way. Each reason has its rules, its answers and the
 names of its assumptions.
 
+`permits.assess_only(interview, ["sign", "building"])` returns the findings that `--only` would give, or
+fails with `UnknownPermit { name }` for the first name that isn't a permit's. With no names, it returns
+no findings.
+
 `read_rules` fails with a `Clash` for assumptions that can't all hold. `Interview.answer` fails with
 `AnswerError.contradiction(answers, assumptions)` for an answer that can't hold with the others, and
 keeps those. An answer that replaces another is judged without the one that it replaces. `read_answers`
@@ -165,6 +187,13 @@ Here "however the missing questions are answered" covers just the ways that meet
 
 [src/explanations.stet](src/explanations.stet) defines a right explanation exactly.
 
+**Proved of `permits.assess_only`,** for any list of names, whenever it returns or fails:
+
+- It fails just if a name isn't a permit's, and then with the first such name.
+- Otherwise each named permit is there exactly once, and every finding is the same as `assess` gives.
+- A required permit's prerequisites are there too, above it, and are required. No other permit is there
+  unless it's named.
+
 **Proved of the steps around it,** for calls that return:
 
 - Putting permits in order keeps each one's title, prerequisites and rules, and is refused if there's
@@ -178,7 +207,8 @@ Here "however the missing questions are answered" covers just the ways that meet
 - Once a comparison's sign and number have been read, it's exact, even for a count against 2.5. Once
   the parts of a list or an `if` have been read, the assumption means just what it says.
 - The command prints a report only after it has read its files without a fault. If it then exits with
-  0, it has printed the library's whole report on what it read.
+  0, it has printed the library's whole report on what it read, or on what `assess_only` returned if
+  it was passed any names. If one of those is unknown, it prints no report.
 
 **Checked on every call:** that each example which the solver finds really meets its condition, and
 that a circle which is about to be reported really is one. The proofs about findings rely on the
@@ -196,6 +226,8 @@ program rather than let it give a wrong result.
   questions, and that no reason or missing question is listed twice.
 - Which rules, answers and assumptions are cited, and which questions are asked, where several sets
   would do.
+- That `--only` passes on just the names that were typed, that named permits otherwise keep their
+  order, and that a finding is worded the same wherever it stands in a report.
 - That the command opens the right two files, the report's wording, and the exit codes for failures.
 - That reading and assessing finish, and don't panic.
 
