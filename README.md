@@ -162,24 +162,28 @@ reports a contradiction as a `Mistake`, with its line and column.
 
 ## How sure is it?
 
-**Proved of `permits.assess`,** for any rules and answers once they've been read, whenever it returns.
-Here "however the missing questions are answered" covers just the ways that meet every assumption.
+The proofs cover working out the findings, as data. Reading your text before that, and putting the
+findings into words afterward, are only tested.
+
+**Proved of `permits.assess`,** for any rules and answers, whenever it returns. Here "however the rest
+is answered" means every way of answering all the unanswered questions that meets the assumptions.
 
 - Each permit has one finding, with its own name, title and prerequisites, and those come before it.
-- A permit is called required, or not required, exactly when that holds however the missing questions
-  are answered. So a missing answer is never a no, and a settled permit is never left undetermined.
+- A permit is called required, or not required, exactly when that holds however the rest is answered.
+  So a missing answer is never a no, and a settled permit is never left undetermined.
 - Answering the questions named as missing always settles the permit, and none could be left off the
   list. Each is one that could change the permit if there were no assumptions.
 - A required permit's prerequisites are required, and an undetermined one's are never "not required".
 - Answering more questions never takes back a "required" or a "not required".
 - Each reason cites real rules, for the permit or for one that needs it, real assumptions, and answers
-  that were given. However the missing questions are answered, the permit is required just if one of
-  those rules applies.
+  that were given. However the rest is answered, the permit is required if one of those rules applies,
+  and not otherwise.
 - A reason's answers and assumptions are enough, with the permit's missing answers, to decide whether
   one of its rules applies. None of them could be left out, and nor could any rule of a group. It
   cites no assumption if the owner's answers would do for those rules.
-- A required permit cites every rule that's sure to apply, or else one group. One that isn't required
-  cites every rule that could have called for it. An undetermined one cites one group.
+- A required permit cites every rule that's sure to apply or, if there's none, a group of rules of
+  which one must. One that isn't required cites every rule that could have called for it. An
+  undetermined one cites a group of rules that it still turns on.
 - Any other owner who gave the answers that a "required" or a "not required" cites is told the same.
   That doesn't go for "undetermined", which doesn't cite the rules that were ruled out.
 - A "required" or a "not required" is true of any business that has the answers and meets the
@@ -189,7 +193,7 @@ Here "however the missing questions are answered" covers just the ways that meet
 
 **Proved of `permits.assess_only`,** for any list of names, whenever it returns or fails:
 
-- It fails just if a name isn't a permit's, and then with the first such name.
+- If a name isn't a permit's, it fails with the first such name.
 - Otherwise each named permit is there exactly once, and every finding is the same as `assess` gives.
 - A required permit's prerequisites are there too, above it, and are required. No other permit is there
   unless it's named.
@@ -203,12 +207,13 @@ Here "however the missing questions are answered" covers just the ways that meet
   findings from a contradiction.
 - `Interview.answer` records every answer of the right kind that leaves a way to meet the assumptions,
   for the question of that name and no other. It refuses any other answer, and then changes no answer.
-  Text that's passed to it through `Answer.read` is either refused or answers the question.
+  Text that's passed to it through `Answer.read` is never dropped silently: it's refused, or the
+  question is answered.
 - Once a comparison's sign and number have been read, it's exact, even for a count against 2.5. Once
   the parts of a list or an `if` have been read, the assumption means just what it says.
 - The command prints a report only after it has read its files without a fault. If it then exits with
-  0, it has printed the library's whole report on what it read, or on what `assess_only` returned if
-  it was passed any names. If one of those is unknown, it prints no report.
+  0, it has printed all of the library's report on the findings from `assess` or `assess_only`. If
+  `assess_only` refuses a name, it prints no report.
 
 **Checked on every call:** that each example which the solver finds really meets its condition, and
 that a circle which is about to be reported really is one. The proofs about findings rely on the
@@ -218,7 +223,9 @@ program rather than let it give a wrong result.
 **Only tested:**
 
 - Reading the two files, including numbers, how `not`, `and` and `or` bind, the forms of an
-  assumption, and reporting mistakes.
+  assumption, and reporting mistakes. Likewise that `Answer.read` gives the answer that was typed.
+- That the report has a paragraph for each finding, which says what the finding does, in the same words
+  with `--only` as without it.
 - That a contradiction in the answers is reported at the right line, and that either kind's message
   names a set that clashes, with none to spare.
 - That a misplaced `#` is reported where it is, and that proper comments never change a finding.
@@ -226,9 +233,9 @@ program rather than let it give a wrong result.
   questions, and that no reason or missing question is listed twice.
 - Which rules, answers and assumptions are cited, and which questions are asked, where several sets
   would do.
-- That `--only` passes on just the names that were typed, that named permits otherwise keep their
-  order, and that a finding is worded the same wherever it stands in a report.
-- That the command opens the right two files, the report's wording, and the exit codes for failures.
+- That `--only` calls `assess_only` with just the names that were typed, and that the named permits
+  come in that order, apart from prerequisites.
+- That the command opens the right two files, and the exit codes for failures.
 - That reading and assessing finish, and don't panic.
 
 Besides hand-written cases, the tests draw small rulebooks as text, with circles, assumptions, mixed
@@ -245,8 +252,8 @@ takes about three seconds. These are slow:
 - Hundreds of open rules behind one permit, if they ask the same questions and half of their terms
   have a `not`. 600 such rules over 140 questions took 25 seconds, and 900 over 200 took more than
   three minutes.
-- Two rules that share a list of a thousand codes, each with a question of its own, took more than
-  three minutes.
+- A rule that lists a thousand codes and pairs each code with a question of its own took about 40
+  seconds. Two rules that share such a list took three minutes or more.
 - 200 business types whose permits form one chain of prerequisites take about 7 seconds.
 - Many reasons that each need a hundred answers and a hundred assumptions. A hundred of those took
   11 seconds.
