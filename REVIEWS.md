@@ -48,3 +48,56 @@ Each of these is as README.md or NOTES.md describes it, but could hurt a user.
    - 600 random three-term rules over 140 questions, for one permit, took 58 seconds. 900 over 200 were
      stopped after 200 seconds. `--only sign` took 56 seconds beside the 600, though `sign` had one rule
      of one question and no link to that permit.
+
+## 2027-01-06, of be255d6
+
+**No bug found.** The code is the same as in the review above, so this one looked elsewhere.
+
+### What was tried
+
+- 30,000 random rulebooks, through the built program, against a new model that writes the whole
+  report. It checked the wording, the order of permits and reasons, that nothing cited is spare, and
+  which set is cited where several would do. About 1,000 had a circle and 5,000 a contradiction, and
+  each of those messages named a real one, with none to spare. There was no difference.
+- 6,000 pairs of files with comments and all eight kinds of line break put in. No finding changed.
+- 24,000 rule files that were cut short, or had a word dropped, doubled or replaced. There was no
+  panic, and a dropped or doubled word was refused unless it was a `not`.
+- About 100 odd lines and likely slips, such as `n = 5 or 6`, `n => 5`, `n = 5+` and stray quotes.
+- Each file given twice over, the report piped back in as either file, good and broken links, a
+  folder, and a full or closed output.
+- Speed where assumptions tie 200 business types to codes, zones, sectors or activities, with and
+  without answers. Most runs took under 2 seconds, and the worst took 12. A table of 4,000
+  assumptions, and 300 permits that each need all the earlier ones, took under a second.
+
+### For the owner to decide
+
+The four points above still stand. These too are within what README.md says, but could hurt a user.
+
+1. **A rule can go to the wrong permit without warning, since indentation means nothing.** These
+   rules, with `food = yes`, give `cafe: not required` and "no rule calls for it", and exit with 0:
+
+       question food: yes/no
+       permit cafe
+         needs fire
+           permit fire
+         rule r: food
+
+   Commenting out just a `permit` line does likewise. In the cafe example, put `# ` before
+   `permit liquor`, and answer `serves_alcohol = yes` and `sidewalk_tables = 0`. Then `sidewalk_cafe`
+   is required, by rule `alcohol`.
+2. **A file that's cut short is accepted if what's left makes sense.** `seats = 120` cut to
+   `seats = 12`, with no line break after it, gives "not required" against `seats >= 50`. An empty
+   file of rules prints nothing and exits with 0, which could pass for needing no permits.
+3. **Many more than 200 business types take minutes, if an assumption gives each one a code.**
+   README.md says that 1,000 types take about three seconds, and doesn't list this among the slow
+   cases. It isn't counted as a bug, since you asked for 200 types and would rather wait than have a
+   search give up. Each trial had `exactly one of t0, t1, …`, assumptions such as
+   `if t0 then code = 1000` and `if t1 then code = 1007`, and a permit for each type, all needing one
+   license. Each ran alone:
+
+   | Types | Each permit's rule is like | Answers | Seconds |
+   |-|-|-|-|
+   | 1,000 | `t0` | none | 4 |
+   | 1,000 | `t0` | `code = 1700` | 60 |
+   | 1,000 | `code = 1000` | none | 163 |
+   | 400 | `code = 1000` | no to the first 200 types | 89 |
