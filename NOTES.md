@@ -2,12 +2,7 @@
 
 ## Open questions about the spec
 
-- **Should `--only` leave out the prerequisites of a required permit?** Its ticket asks for just the
-  named permits, in the order named, and doesn't mention rule 4 below. The two clash when a named
-  permit is required, and one of its prerequisites isn't named or is named after it. There we keep
-  rule 4, so that nobody is sent a permit to get without those that it needs: `--only food_service`
-  and `--only food_service,license` both give `license` and then `food_service`. If the report
-  should have just the named permits even then, rule 4 needs an exception for `--only`.
+None.
 
 ## Rules that must always hold
 
@@ -18,6 +13,7 @@
 3. Answering the questions listed for an undetermined permit always settles it, and none of them
    could be left off the list.
 4. If I need a permit, I'm told that I need its prerequisites too, and they're listed before it.
+   That goes for `--only` too, whether or not I name them.
 5. An explanation cites only rules, answers and assumptions that supported the result, and enough
    of them to bear it out. A "required" or a "not required" names each assumption that it rests on.
 6. Circular prerequisites are reported as a fault in the rules, whatever the answers are.

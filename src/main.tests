@@ -457,6 +457,44 @@ test "--only doesn't part a required permit from its prerequisite" with scenario
   })
 }
 
+test "--only brings in the prerequisites of a required permit, and of no other" with scenarios {
+  rules = """
+    question food: yes/no
+    question alcohol: yes/no
+    permit license
+    permit fire
+    permit police_check
+    permit food_service
+      needs license, fire
+      rule 8.10: food
+    permit liquor
+      needs police_check
+      rule 9.01: alcohol
+    """
+  expected = """
+    liquor: undetermined
+      prerequisites: police_check
+      rule 9.01 may apply
+      missing answer: alcohol
+
+    license: required
+      rule 8.10 (for food_service, which needs this) applies, given food = yes
+
+    fire: required
+      rule 8.10 (for food_service, which needs this) applies, given food = yes
+
+    food_service: required
+      prerequisites: license, fire
+      rule 8.10 applies, given food = yes
+
+    """
+  with_tool(() => {
+    write_file("town", rules)
+    expect run_command("--only liquor,food_service,license town answers")
+      == CommandResult { stdout: expected }
+  })
+}
+
 test "the first unknown or empty name is refused, with no findings" with scenarios {
   (names, unknown) = each(
     ("building,Sign", "Sign"),
