@@ -540,3 +540,44 @@ test "--only is in the help, and needs its names" with scenarios {
     expect result.exit_code == 2 and result.stdout == ""
   })
 }
+
+test "a permit that's indented inside another doesn't take its rules" with scenarios {
+  (inside, place) = each(
+    ("  needs fire\n    permit fire\n  rule r: food\n", "4:5"),
+    ("\tneeds fire\n\t# the fire code\n\tpermit fire\n\trule r: food\n", "5:2"),
+  )
+  message = "this permit is indented further than the one before it: permits don't nest, so line "
+    + "them up, each above its own rules and prerequisites"
+  with_tool(() => {
+    write_file("town", "question food: yes/no\npermit cafe\n{inside}")
+    expect run_command("town answers") == refused(1, "town:{place}: {message}")
+  })
+}
+
+test "any other layout is free" with scenarios {
+  rules = """
+    question food: yes/no
+        permit cafe
+    needs fire
+      rule r: food
+        permit fire permit sign
+    permit tax_id
+            rule everyone: always
+    """
+  expected = """
+    fire: required
+      rule r (for cafe, which needs this) applies, given food = yes
+
+    cafe: required
+      prerequisites: fire
+      rule r applies, given food = yes
+
+    sign: not required
+      no rule calls for it
+
+    tax_id: required
+      rule everyone always applies
+
+    """
+  expect_findings(rules, "food = yes\n", expected)
+}
