@@ -1,0 +1,53 @@
+// Slips that would leave a file making sense, but not the sense that its writer meant. Each kind is
+// drawn in many forms, and tried through the library's interface.
+import random
+import ./model { random_world }
+import ./permits { Mistake, assess, read_answers, read_rules, report }
+
+fn findings(rules: Str, answers: Str) -> Text {
+  report(assess(read_answers(read_rules(rules), answers)))
+}
+
+fn pick(edit rng: random.Rng, choices: [Text]) -> Text { choices[rng.below(choices.size)] }
+
+test "a permit can't be further in than the one before it, and no other layout matters" (
+  seed: u64,
+) {
+  world = random_world(seed)
+  var rng = random.new(~seed), text = pick(edit rng, ["", "\u{FEFF}"])
+  var line = 1, column = 1, indent = 0, permits_at = List<(Int, Int, Int)>()
+  words_per_line = 1 + rng.below(12)
+  for word in world.rules_text().words() {
+    if rng.below(words_per_line) == 0 {
+      for _ in 0..1 + rng.below(2) {
+        text.add(pick(edit rng, ["", "\t", "     # permit"]))
+        text.add(pick(edit rng, ["\n", "\r\n", "\u{C}", "\u{2028}"]))
+        line += 1
+      }
+
+      if rng.below(3) == 0 { indent = rng.below(4) }
+      for _ in 0..indent { text.add(pick(edit rng, [" ", "\t"])) }
+      column = indent + 1
+    }
+
+    if word == "permit" { permits_at.push((line, column, indent)) }
+    text.add("{word} ")
+    column += word.size + 1
+  }
+
+  for at in 1..permits_at.size {
+    if permits_at[at].2 <= permits_at[at - 1].2 { continue }
+    expect read_rules(text) fails Mistake(e)
+      and (e.line, e.column) == (permits_at[at].0, permits_at[at].1)
+      and e.message.contains("indented further")
+    return
+  }
+
+  expect findings(text, world.answers_text()) == findings(world.rules_text(), world.answers_text())
+}
+
+test "the first line's indentation counts too, after any byte order mark" {
+  start = each("", "\u{FEFF}")
+  expect read_rules("{start} \tpermit a\n  permit b").permits.size == 2
+  expect read_rules("{start} \tpermit a\n   permit b") fails Mistake { line: 2, column: 4, .. }
+}
