@@ -26,6 +26,8 @@ None.
 11. Every permit that I name with `--only` is in the report exactly once, or else I get no findings
     and am told why.
 12. A permit's paragraph is the same with `--only` as without it.
+13. A file with one of these mistakes never gets findings, and I'm told what's wrong and where:
+    - a permit whose line is indented further than the line of the permit before it
 
 ## Other rules that a user would notice
 
@@ -65,6 +67,8 @@ None.
 - The words of an assumption aren't reserved, even inside one. A leading `if` is a question only if
   one has that name and no condition follows it.
 - An assumption ends the permit above it, as a question does.
+- A permit has its line's indentation even if it isn't first on that line, and is compared with the
+  permit before it even if a question or an assumption comes between them.
 - A line, and so a comment, ends at LF, CR LF, CR, a vertical tab, a form feed, or Unicode's U+0085,
   U+2028 or U+2029. Each of those counts as a line in a fault's position.
 - An answer to an unknown question, of the wrong kind, or listed twice is a fault.

@@ -62,7 +62,13 @@ option saves no time.
   clause, as in `§12.4-b`.
 - Names are compared exactly, even if they look alike. Two that differ only in case, by an invisible
   character or in how an accent is encoded are different names.
-- Quoted text is optional, and line breaks and indentation are free.
+- Quoted text is optional.
+- A permit's line can't be indented further than the line of the permit before it. Each leading space
+  or tab counts as one. Otherwise, line breaks and indentation are free.
+
+A `rule` or a `needs` belongs to the nearest permit above it, so a permit that's declared inside another
+is refused. That can't catch every slip: commenting out just a `permit` line hands its rules and
+prerequisites to the permit above.
 
 ## Assumptions
 

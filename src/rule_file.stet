@@ -4,7 +4,7 @@ import ./assumptions { Assumption }
 import ./questions { Kind, Question, Questions }
 import ./rulebook { Permit, Rule, Rulebook }
 import ./syntax {
-  Word, eat_keyword, read_assumed, read_condition, read_name, read_quoted, read_word,
+  Word, blanks, eat_keyword, read_assumed, read_condition, read_name, read_quoted, read_word,
 }
 
 const letters = ascii_set_where(c => c.is_letter())
@@ -12,10 +12,14 @@ const letters = ascii_set_where(c => c.is_letter())
 // A permit whose prerequisites are still names, since they may be declared further down.
 data Draft { title: Text?, needs: List<Word> }
 
+// Where the word `permit` is, and how many spaces and tabs its line starts with.
+data Heading { at: Size, indent: Size }
+
 type Declarations {
   questions: Questions = Questions.new(),
   permits: Map<Text, Size> = Map(),  // The position of each one's draft.
   drafts: List<Draft> = [],
+  last_heading: Heading? = none,
   rules: Map<Text, Rule> = Map(),
   assumptions: Map<Text, Assumption> = Map(),
 }
@@ -30,7 +34,7 @@ pub fn parse(text: Str) -> Rulebook {
     match word.text[..] {
       "question" => declared.read_question(edit input)
       "assume" => declared.read_assumption(edit input)
-      "permit" => declared.read_permit(edit input)
+      "permit" => declared.read_permit(word, edit input)
       "needs" | "rule" => fail input.error_at(word.at, "'{word.text}' has to follow a permit")
       else => fail word.is_not("'question', 'assume', 'permit', 'needs' or 'rule'", input)
     }
@@ -55,7 +59,21 @@ fn read_kind(edit input: Scanner) -> Kind {
     else fail word.is_not("'yes/no', 'count' or 'number'", input)
 }
 
-fn Declarations.read_permit(edit self, edit input: Scanner) {
+// Refuses a permit that looks as if it's inside the one before it, since it would take the rules
+// that follow.
+fn heading_at(at: Size, before: Heading?, input: Scanner) -> Heading {
+  // This looks no further back than the last permit, since thousands may share a line.
+  (start, line) = input.text[(before?.at else 0)..at].cut_last('\n')
+  last = before else return Heading { at, indent: (line else start).skip(0, blanks) }
+  indent = line?.skip(0, blanks) else last.indent
+  if indent <= last.indent { return Heading { at, indent } }
+
+  advice = "permits don't nest, so line them up, each above its own rules and prerequisites"
+  fail input.error_at(at, "this permit is indented further than the one before it: {advice}")
+}
+
+fn Declarations.read_permit(edit self, keyword: Word, edit input: Scanner) {
+  @last_heading = heading_at(keyword.at, @last_heading, input)
   name = read_name(edit input, "a permit")
   if @permits.has(name.text) { fail declared_twice("a permit", name, input) }
 
