@@ -581,3 +581,45 @@ test "any other layout is free" with scenarios {
     """
   expect_findings(rules, "food = yes\n", expected)
 }
+
+fn separator_at(place: Str, number: Str) -> CommandResult {
+  advice = "write thousands without a separator"
+  refused(1, "{place}: '{number}' is ambiguous for a count: {advice}")
+}
+
+test "a thousand that's written with a point isn't read as one" with scenarios {
+  with_tool(() => {
+    write_file("town", "question seats: count\npermit assembly\n  rule crowd: seats >= 50\n")
+    write_file("owner", "seats = 1.000\n")
+    expect run_command("town owner") == separator_at("owner:1:9", "1.000")
+    write_file("town", "question seats: count\npermit arena\n  rule crowd: seats >= 1.500\n")
+    write_file("owner", "seats = 20\n")
+    expect run_command("town owner") == separator_at("town:3:24", "1.500")
+  })
+}
+
+test "any other point is a decimal point" with scenarios {
+  rules = """
+    question seats: count
+    question strength: number
+    question cost: number
+    permit seating
+      rule few: seats > 2.5
+    permit liquor
+      rule strong: strength > 3.125
+    permit building
+      rule works: cost > 500
+    """
+  expected = """
+    seating: required
+      rule few applies, given seats = 12
+
+    liquor: required
+      rule strong applies, given strength = 4.875
+
+    building: not required
+      rule works doesn't apply, given cost = 1
+
+    """
+  expect_findings(rules, "seats = 12.0\nstrength = 4.875\ncost = 1.000", expected)
+}
