@@ -2,7 +2,7 @@
 // drawn in many forms, and tried through the library's interface.
 import random
 import ./model { random_world }
-import ./permits { Mistake, assess, read_answers, read_rules, report }
+import ./permits { Answer, Interview, Mistake, assess, read_answers, read_rules, report }
 
 fn findings(rules: Str, answers: Str) -> Text {
   report(assess(read_answers(read_rules(rules), answers)))
@@ -50,4 +50,49 @@ test "the first line's indentation counts too, after any byte order mark" {
   start = each("", "\u{FEFF}")
   expect read_rules("{start} \tpermit a\n  permit b").permits.size == 2
   expect read_rules("{start} \tpermit a\n   permit b") fails Mistake { line: 2, column: 4, .. }
+}
+
+// Returns the column at which reading is refused for a thousands separator, if it is.
+fn separator_column(rules: Str, answers: Str) -> Int? {
+  _ = findings(rules, answers) catch Mistake(e) {
+    if e.message.contains("write thousands without a separator") { return e.column }
+  }
+
+  none
+}
+
+test "a count never meets a number that ends in three decimals, and no other is blamed" (
+  seed: u64,
+) {
+  var rng = random.new(seed)
+  places = each(0..6)
+  decimals = List.filled_by(places, _ => pick(edit rng, ["0", "0", "5", "9"])).join("")
+  whole = pick(edit rng, ["", "", "+", "-"]) + pick(edit rng, ["", "0", "1", "012", "1234"])
+  exponent = pick(edit rng, ["", "", "", "e3", "e03", "e003"])
+  number = "{whole}.{decimals}{exponent}"
+  kind = each("count", "number", "yes/no")
+  is_refused = kind == "count" and places == 3 and exponent == ""
+
+  declared = "question other: count question a: yes/no question n: {kind} permit p\n"
+  sign = pick(edit rng, ["<", "<=", ">", ">=", "=", "!="])
+  for form in [
+    "rule r: _",
+    "rule r: a or not (a and _)",
+    "assume s: a or _",
+    "assume s: if _ then a",
+    "assume s: if a then _",
+  ] {
+    line = form.replace("_", "n {sign} {number}")
+    column = separator_column(declared + line, "")
+    expect column == if is_refused { line.cut_text(number).0.size + 1 } else { none }
+  }
+
+  expect separator_column(declared, "other = 1\nn =  {number} # or so")
+    == if is_refused { 6 } else { none }
+}
+
+test "an answer that's read by itself has no question, so its point is a decimal point" {
+  var interview = Interview.new(read_rules("question seats: count permit p"))
+  interview.answer("seats", Answer.read("1.000"))
+  expect interview.answers == [:number(1)]
 }
