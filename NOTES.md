@@ -28,6 +28,7 @@ None.
 12. A permit's paragraph is the same with `--only` as without it.
 13. A file with one of these mistakes never gets findings, and I'm told what's wrong and where:
     - a permit whose line is indented further than the line of the permit before it
+    - a count that's answered or compared with a number that ends in a point and three digits
 
 ## Other rules that a user would notice
 
@@ -59,6 +60,7 @@ None.
 - Numbers are exact, with at most 12 digits before the point and 6 after it, and "however the rest
   is answered" ranges over those. A longer number is refused, unless the extra digits are just
   leading or trailing zeros. `1e3` is read as 1000.
+- `1.000.000` is refused as not being a number at all, whatever its question's kind.
 - Parentheses and `not` can nest 200 deep.
 - Names are compared exactly, even if they look alike, and so are `yes` and `no`.
 - The names of rules and assumptions are unique across the whole file. An assumption may share its

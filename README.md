@@ -114,6 +114,16 @@ no permit turns on it. Each message names a set that clashes, with none to spare
 
 A question that's left out, left blank or marked `?` is unanswered.
 
+## Thousands
+
+Write thousands without a separator, as in `1000`. A number that ends in a point and exactly three
+digits is refused wherever a file answers a count with it, or a rule or an assumption compares a count
+with it. So `seats = 1.000` and `seats >= 1.500` are mistakes, but `seats = 12.0` and `seats > 2.5` are
+fine.
+
+The rule only covers counts in files. For a `number` question, and for an answer that the library reads
+by itself with `Answer.read`, `1.000` is still one.
+
 ## Comments
 
 In both files, a comment runs from a `#` to the end of its line. Outside quoted text and comments, a

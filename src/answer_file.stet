@@ -1,9 +1,9 @@
 // Reads a file of answers, with a line such as `seats = 24` for each.
 import scan { Scanner }
 import ./interview { Interview }
-import ./questions { Answer, number_limits }
+import ./questions { Answer, Kind, number_limits }
 import ./rulebook { Rulebook }
-import ./syntax { blanks, read_name, read_word }
+import ./syntax { blanks, expect_no_separator, read_name, read_word }
 
 pub fn parse(take book: Rulebook, text: Str) -> Interview {
   lines = syntax.with_line_feeds(text)
@@ -17,7 +17,8 @@ pub fn parse(take book: Rulebook, text: Str) -> Interview {
     listed.add(name.text)
 
     input.expect_token("=")
-    answer = read_answer(edit input)
+    declared = interview.book.questions
+    answer = read_answer(edit input, declared.find(name.text).map(at => declared.list[at].kind))
     is_whole = is_at_line_end(edit input)
     interview.answer(name.text, answer) catch e {
       // The 1 of `1,000` isn't what the owner meant, so it's no contradiction of theirs.
@@ -30,13 +31,17 @@ pub fn parse(take book: Rulebook, text: Str) -> Interview {
   interview
 }
 
-// Returns none for a blank or a question mark, which leave the question unanswered.
-fn read_answer(edit input: Scanner) -> Answer? {
+// Returns none for a blank or a question mark, which leave the question unanswered. The kind is
+// none for a question that the rules don't have.
+fn read_answer(edit input: Scanner, kind: Kind?) -> Answer? {
   if is_at_line_end(edit input) or input.eat("?") { return none }
   word = read_word(edit input)
-  Answer.read(word.text) catch _ {
+  answer = Answer.read(word.text) catch _ {
     fail word.is_not("yes, no, ? or a number with {number_limits}", input)
   }
+
+  if kind is some(known) { expect_no_separator(word, known, input) }
+  answer
 }
 
 fn is_at_line_end(edit input: Scanner) -> Bool {

@@ -3,7 +3,7 @@
 import scan { ParseError, Scanner }
 import ./assumptions { at_most_one_of, exactly_one_of, if_then }
 import ./conditions { Condition, all_of, any_of }
-import ./questions { Operator, Questions, comparison, is_yes, number_limits, read_number }
+import ./questions { Kind, Operator, Questions, comparison, is_yes, number_limits, read_number }
 
 const keywords: List<Text> = ["question", "permit", "needs", "rule", "and", "or", "not", "always"]
 
@@ -160,7 +160,17 @@ fn read_test(edit input: Scanner, declared: Questions) -> Condition {
   digits = read_word(edit input)
   threshold =
     read_number(digits.text) else fail digits.is_not("a number with {number_limits}", input)
+  expect_no_separator(digits, kind, input)
   comparison(question, kind, sign, threshold)
+}
+
+// Many people write a thousand as 1.000, and a count has no use for three decimals.
+pub fn expect_no_separator(number: Word, kind: Kind, input: Scanner) {
+  (_, some(decimals)) = number.text.cut('.') else return
+  if kind == :count and decimals.size == 3 and decimals.bytes.all(byte => byte.is_digit()) {
+    advice = "write thousands without a separator"
+    fail input.error_at(number.at, "'{number.text}' is ambiguous for a count: {advice}")
+  }
 }
 
 fn find_question(name: Word, declared: Questions, input: Scanner) -> Size {
