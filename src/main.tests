@@ -623,3 +623,12 @@ test "any other point is a decimal point" with scenarios {
     """
   expect_findings(rules, "seats = 12.0\nstrength = 4.875\ncost = 1.000", expected)
 }
+
+test "rules with no permit don't pass for needing none" with scenarios {
+  rules = each("", "# Town rules\nquestion food: yes/no\n")
+  command = each("town", "town answers", "--only cafe town")
+  with_tool(() => {
+    write_file("town", rules)
+    expect run_command(command) == refused(1, "town:1:1: these rules declare no permit")
+  })
+}
