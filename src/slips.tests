@@ -1,7 +1,7 @@
 // Slips that would leave a file making sense, but not the sense that its writer meant. Each kind is
 // drawn in many forms, and tried through the library's interface.
 import random
-import ./model { random_world }
+import ./model { assuming_world, random_world }
 import ./permits { Answer, Interview, Mistake, assess, read_answers, read_rules, report }
 
 fn findings(rules: Str, answers: Str) -> Text {
@@ -95,4 +95,20 @@ test "an answer that's read by itself has no question, so its point is a decimal
   var interview = Interview.new(read_rules("question seats: count permit p"))
   interview.answer("seats", Answer.read("1.000"))
   expect interview.answers == [:number(1)]
+}
+
+test "however rules are cut short or commented out, they're refused or give a finding" (seed: u64) {
+  lines = assuming_world(seed).rules_text().lines()
+  for kept in 0..=lines.size {
+    has_permit = lines[..kept].any(line => line.starts_with("permit"))
+    start = lines[..kept].join("\n")
+    for rules in [start, start + "\n# " + lines[kept..].join("\n# ")] {
+      book = read_rules(rules) catch e {
+        expect (e is Mistake(it) and it.message.contains("declare no permit")) == not has_permit
+        continue
+      }
+
+      expect not assess(Interview.new(book)).is_empty()
+    }
+  }
 }
