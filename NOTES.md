@@ -29,6 +29,7 @@ None.
 13. A file with one of these mistakes never gets findings, and I'm told what's wrong and where:
     - a permit whose line is indented further than the line of the permit before it
     - a count that's answered or compared with a number that ends in a point and three digits
+    - rules that declare no permit
 
 ## Other rules that a user would notice
 
@@ -76,6 +77,7 @@ None.
 - An answer to an unknown question, of the wrong kind, or listed twice is a fault.
 - Only the first fault or circle is reported, and then no findings are printed. A misplaced `#` is
   reported ahead of any other fault in its file, and the rules are read before the answers.
+- Having no permit is reported at line 1, column 1, and only if the rules have no other mistake.
 - Assumptions that clash are reported after any other fault in the rules, by name and with no place.
 - Answers that clash are named in the order that their questions were declared. An answer with stray
   text after it, as in `seats = 1,000`, is reported for that, and never as a contradiction.

@@ -58,6 +58,7 @@ option saves no time.
 - A condition has `not`, `and` and `or`, which bind in that order, and parentheses. A number is
   compared by `<`, `<=`, `>`, `>=`, `=` or `!=`.
 - Declare a question above the rules that use it. Permits may come in any order.
+- Rules that declare no permit are refused.
 - Names have letters, digits, `_ - + .` and symbols from outside ASCII, so a rule can be named for its
   clause, as in `§12.4-b`.
 - Names are compared exactly, even if they look alike. Two that differ only in case, by an invisible

@@ -2,7 +2,7 @@ import ./rule_file
 
 fn answers_in(text: Str, assumed: Str = "") -> List<Answer?> {
   asked = "question food: yes/no question seats: count question area: number"
-  parse(rule_file.parse("{asked} {assumed}"), text).answers
+  parse(rule_file.parse("{asked} {assumed} permit p"), text).answers
 }
 
 fn mistake_in(text: Str, assumed: Str = "") -> Text {

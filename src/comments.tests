@@ -62,7 +62,7 @@ test "so does each sign in every short run of blanks, quotes, words and line bre
     runs = runs.flat_map(run => "# \t\"\n7é".char_list().map(c => "{run}{c}"))
     for run in runs {
       expect_signs_are_heeded("permit p{run}", text => outcome(text, ""))
-      expect_signs_are_heeded("n ={run}", text => outcome("question n: count", text))
+      expect_signs_are_heeded("n ={run}", text => outcome("question n: count permit p", text))
     }
   }
 }
@@ -81,7 +81,7 @@ test "neither a byte order mark nor the kind of line break moves a sign" {
   line_break = each("\n", "\r\n", "\r", "\u{B}", "\u{C}", "\u{85}", "\u{2028}", "\u{2029}")
   expect outcome("{start}permit p#1", "") == "misplaced at 1:9"
   expect outcome("{start} #1{line_break}#2{line_break}permit p#3", "") == "misplaced at 3:9"
-  expect outcome("question n: count", "{start}#1{line_break}n = #2") == "misplaced at 2:5"
+  expect outcome("question n: count permit p", "{start}#1{line_break}n = #2") == "misplaced at 2:5"
 }
 
 test "a misplaced sign is reported ahead of other faults in its file" {

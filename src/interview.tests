@@ -1,7 +1,7 @@
 import ./rule_file
 
 fn new_interview() -> Interview {
-  Interview.new(rule_file.parse("question food: yes/no question seats: count"))
+  Interview.new(rule_file.parse("question food: yes/no question seats: count permit p"))
 }
 
 test "an answer can be given, changed and taken back" {
@@ -31,6 +31,7 @@ fn bar_interview() -> Interview {
     assume seated: if alcohol then seats >= 20
     assume size: area > 0
     assume drinks: if spirits then alcohol
+    permit p
     """))
 }
 

@@ -102,7 +102,7 @@ test "a comment in either file ends with its line, and no sooner, whatever chara
 }
 
 test "a mistyped answer is reported, and doesn't erase the earlier one" {
-  var interview = Interview.new(read_rules("question seats: count"))
+  var interview = Interview.new(read_rules("question seats: count permit p"))
   interview.answer("seats", Answer.read("24"))
   interview.answer("seats", Answer.read("1,000")) catch NotAnAnswer(e) {
     expect "{e}".starts_with("'1,000' isn't yes, no or a number")

@@ -41,6 +41,7 @@ pub fn parse(text: Str) -> Rulebook {
   }
 
   permits = declared.resolve_permits(input)
+  if permits.is_empty() { fail input.error_at(0, "these rules declare no permit") }
   Rulebook.new(declared.questions, permits, declared.rules.values(), declared.assumptions.values())
 }
 

@@ -43,7 +43,11 @@ test "a file declares questions, and permits with their prerequisites and rules"
   ]
 }
 
-test "an empty file has no permits" { expect parse(each("", "# Nothing yet")).permits.is_empty() }
+test "a file with no permit is refused, after any other mistake and ahead of a clash" {
+  expect mistake_in(each("", "# Nothing yet", "assume x: not always"))
+    == "1:1: these rules declare no permit"
+  expect mistake_in("# permit p\n  rule r: always") == "2:3: 'rule' has to follow a permit"
+}
 
 test "a mistake in a declaration is reported where it is" {
   expect mistake_in("question a: count\nquestion a: number")
@@ -108,7 +112,7 @@ test "an assumption can't share its name with a rule or another assumption" {
 }
 
 test "assumptions that can't all hold are a fault, which names none to spare" {
-  asked = "question a: yes/no question b: yes/no question n: count"
+  asked = "question a: yes/no question b: yes/no question n: count permit p"
   expect parse(
     "{asked} assume z: a assume idle: n > 3 assume y: if a then b assume x: not b"
   ) fails Clash { assumptions: ["z", "y", "x"] }
