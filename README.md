@@ -35,8 +35,8 @@ or is undetermined, brings in no others.
 
 Names are compared exactly. One that's empty, or isn't a permit's, is a wrong command line: there are
 no findings, the message names the first such one, and the exit code is 2. Both files are still checked
-in full, and a fault in either is reported ahead of that. Every permit is still worked out, so the
-option saves no time.
+in full, and a fault in either is reported ahead of that. Only the permits in the report are
+worked out, from their own rules and those of the permits that need them, so no other holds it up.
 
 ## Rules
 

@@ -7,7 +7,7 @@ import ./explanations { answer_alike, are_unanswered, explains, would_settle }
 import ./interview { Interview, fills_in, is_setting_of }
 import ./premises { Setting }
 import ./questions { Question }
-import ./reasons { Explainer, Reason }
+import ./reasons { Evidence, Reason, RuleCache, Verdict, are_verdicts_for }
 import ./rulebook { Permit, are_named }
 
 pub type Status = required | not_required | undetermined
@@ -25,12 +25,16 @@ pub data Finding {
 pub fn assess(interview: Interview) -> List<Finding> {
   claim are_right(result, interview)
 
-  setting = interview.setting()
-  explainer = Explainer.new(interview)
-  List.filled_by(
-    interview.book.permits.size,
-    permit => assess_permit(interview, permit, setting, explainer),
-  )
+  evidence = Evidence.new(interview)
+  var cache = RuleCache.new(evidence), found = List<Finding>()
+  for permit in 0..interview.book.permits.size { found.push(assess_one(permit, edit cache)) }
+  found
+}
+
+// Works out no more than this permit's finding needs.
+pub fn assess_one(permit: Size, edit cache: RuleCache) -> Finding {
+  verdicts = cache.verdicts(permit)
+  assess_permit(cache.evidence, permit, verdicts)
 }
 
 // Whether there's one finding for each permit, in the book's order, and every part of it is right.
@@ -104,19 +108,15 @@ pub spec fn could_change(interview: Interview, permit: Int, question: Int) -> Bo
   }
 }
 
-fn assess_permit(
-  interview: Interview,
-  permit: Size,
-  setting: Setting,
-  explainer: Explainer,
-) -> Finding {
-  proved require is_setting_of(setting, interview.book, interview.answers)
-  proved require explainer.is_for(interview)
-  claim describes(result, interview.book.permits, permit)
-  claim has_right_status(result, interview, permit)
-  claim asks_what_matters(result, interview, permit)
-  claim has_right_reasons(result, interview, permit)
+fn assess_permit(evidence: Evidence, permit: Size, verdicts: [Verdict]) -> Finding {
+  proved require are_verdicts_for(permit, verdicts, evidence.interview)
+  claim describes(result, evidence.interview.book.permits, permit)
+  claim has_right_status(result, evidence.interview, permit)
+  claim asks_what_matters(result, evidence.interview, permit)
+  claim has_right_reasons(result, evidence.interview, permit)
 
+  interview = evidence.interview
+  setting = evidence.setting
   book = interview.book
   links = book.links_to(permit)
   conditions = book.rules.filter(rule => links[rule.permit] is not none).map(rule => rule.condition)
@@ -144,7 +144,7 @@ fn assess_permit(
     title: book.permits[permit].title,
     prerequisites: book.permits[permit].prerequisites.map(at => book.permits[at].name),
     status,
-    reasons: explainer.reasons(permit, is_required, missing),
+    reasons: evidence.reasons(permit, verdicts, is_required, missing),
     missing,
   }
 }

@@ -39,8 +39,14 @@ pub type Reason =
   | may_apply(rules: List<CitedRule>, answers: List<CitedAnswer>, assumptions: List<Text>)
 
 // The owner's answers and the assumptions, in the form that `premises` takes them.
-type Evidence { interview: read Interview, setting: Setting }
+pub type Evidence { pub readonly interview: read Interview, pub readonly setting: Setting }
   claim is_setting_of(@setting, @interview.book, @interview.answers)
+
+pub fn Evidence.new(interview: Interview) -> Evidence {
+  claim identical(result.interview, interview)
+
+  Evidence { interview, setting: interview.setting() }
+}
 
 data Grounds { answers: List<CitedAnswer>, assumptions: List<Text> }
 
@@ -64,27 +70,55 @@ fn Evidence.cite(self, condition: Condition, missing: [Question]) -> Grounds {
   grounds
 }
 
-data SettledRule { applies: Bool, grounds: Grounds }
+// Returns whether the rule at this position applies, or none if that's still open.
+fn Evidence.value_of(self, rule: Size) -> Bool? {
+  claim is_settled_as(result, @interview.book.rules[rule].condition, @interview)
 
-fn Evidence.settle(self, condition: Condition) -> SettledRule? {
-  claim is_settled_as(result, condition, @interview)
-
-  SettledRule { applies: try @setting.settled_value(condition), grounds: @cite(condition, []) }
+  @setting.settled_value(@interview.book.rules[rule].condition)
 }
 
-// Holds what's the same for every permit, since one rule can be a reason for many.
-pub type Explainer { evidence: Evidence, settled_rules: List<SettledRule?> }
-  claim @settled_rules.size == @evidence.interview.book.rules.size
-  claim every at, rule in @evidence.interview.book.rules {
-    is_settled_as(@settled_rules[at], rule.condition, @evidence.interview)
+// How things stand with one of the rules that could call for a permit. It has grounds just if it's
+// settled as the permit is, since one that was settled the other way had no part in the result.
+pub type Verdict { at: Size, rule: CitedRule, applies: Bool?, grounds: Grounds? }
+
+// Works out each rule when it's first wanted, and keeps that, since it can be a reason for many
+// permits.
+pub type RuleCache {
+  pub readonly evidence: read Evidence,
+  values: Map<Size, Bool?>,
+  grounds: Map<Size, Grounds>,
+}
+
+pub fn RuleCache.new(evidence: Evidence) -> RuleCache {
+  RuleCache { evidence, values: Map(), grounds: Map() }
+}
+
+// Returns a verdict on each rule that could call for the permit. Its own come first.
+pub fn RuleCache.verdicts(edit self, permit: Size) -> List<Verdict> {
+  var verdicts = List<Verdict>()
+  for (at, rule) in take rules_for(@evidence.interview.book, permit) {
+    verdicts.push(Verdict { at, rule, applies: @value_of(at), grounds: none })
   }
 
-pub fn Explainer.new(interview: Interview) -> Explainer {
-  claim result.is_for(interview)
+  none_applies = verdicts.all(it => it.applies == false)
+  for edit it in verdicts {
+    if none_applies or it.applies == true { it.grounds = @grounds_of(it.at) }
+  }
 
-  evidence = Evidence { interview, setting: interview.setting() }
-  settled_rules = interview.book.rules.map(rule => evidence.settle(rule.condition))
-  Explainer { evidence, settled_rules }
+  verdicts
+}
+
+fn RuleCache.value_of(edit self, rule: Size) -> Bool? {
+  if not @values.has(rule) { @values[rule] = @evidence.value_of(rule) }
+  @values[rule]
+}
+
+fn RuleCache.grounds_of(edit self, rule: Size) -> Grounds {
+  if not @grounds.has(rule) {
+    @grounds[rule] = @evidence.cite(@evidence.interview.book.rules[rule].condition, [])
+  }
+
+  @grounds[rule]
 }
 
 // Whether the permit is required however the interview ends (true), in no ending (false), or in
@@ -101,71 +135,65 @@ pub spec fn is_status_of(permit: Int, is_required: Bool?, interview: Interview) 
   (is_required == true) == is_certain and (is_required == false) == not is_possible
 }
 
-pub spec fn Explainer.is_for(self, interview: Interview) -> Bool {
-  identical(@evidence.interview, interview)
-}
-
 // `is_required` is none for a permit that's undetermined.
-pub fn Explainer.reasons(
+pub fn Evidence.reasons(
   self,
   permit: Size,
+  verdicts: [Verdict],
   is_required: Bool?,
   missing: [Question],
 ) -> List<Reason> {
-  proved require is_status_of(permit, is_required, @evidence.interview)
-  proved require are_unanswered(missing, @evidence.interview)
-  proved require would_settle(missing, @evidence.interview, permit)
+  proved require is_status_of(permit, is_required, @interview)
+  proved require are_verdicts_for(permit, verdicts, @interview)
+  proved require are_unanswered(missing, @interview)
+  proved require would_settle(missing, @interview, permit)
   proved require is_required is none or missing.is_empty()
-  claim explains(result, missing, @evidence.interview, permit, is_required)
+  claim explains(result, missing, @interview, permit, is_required)
 
-  rules = rules_for(@evidence.interview.book, permit)
-  agreeing = @settled_reasons(permit, rules, is_required)
+  agreeing = @settled_reasons(permit, verdicts, is_required)
   if is_required == false or not agreeing.is_empty() { return agreeing }
-  [@joint_reason(permit, rules, is_required, missing)]
+  [@joint_reason(permit, verdicts, is_required, missing)]
 }
 
-// Returns a reason for each rule that's settled as the permit is. One that was settled the other
-// way had no part in the result.
-fn Explainer.settled_reasons(
+// Returns a reason for each rule that's settled as the permit is.
+fn Evidence.settled_reasons(
   self,
   permit: Size,
-  rules: [(Size, CitedRule)],
+  verdicts: [Verdict],
   is_required: Bool?,
 ) -> List<Reason> {
-  proved require is_status_of(permit, is_required, @evidence.interview)
-  proved require are_rules_for(permit, rules, @evidence.interview.book)
+  proved require is_status_of(permit, is_required, @interview)
+  proved require are_verdicts_for(permit, verdicts, @interview)
   claim every reason in result {
     reason is :applies(_, _, _) | :does_not_apply(_, _, _)
-      and is_right_reason(reason, [], @evidence.interview, permit, is_required)
+      and is_right_reason(reason, [], @interview, permit, is_required)
   }
 
-  claim cites_each_rule_that_agrees(result, @evidence.interview, permit, is_required)
+  claim cites_each_rule_that_agrees(result, @interview, permit, is_required)
 
-  spec interview = @evidence.interview
   var reasons = List<Reason>()
-  for nth, (at, rule) in rules {
-    invariant every done in rules[..nth] {
-      if @settled_rules[done.0] is some(it) and is_required == it.applies {
-        any reason in reasons { is_about(reason, done.1.name) }
+  for nth, verdict in verdicts {
+    invariant every done in verdicts[..nth] {
+      if done.grounds is not none {
+        any reason in reasons { is_about(reason, done.rule.name) }
       }
     }
 
-    SettledRule { applies, grounds } = @settled_rules[at] else continue
-    if is_required != applies { continue }
+    grounds = verdict.grounds else continue
     proof a_settled_rule_bears_out(
-      rule,
-      interview.book.rules[at],
+      verdict.rule,
+      @interview.book.rules[verdict.at],
       grounds,
-      applies,
-      interview,
+      is_required == true,
+      @interview,
       permit,
     )
     Grounds { answers, assumptions } = grounds
     reasons.push(
-      if applies {
-        :applies(rule, answers, assumptions)
+      if is_required == true {
+        :applies(verdict.rule, answers, assumptions)
       } else {
-        :does_not_apply(rule, answers, assumptions)
+        :does_not_apply(verdict.rule, answers, assumptions)
       }
     )
   }
@@ -174,32 +202,29 @@ fn Explainer.settled_reasons(
 }
 
 // Where no rule applies by itself, returns the open rules that the permit turns on.
-fn Explainer.joint_reason(
+fn Evidence.joint_reason(
   self,
   permit: Size,
-  rules: [(Size, CitedRule)],
+  verdicts: [Verdict],
   is_required: Bool?,
   missing: [Question],
 ) -> Reason {
-  proved require is_required != false and are_rules_for(permit, rules, @evidence.interview.book)
-  proved require every (at, _) in rules {
-    not is_always(true, @evidence.interview.book.rules[at].condition, @evidence.interview)
-  }
+  proved require is_required != false and are_verdicts_for(permit, verdicts, @interview)
+  proved require every it in verdicts { it.applies != true }
+  proved require are_unanswered(missing, @interview)
+  proved require would_settle(missing, @interview, permit)
+  claim is_right_reason(result, missing, @interview, permit, is_required)
 
-  proved require are_unanswered(missing, @evidence.interview)
-  proved require would_settle(missing, @evidence.interview, permit)
-  claim is_right_reason(result, missing, @evidence.interview, permit, is_required)
-
-  interview = @evidence.interview
-  open = rules.filter(((at, _)) => @settled_rules[at] is none)
-  conditions = open.map(((at, _)) => interview.book.rules[at].condition)
-  needed = @evidence.setting.alternatives_for(conditions)
-  cited = needed.map(at => open[at].1)
+  interview = @interview
+  open = verdicts.filter(it => it.applies is none)
+  conditions = open.map(it => interview.book.rules[it.at].condition)
+  needed = @setting.alternatives_for(conditions)
+  cited = needed.map(at => open[at].rule)
   condition = any_of(needed.map(at => conditions[at]))
 
   prove every nth, it in open {
     every case: List<Int> {
-      is_met(it.1, interview.book, case) == holds(conditions[nth], case)
+      is_met(it.rule, interview.book, case) == holds(conditions[nth], case)
     }
   }
 
@@ -221,7 +246,7 @@ fn Explainer.joint_reason(
 
   prove has_no_spare_rule(cited, interview)
 
-  grounds = @evidence.cite(condition, missing)
+  grounds = @cite(condition, missing)
   Grounds { answers, assumptions } = grounds
   proof rules_rest_on(cited, condition, grounds, missing, interview)
   prove bears_out(cited, answers, assumptions, missing, interview, permit)

@@ -1,8 +1,9 @@
 // Picks out the findings for the permits that someone names.
 part lemmas/selection
 
-import ./findings { Finding, assess, describes }
+import ./findings { Finding, assess, assess_one, describes }
 import ./interview { Interview }
+import ./reasons { Evidence, RuleCache }
 import ./rulebook { Rulebook, chain_goes_on, leads_to }
 
 pub data UnknownPermit { name: Text }
@@ -19,11 +20,20 @@ pub fn assess_only(interview: Interview, names: [Text]) -> List<Finding> fails U
   claim if succeeds { are_chosen(result, names, assess(interview), interview.book) }
 
   named = names.map(name => position_of(name, interview.book))
-  found = assess(interview)
-  given = positions_to_give(named, found, interview.book)
-  chosen = given.map(at => found[at])
-  proof prerequisites_by_name(chosen, given, found, interview.book)
-  chosen
+  evidence = Evidence.new(interview)
+  var cache = RuleCache.new(evidence), found = Map<Size, Finding>()
+  fill_in(edit found, named, edit cache)
+  required = Set.of(named.filter(at => found[at].status == :required))
+  given = positions_to_give(named, required, interview.book)
+  fill_in(edit found, given, edit cache)
+  given.map(at => found[at])
+}
+
+// Adds the findings for these permits, if they aren't there already.
+fn fill_in(edit found: Map<Size, Finding>, permits: [Size], edit cache: RuleCache) {
+  for permit in permits {
+    if not found.has(permit) { found[permit] = assess_one(permit, edit cache) }
+  }
 }
 
 pub spec fn is_permit(name: Str, book: Rulebook) -> Bool {
@@ -83,28 +93,29 @@ fn position_of(name: Str, book: Rulebook) -> Size {
   book.permits.find_where(permit => permit.name == name) else fail UnknownPermit { name }
 }
 
-fn positions_to_give(named: [Size], found: [Finding], book: Rulebook) -> List<Size> {
-  proved require found.size == book.permits.size and every permit in named { permit < found.size }
+// `required` has those of the named permits that are.
+fn positions_to_give(named: [Size], required: Set<Size>, book: Rulebook) -> List<Size> {
+  proved require every permit in named { permit < book.permits.size }
   claim result.all_distinct(at => at) and every permit in named { result.has(permit) }
-  claim every at in result { is_called_for(at, named, found, book) }
-  claim follow_prerequisites(result, found, book)
+  claim every at in result { is_called_for(at, named, required, book) }
+  claim follow_prerequisites(result, named, required, book)
 
   var given = Set<Size>()
   for done, permit in named {
     invariant every at in 0..done { given.has(named[at]) }
-    invariant every at in given.keys() { is_called_for(at, named, found, book) }
-    invariant follow_prerequisites(given.keys(), found, book)
+    invariant every at in given.keys() { is_called_for(at, named, required, book) }
+    invariant follow_prerequisites(given.keys(), named, required, book)
 
     if given.has(permit) { continue }
-    if found[permit].status == :required {
+    if required.has(permit) {
       needs = needed_for(permit, book)
       for at, is_needed in needs {
         invariant every earlier in 0..at {
           if needs[earlier] { given.has(earlier) }
         }
 
-        invariant every other in given.keys() { is_called_for(other, named, found, book) }
-        invariant follow_prerequisites(given.keys(), found, book)
+        invariant every other in given.keys() { is_called_for(other, named, required, book) }
+        invariant follow_prerequisites(given.keys(), named, required, book)
 
         if is_needed { given.add(at) }
       }
@@ -116,17 +127,21 @@ fn positions_to_give(named: [Size], found: [Finding], book: Rulebook) -> List<Si
   given.keys()
 }
 
-spec fn is_called_for(permit: Size, named: [Size], found: [Finding], book: Rulebook) -> Bool {
-  permit < found.size
-    and (named.has(permit) or any from in named {
-      from < found.size and found[from].status == :required and leads_to(book.permits, from, permit)
-    })
+spec fn is_called_for(permit: Size, named: [Size], required: Set<Size>, book: Rulebook) -> Bool {
+  permit < book.permits.size
+    and (named.has(permit)
+      or any from in named { required.has(from) and leads_to(book.permits, from, permit) })
 }
 
-// Whether each required permit among these comes after its prerequisites.
-spec fn follow_prerequisites(given: [Size], found: [Finding], book: Rulebook) -> Bool {
+// Whether each of these comes after its prerequisites, unless it's named and isn't required.
+spec fn follow_prerequisites(
+  given: [Size],
+  named: [Size],
+  required: Set<Size>,
+  book: Rulebook,
+) -> Bool {
   every place, at in given {
-    if at < found.size and at < book.permits.size and found[at].status == :required {
+    if at < book.permits.size and (required.has(at) or not named.has(at)) {
       every needed in book.permits[at].prerequisites {
         any earlier in 0..place { given[earlier] == needed }
       }

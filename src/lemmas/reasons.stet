@@ -72,13 +72,29 @@ spec fn rests_on(
     and (assumptions.is_empty() or not answers_fix(condition, missing, interview))
 }
 
-spec fn is_settled_as(settled: SettledRule?, condition: Condition, interview: Interview) -> Bool {
-  if settled is some(it) {
-    is_always(it.applies, condition, interview)
-      and not is_always(not it.applies, condition, interview)
-      and rests_on(condition, it.grounds, [], interview)
-  } else {
-    not is_always(true, condition, interview) and not is_always(false, condition, interview)
+spec fn is_settled_as(value: Bool?, condition: Condition, interview: Interview) -> Bool {
+  (value == true) == is_always(true, condition, interview)
+    and (value == false) == is_always(false, condition, interview)
+}
+
+// Whether there's a right verdict on each rule that could call for the permit, and on no other.
+pub spec fn are_verdicts_for(permit: Int, verdicts: [Verdict], interview: Interview) -> Bool {
+  book = interview.book
+  none_applies = every it in verdicts { it.applies == false }
+  are_right = every it in verdicts {
+    it.at < book.rules.size
+      and is_citation_of(it.rule, book.rules[it.at], book, permit)
+      and is_settled_as(it.applies, book.rules[it.at].condition, interview)
+      and (it.grounds is not none) == (none_applies or it.applies == true)
+      and if it.grounds is some(grounds) {
+        rests_on(book.rules[it.at].condition, grounds, [], interview)
+      }
+  }
+
+  are_right and every at, rule in book.rules {
+    if leads_to(book.permits, rule.permit, permit) {
+      any it in verdicts { it.at == at }
+    }
   }
 }
 
