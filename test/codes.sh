@@ -55,3 +55,27 @@ noes=$(paste -s -d , answers | sed 's/,/, /g')
 others=$(seq 200 399 | sed 's/^/, a/' | tr -d '\n')
 expect_count 200 " doesn't apply, given $noes, assuming kind$others$"
 expect_count 200 '^  missing answer: code$'
+
+# Takes how many permits are required and how many aren't, of the license and 600 others.
+expect_results() {
+  run
+  expect_count "$1" ': required$'
+  expect_count "$2" ': not required$'
+  expect_count $((601 - $1 - $2)) ': undetermined$'
+}
+
+# The report comes in time whether or not other assumptions come between the codes, whichever the
+# rules ask about, and whichever way the owner narrows the types down.
+for tie in 'code = CODE' 'code = CODE assume spare-TYPE: if TYPE then code > 0'; do
+  for rule in TYPE 'code = CODE'; do
+    write_rules 600 "$rule" "if TYPE then $tie"
+    : > answers
+    expect_results 1 0
+    for answer in 't300 = yes' 'code = 1700'; do
+      echo "$answer" > answers
+      expect_results 2 599
+    done
+    say_no_to 0 4 599
+    expect_results 1 150
+  done
+done
