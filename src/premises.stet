@@ -4,7 +4,8 @@
 // `support` only has to look at the answers that a condition mentions.
 part lemmas/premises
 
-import ./conditions { Condition, agree_on, all_of, answer_in, any_of, holds }
+import ./conditions { Condition, agree_on, all_of, answer_in, any_of, at_least, below, holds }
+import ./conflicts { needed_against }
 import ./decisions {
   bearing_questions_settle, bears_on, can_hold, is_sure_to_settle, open_questions, would_settle,
 }
@@ -298,7 +299,29 @@ pub fn Setting.grounds_for(self, condition: Condition, missing: [Size]) -> List<
   mentioned = condition.questions().keys().filter(at => @known[at] != @blank[at])
   candidates = Set.of(mentioned.map(at => Premise.answer(at)) + given).keys() + @assumptions()
   proof all_together(self, candidates, asked, missing, condition)
-  premises = @needed(settled, candidates, asked)
+  premises = if missing.is_empty() {
+    @needed_to_settle(condition, candidates)
+  } else {
+    @needed(settled, candidates, asked)
+  }
+
   proof needed_are_grounds(self, premises, asked, missing, condition)
   premises
+}
+
+// Returns what `needed` would for a condition that's settled already, but far sooner. Its value is
+// known, so there's only the opposite to rule out.
+fn Setting.needed_to_settle(self, condition: Condition, candidates: [Premise]) -> List<Premise> {
+  applies = can_hold(all_of([condition, all_of(copy @assumed)]), @known)
+  opposite = if applies { condition.negated() } else { condition }
+  needed_against(opposite, @blank, candidates.map(it => @condition_of(it)))
+    .map(at => candidates[at])
+}
+
+fn Setting.condition_of(self, premise: Premise) -> Condition {
+  match premise {
+    :answer(at) => all_of([at_least(at, @known[at].low), below(at, @known[at].high + 1)])
+    :assumption(at) => @assumed[at]
+    :asked(_) => panic("a settled condition rests only on answers and assumptions")
+  }
 }

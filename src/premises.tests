@@ -1,3 +1,4 @@
+import random
 import ./assumptions { if_then }
 import ./conditions { any_of }
 import ./questions { is_yes }
@@ -48,4 +49,17 @@ test "dropping in batches leaves what dropping one at a time would" (groups: [u1
   setting = Setting { known: List.filled(16, yes), blank: List.filled(16, open), assumed: [] }
   expect setting.needed(:is_settled(condition), all.map(at => Premise.answer(at)))
     == kept.map(at => Premise.answer(at))
+}
+
+test "a settled condition gets the same premises by the quick way as by the general one" (
+  seed: u64,
+) {
+  var rng = random.new(seed)
+  (known, question) = each(([yes, yes, open], 2), ([open, no, no], 0))
+  setting = chain(known)
+  condition = is_yes(Size(question))
+  var candidates = setting.answers() + setting.assumptions()
+  rng.shuffle(edit candidates)
+  expect setting.needed_to_settle(condition, candidates)
+    == setting.needed(:is_settled(condition), candidates)
 }

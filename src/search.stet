@@ -4,6 +4,7 @@
 // built to be hard can take exponential time.
 import ./conditions { Condition, at_least, below, holds }
 import ./encoding { Encoding }
+import ./narrowing { narrow }
 
 // The answers that a question may still have. The guess is tried first, and only affects speed.
 pub data Range { low: Int, high: Int, guess: Int } where low <= guess <= high
@@ -27,6 +28,10 @@ pub fn guessing(ranges: [Range], case: [Int]) -> List<Range> {
   List.filled_by(ranges.size, at => Range { ..ranges[at], guess: case[at] })
 }
 
+// How often to narrow the ranges, before turning to the solver. A second pass lets a list of types
+// make use of what the assumptions below it ruled out.
+const narrowing_passes = 2
+
 // How often to try mending just the broken parts of a goal, before taking on all of it.
 const quick_tries = 4
 
@@ -38,19 +43,35 @@ pub fn find_example(goal: Condition, ranges: [Range]) -> List<Int>? {
     }
   }
 
-  // Most of a large goal is usually met by the guesses, and needn't go to the solver at all.
-  parts = conjuncts(goal)
-  var case = ranges.map(range => range.guess), taken_on = List<Condition>()
-  for _ in 0..quick_tries {
-    broken = parts.filter(part => not part.is_met(case))
-    if broken.is_empty() { return case }
-    taken_on.extend(broken)
-    case = try solve_all(taken_on, ranges)
+  // Most of a large goal is usually met by the guesses, or once its plain consequences are drawn,
+  // and needn't go to the solver at all.
+  var narrowed = copy ranges
+  for _ in 0..narrowing_passes {
+    case = narrowed.map(range => range.guess)
+    if goal.is_met(case) { return case }
+    if not narrow(edit narrowed, goal) { return none }
   }
 
-  case = try solve_all(parts, ranges)
+  var case = narrowed.map(range => range.guess), taken_on = List<Condition>()
+  for _ in 0..quick_tries {
+    before = taken_on.size
+    add_broken(goal, case, edit taken_on)
+    if taken_on.size == before { return case }
+    case = try solve_all(taken_on, narrowed)
+  }
+
+  case = try solve_all(conjuncts(goal), narrowed)
   if not goal.is_met(case) { panic("the solver's values meet the clauses") }
   case
+}
+
+// Adds the conjuncts of the goal that the case doesn't meet.
+fn add_broken(goal: Condition, case: [Int], edit broken: List<Condition>) {
+  if goal is :all(parts) {
+    for part in parts.value { add_broken(part, case, edit broken) }
+  } else if not goal.is_met(case) {
+    broken.push(goal)
+  }
 }
 
 // Returns parts that all hold just when the condition does.

@@ -1,37 +1,8 @@
 import random
 import ./conditions { all_of, any_of }
+import ./samples { plainly_holds, random_condition, random_range }
 
 const open_range = Range { low: 0, high: 3, guess: 0 }
-
-fn random_condition(edit rng: random.Rng, depth: Int) -> Condition {
-  if depth == 0 or rng.below(5) == 0 {
-    question = rng.below(4)
-    threshold = rng.below(5)
-    return if rng.below(2) == 0 {
-      at_least(question, threshold)
-    } else {
-      below(question, threshold)
-    }
-  }
-
-  var parts = List<Condition>()
-  for _ in 0..rng.below(5) { parts.push(random_condition(edit rng, depth - 1)) }
-  if depth % 2 == 1 { all_of(parts) } else { any_of(parts) }
-}
-
-fn random_range(edit rng: random.Rng) -> Range {
-  ends = [rng.below(4), rng.below(4), rng.below(4)].sorted()
-  Range { low: ends[0], guess: ends[1], high: ends[2] }
-}
-
-fn plainly_holds(condition: Condition, case: [Int]) -> Bool {
-  match condition {
-    :compare(it) if it.is_at_least => case[it.question] >= it.threshold
-    :compare(it) => case[it.question] < it.threshold
-    :all(parts) => parts.value.all(part => plainly_holds(part, case))
-    :any(parts) => parts.value.any(part => plainly_holds(part, case))
-  }
-}
 
 test "the search agrees with trying every case" (seed: u64) {
   var rng = random.new(seed)
