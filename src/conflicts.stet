@@ -8,17 +8,67 @@ import ./decisions { can_hold }
 import ./narrowing { narrow, trimmed }
 import ./search { Range, fits }
 
+// Whether each case that meets the goal breaks one of the conditions at these positions.
+pub spec fn rule_out(
+  chosen: [Size],
+  conditions: [Condition],
+  goal: Condition,
+  ranges: [Range],
+) -> Bool {
+  every case: List<Int> {
+    if fits(case, ranges) and holds(goal, case) {
+      any at in chosen { at < conditions.size and not holds(conditions[at], case) }
+    }
+  }
+}
+
+// Whether, for each of them, some case meets the goal and all of the others.
+pub spec fn has_no_spare(
+  chosen: [Size],
+  conditions: [Condition],
+  goal: Condition,
+  ranges: [Range],
+) -> Bool {
+  every at in chosen {
+    any case: List<Int> {
+      fits(case, ranges) and holds(goal, case) and every other in chosen {
+        other == at or (other < conditions.size and holds(conditions[other], case))
+      }
+    }
+  }
+}
+
 // Returns the positions that would be left by going from the last condition to the first, and
-// dropping each one that it doesn't take to rule out the goal. Together they have to rule it out.
+// dropping each one that it doesn't take to rule out the goal.
 pub fn needed_against(goal: Condition, ranges: [Range], conditions: [Condition]) -> List<Size> {
+  proved require every case: List<Int> {
+    if fits(case, ranges) and holds(goal, case) {
+      any it in conditions { not holds(it, case) }
+    }
+  }
+
+  claim result.all_distinct(at => at) and every at in result { at < conditions.size }
+  claim rule_out(result, conditions, goal, ranges)
+  claim has_no_spare(result, conditions, goal, ranges)
+
   pool = Pool { conditions, opposites: conditions.map(it => it.negated()) }
   all: List<Size> = List.filled_by(conditions.size, at => at)
   pool.needed(all, goal, ranges)
 }
 
 type Pool { conditions: [Condition], opposites: List<Condition> }
+  claim @opposites.size == @conditions.size and every at, opposite in @opposites {
+    every case: List<Int> { holds(opposite, case) == not holds(@conditions[at], case) }
+  }
 
 fn Pool.needed(self, candidates: [Size], goal: Condition, ranges: [Range]) -> List<Size> {
+  proved require candidates.all_distinct(at => at)
+    and every at in candidates { at < @conditions.size }
+  proved require rule_out(candidates, @conditions, goal, ranges)
+  claim result.all_distinct(at => at) and every at in result { candidates.has(at) }
+  claim rule_out(result, @conditions, goal, ranges)
+  claim has_no_spare(result, @conditions, goal, ranges)
+
   var narrowed = copy ranges
   if not narrow(edit narrowed, goal) { return [] }
   left = trimmed(goal, narrowed)
@@ -35,5 +85,10 @@ fn Pool.needed(self, candidates: [Size], goal: Condition, ranges: [Range]) -> Li
 }
 
 fn Pool.added_to(self, goal: Condition, chosen: [Size]) -> Condition {
+  claim every case: List<Int> {
+    holds(result, case)
+      == (holds(goal, case) and every at in chosen { holds(@conditions[at], case) })
+  }
+
   all_of([all_of(chosen.map(at => @conditions[at])), goal])
 }

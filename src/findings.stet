@@ -7,7 +7,7 @@ import ./explanations { answer_alike, are_unanswered, explains, would_settle }
 import ./interview { Interview, fills_in, is_setting_of }
 import ./premises { Setting }
 import ./questions { Question }
-import ./reasons { Evidence, Reason, RuleCache, Verdict, are_verdicts_for }
+import ./reasons { Evidence, Reason, RuleCache, Verdict, are_verdicts_for, verdicts_are_unique }
 import ./rulebook { Permit, are_named }
 
 pub type Status = required | not_required | undetermined
@@ -24,27 +24,43 @@ pub data Finding {
 // Returns a finding for each permit, with prerequisites first.
 pub fn assess(interview: Interview) -> List<Finding> {
   claim are_right(result, interview)
+  claim every permit, finding in result { is_the_finding(finding, Evidence.new(interview), permit) }
 
   evidence = Evidence.new(interview)
   var cache = RuleCache.new(evidence), found = List<Finding>()
-  for permit in 0..interview.book.permits.size { found.push(assess_one(permit, edit cache)) }
+  for permit in 0..interview.book.permits.size {
+    invariant identical(cache.evidence, evidence) and found.size == permit
+    invariant every at, finding in found {
+      is_right(finding, interview, at) and is_the_finding(finding, evidence, at)
+    }
+
+    found.push(assess_one(permit, edit cache))
+  }
+
   found
 }
 
 // Works out no more than this permit's finding needs.
 pub fn assess_one(permit: Size, edit cache: RuleCache) -> Finding {
+  claim identical(cache.evidence, old cache.evidence)
+  claim is_right(result, cache.evidence.interview, permit)
+  claim is_the_finding(result, cache.evidence, permit)
+
   verdicts = cache.verdicts(permit)
   assess_permit(cache.evidence, permit, verdicts)
 }
 
 // Whether there's one finding for each permit, in the book's order, and every part of it is right.
 pub spec fn are_right(found: [Finding], interview: Interview) -> Bool {
-  found.size == interview.book.permits.size and every permit, finding in found {
-    describes(finding, interview.book.permits, permit)
-      and has_right_status(finding, interview, permit)
-      and asks_what_matters(finding, interview, permit)
-      and has_right_reasons(finding, interview, permit)
-  }
+  found.size == interview.book.permits.size
+    and every permit, finding in found { is_right(finding, interview, permit) }
+}
+
+pub spec fn is_right(finding: Finding, interview: Interview, permit: Int) -> Bool {
+  describes(finding, interview.book.permits, permit)
+    and has_right_status(finding, interview, permit)
+    and asks_what_matters(finding, interview, permit)
+    and has_right_reasons(finding, interview, permit)
 }
 
 pub spec fn describes(finding: Finding, permits: [Permit], permit: Int) -> Bool {

@@ -50,7 +50,7 @@ pub fn no_choice_hides_a_prerequisite(
 
   listed = interview.book.permits
   permit = listed.find_where(it => it.name == chosen[place].permit) else return false
-  prove identical(chosen[place], assess(interview)[permit])
+  prove has_right_status(chosen[place], interview, permit)
 
   needed = listed[permit].prerequisites[step]
   prove every from: Size {
@@ -59,10 +59,9 @@ pub fn no_choice_hides_a_prerequisite(
     chain_goes_on(listed, from, permit, needed)
   }
 
-  prove assess(interview)[needed].status == :required
-
   above = chosen.find_where(it => it.permit == chosen[place].prerequisites[step]) else return false
-  prove identical(chosen[above], assess(interview)[needed])
+  prove has_right_status(chosen[above], interview, needed)
+  prove interview.could_end_as(interview.example)
 
   above < place and chosen[above].status == :required
 }

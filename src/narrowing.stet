@@ -61,13 +61,27 @@ pub fn trimmed(condition: Condition, ranges: [Range]) -> Condition {
     if fits(case, ranges) { holds(result, case) == holds(condition, case) }
   }
 
-  :all(parts) | :any(parts) = condition else return condition
-  is_any = condition is :any(_)
-  left = parts.value.filter_map(part => if might_be(is_any, part, ranges) {
-    trimmed(part, ranges)
-  } else {
-    none
+  unwrapped(match condition {
+    :compare(_) => condition
+    :all(parts) => all_of(those_that_might_be(false, parts.value, ranges))
+    :any(parts) => any_of(those_that_might_be(true, parts.value, ranges))
   })
+}
 
-  if left is [only] { only } else if is_any { any_of(left) } else { all_of(left) }
+fn those_that_might_be(value: Bool, parts: [Condition], ranges: [Range]) -> List<Condition> {
+  claim every case: List<Int> {
+    if fits(case, ranges) {
+      (any it in result { holds(it, case) == value })
+        == any it in parts { holds(it, case) == value }
+    }
+  }
+
+  parts.filter(part => might_be(value, part, ranges)).map(part => trimmed(part, ranges))
+}
+
+fn unwrapped(take condition: Condition) -> Condition {
+  claim every case: List<Int> { holds(result, case) == holds(old condition, case) }
+
+  if condition is :all(parts) | :any(parts) and parts.value is [only] { return only }
+  condition
 }

@@ -67,8 +67,11 @@ pub fn assess_only(interview: Interview, names: [Text]) -> List<Finding> fails U
     selection.is_first_unknown(unknown.name, names, interview.book)
   }
 
-  claim if succeeds {
-    selection.are_chosen(result, names, assess(interview), interview.book)
+  claim if succeeds { selection.are_chosen(result, names, interview) }
+  claim if succeeds and assess(interview) returns all {
+    every finding in result {
+      any same in all { identical(finding, same) }
+    }
   }
 
   selection.assess_only(interview, names)

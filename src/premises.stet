@@ -5,7 +5,7 @@
 part lemmas/premises
 
 import ./conditions { Condition, agree_on, all_of, answer_in, any_of, at_least, below, holds }
-import ./conflicts { needed_against }
+import ./conflicts { has_no_spare, needed_against, rule_out }
 import ./decisions {
   bearing_questions_settle, bears_on, can_hold, is_sure_to_settle, open_questions, would_settle,
 }
@@ -277,6 +277,7 @@ pub spec fn Setting.are_grounds(
 // questions are answered. The answers that it mentions come first, and the assumptions last.
 pub fn Setting.grounds_for(self, condition: Condition, missing: [Size]) -> List<Premise> {
   proved require narrows(@known, @blank) and @is_settled_by(missing, condition)
+  proved require any case: List<Int> { @admits(case) }
   proved require every at in missing { at < @known.size and @known[at].low < @known[at].high }
   claim @are_grounds(result, condition, missing)
 
@@ -298,13 +299,10 @@ pub fn Setting.grounds_for(self, condition: Condition, missing: [Size]) -> List<
 
   mentioned = condition.questions().keys().filter(at => @known[at] != @blank[at])
   candidates = Set.of(mentioned.map(at => Premise.answer(at)) + given).keys() + @assumptions()
-  proof all_together(self, candidates, asked, missing, condition)
-  premises = if missing.is_empty() {
-    @needed_to_settle(condition, candidates)
-  } else {
-    @needed(settled, candidates, asked)
-  }
+  if missing.is_empty() { return @needed_to_settle(condition, candidates) }
 
+  proof all_together(self, candidates, asked, missing, condition)
+  premises = @needed(settled, candidates, asked)
   proof needed_are_grounds(self, premises, asked, missing, condition)
   premises
 }
@@ -312,13 +310,25 @@ pub fn Setting.grounds_for(self, condition: Condition, missing: [Size]) -> List<
 // Returns what `needed` would for a condition that's settled already, but far sooner. Its value is
 // known, so there's only the opposite to rule out.
 fn Setting.needed_to_settle(self, condition: Condition, candidates: [Premise]) -> List<Premise> {
+  proved require narrows(@known, @blank)
+    and @are_all(candidates)
+    and candidates.all_distinct(it => it)
+  proved require @is_settled_by([], condition) and any case: List<Int> { @admits(case) }
+  claim @are_grounds(result, condition, [])
+
   applies = can_hold(all_of([condition, all_of(copy @assumed)]), @known)
   opposite = if applies { condition.negated() } else { condition }
-  needed_against(opposite, @blank, candidates.map(it => @condition_of(it)))
-    .map(at => candidates[at])
+  conditions = candidates.map(it => @condition_of(it))
+  proof all_conditions_admit(self, candidates, conditions)
+  needed = needed_against(opposite, @blank, conditions)
+  premises = needed.map(at => candidates[at])
+  proof ruling_out_settles(self, premises, needed, candidates, conditions, condition, opposite)
+  premises
 }
 
 fn Setting.condition_of(self, premise: Premise) -> Condition {
+  claim @says(premise, result)
+
   match premise {
     :answer(at) => all_of([at_least(at, @known[at].low), below(at, @known[at].high + 1)])
     :assumption(at) => @assumed[at]

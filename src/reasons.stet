@@ -88,32 +88,62 @@ pub type RuleCache {
   values: Map<Size, Bool?>,
   grounds: Map<Size, Grounds>,
 }
+  claim every rule, value in @values { @evidence.gives_value(rule, value) }
+  claim every rule, grounds in @grounds { @evidence.gives_grounds(rule, grounds) }
 
 pub fn RuleCache.new(evidence: Evidence) -> RuleCache {
+  claim identical(result.evidence, evidence)
+
   RuleCache { evidence, values: Map(), grounds: Map() }
 }
 
 // Returns a verdict on each rule that could call for the permit. Its own come first.
 pub fn RuleCache.verdicts(edit self, permit: Size) -> List<Verdict> {
+  claim identical(@evidence, old @evidence)
+  claim are_verdicts_for(permit, result, @evidence.interview)
+  claim @evidence.gives_verdicts(permit, result)
+
+  rules = rules_for(@evidence.interview.book, permit)
+  var values = List<Bool?>()
+  for done, (at, _) in rules {
+    invariant identical(@evidence, old @evidence) and values.size == done
+    invariant every nth, value in values { @evidence.gives_value(rules[nth].0, value) }
+
+    values.push(@value_of(at))
+  }
+
+  none_applies = values.all(value => value == false)
   var verdicts = List<Verdict>()
-  for (at, rule) in take rules_for(@evidence.interview.book, permit) {
-    verdicts.push(Verdict { at, rule, applies: @value_of(at), grounds: none })
+  for done, (at, rule) in rules {
+    invariant identical(@evidence, old @evidence) and verdicts.size == done
+    invariant every nth, it in verdicts {
+      it.at == rules[nth].0
+        and it.rule == rules[nth].1
+        and it.applies == values[nth]
+        and (it.grounds is not none) == (none_applies or it.applies == true)
+        and if it.grounds is some(grounds) { @evidence.gives_grounds(it.at, grounds) }
+    }
+
+    applies = values[done]
+    grounds: Grounds? = if none_applies or applies == true { @grounds_of(at) } else { none }
+    verdicts.push(Verdict { at, rule, applies, grounds })
   }
 
-  none_applies = verdicts.all(it => it.applies == false)
-  for edit it in verdicts {
-    if none_applies or it.applies == true { it.grounds = @grounds_of(it.at) }
-  }
-
+  prove none_applies == every it in verdicts { it.applies == false }
   verdicts
 }
 
 fn RuleCache.value_of(edit self, rule: Size) -> Bool? {
+  claim identical(@evidence, old @evidence) and @evidence.gives_value(rule, result)
+
   if not @values.has(rule) { @values[rule] = @evidence.value_of(rule) }
   @values[rule]
 }
 
 fn RuleCache.grounds_of(edit self, rule: Size) -> Grounds {
+  proved require @evidence.settles(rule)
+  claim identical(@evidence, old @evidence) and @evidence.gives_grounds(rule, result)
+
   if not @grounds.has(rule) {
     @grounds[rule] = @evidence.cite(@evidence.interview.book.rules[rule].condition, [])
   }
@@ -241,6 +271,16 @@ fn Evidence.joint_reason(
   prove every ending: List<Int> {
     if interview.could_end_as(ending) {
       interview.book.requires(permit, ending) == holds(condition, ending)
+    }
+  }
+
+  prove every alone, at in needed {
+    every ending: List<Int> {
+      if @setting.admits(ending)
+          and every other in needed { holds(conditions[other], ending) == (other == at) } {
+        interview.could_end_as(ending)
+          and every nth, it in cited { is_met(it, interview.book, ending) == (nth == alone) }
+      }
     }
   }
 

@@ -67,6 +67,14 @@ pub fn find_example(goal: Condition, ranges: [Range]) -> List<Int>? {
 
 // Adds the conjuncts of the goal that the case doesn't meet.
 fn add_broken(goal: Condition, case: [Int], edit broken: List<Condition>) {
+  claim broken.size >= (old broken).size
+  claim if broken.size == (old broken).size { holds(goal, case) }
+  claim every other: List<Int> {
+    if holds(goal, other) and every it in old broken { holds(it, other) } {
+      every it in broken { holds(it, other) }
+    }
+  }
+
   if goal is :all(parts) {
     for part in parts.value { add_broken(part, case, edit broken) }
   } else if not goal.is_met(case) {

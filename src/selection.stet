@@ -1,10 +1,10 @@
 // Picks out the findings for the permits that someone names.
 part lemmas/selection
 
-import ./findings { Finding, assess, assess_one, describes }
+import ./findings { Finding, assess, assess_one, is_right, is_the_finding, the_finding_is_unique }
 import ./interview { Interview }
 import ./reasons { Evidence, RuleCache }
-import ./rulebook { Rulebook, chain_goes_on, leads_to }
+import ./rulebook { Rulebook, are_named, chain_goes_on, leads_to }
 
 pub data UnknownPermit { name: Text }
 
@@ -17,7 +17,12 @@ UnknownPermit is Shown {
 pub fn assess_only(interview: Interview, names: [Text]) -> List<Finding> fails UnknownPermit {
   claim succeeds == every name in names { is_permit(name, interview.book) }
   claim if fails unknown { is_first_unknown(unknown.name, names, interview.book) }
-  claim if succeeds { are_chosen(result, names, assess(interview), interview.book) }
+  claim if succeeds { are_chosen(result, names, interview) }
+  claim if succeeds and assess(interview) returns all {
+    every finding in result {
+      any same in all { identical(finding, same) }
+    }
+  }
 
   named = names.map(name => position_of(name, interview.book))
   evidence = Evidence.new(interview)
@@ -26,11 +31,21 @@ pub fn assess_only(interview: Interview, names: [Text]) -> List<Finding> fails U
   required = Set.of(named.filter(at => found[at].status == :required))
   given = positions_to_give(named, required, interview.book)
   fill_in(edit found, given, edit cache)
-  given.map(at => found[at])
+  chosen = given.map(at => found[at])
+  proof chosen_by_name(chosen, given, names, named, required, interview)
+  proof as_in_full_report(chosen, given, evidence)
+  chosen
 }
 
 // Adds the findings for these permits, if they aren't there already.
 fn fill_in(edit found: Map<Size, Finding>, permits: [Size], edit cache: RuleCache) {
+  proved require are_the_findings(found, cache.evidence)
+  claim identical(cache.evidence, old cache.evidence) and are_the_findings(found, cache.evidence)
+  claim every permit in permits { found.has(permit) }
+  claim every permit, finding in old found {
+    found.has(permit) and identical(found[permit], finding)
+  }
+
   for permit in permits {
     if not found.has(permit) { found[permit] = assess_one(permit, edit cache) }
   }
@@ -46,16 +61,16 @@ pub spec fn is_first_unknown(unknown: Str, names: [Text], book: Rulebook) -> Boo
   }
 }
 
-// Whether each named permit is there once, with its finding from the full report, and the only
-// others are those that a named and required one needs.
-pub spec fn are_chosen(chosen: [Finding], names: [Text], all: [Finding], book: Rulebook) -> Bool {
+// Whether each named permit is there once, with a right finding, and the only others are those that
+// a named and required one needs.
+pub spec fn are_chosen(chosen: [Finding], names: [Text], interview: Interview) -> Bool {
   has_each = every name in names {
     any finding in chosen { finding.permit == name }
   }
 
   has_no_other = every finding in chosen {
-    any at, same in all {
-      identical(finding, same) and is_asked_for(at, names, all, book)
+    any at in 0..interview.book.permits.size {
+      is_right(finding, interview, at) and is_asked_for(at, names, chosen, interview.book)
     }
   }
 
@@ -75,10 +90,11 @@ pub spec fn has_prerequisites_first(chosen: [Finding]) -> Bool {
   }
 }
 
-pub spec fn is_asked_for(permit: Int, names: [Text], all: [Finding], book: Rulebook) -> Bool {
-  any from, named in all {
-    names.has(named.permit)
-      and (from == permit or (named.status == :required and leads_to(book.permits, from, permit)))
+pub spec fn is_asked_for(permit: Int, names: [Text], chosen: [Finding], book: Rulebook) -> Bool {
+  any from, named in book.permits {
+    is_required = any it in chosen { it.permit == named.name and it.status == :required }
+    names.has(named.name)
+      and (from == permit or (is_required and leads_to(book.permits, from, permit)))
   }
 }
 

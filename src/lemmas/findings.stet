@@ -72,3 +72,30 @@ proof fn questions_by_name(
     )
   }
 }
+
+// Several findings may be right for a permit. This is the one that's given, whatever was cached.
+pub spec fn is_the_finding(finding: Finding, evidence: Evidence, permit: Size) -> Bool {
+  any verdicts: List<Verdict> {
+    are_verdicts_for(permit, verdicts, evidence.interview)
+      and evidence.gives_verdicts(permit, verdicts)
+      and identical(finding, assess_permit(evidence, permit, verdicts))
+  }
+}
+
+pub proof fn the_finding_is_unique(one: Finding, other: Finding, evidence: Evidence, permit: Size) {
+  require is_the_finding(one, evidence, permit) and is_the_finding(other, evidence, permit)
+  claim identical(one, other)
+
+  prove every first: List<Verdict> {
+    every second: List<Verdict> {
+      if are_verdicts_for(permit, first, evidence.interview)
+          and evidence.gives_verdicts(permit, first)
+          and are_verdicts_for(permit, second, evidence.interview)
+          and evidence.gives_verdicts(permit, second) {
+        identical(first, second)
+      }
+    }
+  } by {
+    verdicts_are_unique(evidence, permit, first, second)
+  }
+}

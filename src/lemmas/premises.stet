@@ -376,3 +376,79 @@ proof fn needed_are_grounds(
     asking_is_agreeing(setting, premises.filter(other => other != it), asked, missing, condition)
   }
 }
+
+// Whether the premise allows just the cases in which the condition holds.
+spec fn Setting.says(self, premise: Premise, condition: Condition) -> Bool {
+  every case: List<Int> {
+    every other: List<Int> {
+      @allows(premise, case, other) == (holds(condition, case) and holds(condition, other))
+    }
+  }
+}
+
+spec fn Setting.all_say(self, premises: [Premise], conditions: [Condition]) -> Bool {
+  premises.size == conditions.size
+    and every at in 0..premises.size { @says(premises[at], conditions[at]) }
+}
+
+proof fn all_conditions_admit(setting: Setting, premises: [Premise], conditions: [Condition]) {
+  require narrows(setting.known, setting.blank) and setting.are_all(premises)
+  require setting.all_say(premises, conditions)
+  claim every case: List<Int> {
+    setting.admits(case)
+      == (fits(case, setting.blank) and every it in conditions { holds(it, case) })
+  } by {
+    all_premises_admit(setting, premises)
+    prove setting.allows_all(premises, case, case) == setting.admits(case)
+    prove every at in 0..premises.size {
+      setting.allows(premises[at], case, case) == holds(conditions[at], case)
+    }
+  }
+}
+
+proof fn ruling_out_settles(
+  setting: Setting,
+  premises: [Premise],
+  needed: [Size],
+  candidates: [Premise],
+  conditions: [Condition],
+  condition: Condition,
+  opposite: Condition,
+) {
+  require setting.are_all(candidates) and candidates.all_distinct(it => it)
+  require setting.all_say(candidates, conditions) and needed.all_distinct(at => at)
+  require premises.size == needed.size
+    and every nth, at in needed { at < candidates.size and premises[nth] == candidates[at] }
+  require rule_out(needed, conditions, opposite, setting.blank)
+  require has_no_spare(needed, conditions, opposite, setting.blank)
+  require any case: List<Int> {
+    fits(case, setting.blank) and every it in conditions { holds(it, case) }
+  }
+
+  require every case: List<Int> {
+    every other: List<Int> {
+      (holds(condition, case) == holds(condition, other))
+        == (holds(opposite, case) == holds(opposite, other))
+    }
+  }
+
+  claim setting.are_grounds(premises, condition, [])
+
+  prove setting.fixes(condition, premises, [])
+  prove every nth, premise in premises {
+    not setting.fixes(condition, premises.filter(other => other != premise), [])
+  } by {
+    prove every case: List<Int> {
+      every other: List<Int> {
+        if fits(case, setting.blank)
+            and fits(other, setting.blank)
+            and holds(opposite, case)
+            and (every at in needed { at == needed[nth] or holds(conditions[at], case) })
+            and (every it in conditions { holds(it, other) }) {
+          setting.allows_all(premises.filter(it => it != premise), case, other)
+            and not holds(opposite, other)
+        }
+      }
+    }
+  }
+}

@@ -98,6 +98,51 @@ pub spec fn are_verdicts_for(permit: Int, verdicts: [Verdict], interview: Interv
   }
 }
 
+spec fn Evidence.settles(self, rule: Size) -> Bool {
+  rule < @interview.book.rules.size
+    and would_answers_settle([], @interview.book.rules[rule].condition, @interview)
+}
+
+// These say that what was cached is right, and is just what working it out again would give.
+spec fn Evidence.gives_value(self, rule: Size, value: Bool?) -> Bool {
+  rule < @interview.book.rules.size
+    and is_settled_as(value, @interview.book.rules[rule].condition, @interview)
+    and value == @value_of(rule)
+}
+
+spec fn Evidence.gives_grounds(self, rule: Size, grounds: Grounds) -> Bool {
+  @settles(rule)
+    and rests_on(@interview.book.rules[rule].condition, grounds, [], @interview)
+    and grounds == @cite(@interview.book.rules[rule].condition, [])
+}
+
+pub spec fn Evidence.gives_verdicts(self, permit: Size, verdicts: [Verdict]) -> Bool {
+  rules = rules_for(@interview.book, permit)
+  verdicts.size == rules.size and every nth, it in verdicts {
+    it.at == rules[nth].0
+      and it.rule == rules[nth].1
+      and @gives_value(it.at, it.applies)
+      and if it.grounds is some(grounds) { @gives_grounds(it.at, grounds) }
+  }
+}
+
+// So a permit's verdicts don't depend on which permits were worked out before it.
+pub proof fn verdicts_are_unique(
+  evidence: Evidence,
+  permit: Size,
+  one: [Verdict],
+  other: [Verdict],
+) {
+  require are_verdicts_for(permit, one, evidence.interview) and evidence.gives_verdicts(permit, one)
+  require are_verdicts_for(permit, other, evidence.interview)
+    and evidence.gives_verdicts(permit, other)
+  claim identical(one, other)
+
+  prove one.size == other.size
+  prove every nth in 0..one.size { one[nth].applies == other[nth].applies }
+  prove every nth in 0..one.size { identical(one[nth], other[nth]) }
+}
+
 // Whether the questions at these positions are just the missing ones.
 spec fn are_at(asked: [Size], missing: [Question], book: Rulebook) -> Bool {
   (every at in asked { at < book.questions.list.size }) and every at: Size {

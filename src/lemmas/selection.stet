@@ -1,19 +1,45 @@
 part of selection
 
-proof fn prerequisites_by_name(
+spec fn are_the_findings(found: Map<Size, Finding>, evidence: Evidence) -> Bool {
+  every permit, finding in found {
+    is_right(finding, evidence.interview, permit) and is_the_finding(finding, evidence, permit)
+  }
+}
+
+proof fn chosen_by_name(
   chosen: [Finding],
   given: [Size],
+  names: [Text],
   named: [Size],
   required: Set<Size>,
-  found: [Finding],
-  book: Rulebook,
+  interview: Interview,
 ) {
-  require chosen.size == given.size and follow_prerequisites(given, named, required, book)
-  require every at in named {
-    at < found.size and required.has(at) == (found[at].status == :required)
+  spec book = interview.book
+
+  require chosen.size == given.size and are_named(named, book.permits, names)
+  require every place, at in given {
+    is_right(chosen[place], interview, at)
+      and is_called_for(at, named, required, book)
+      and if named.has(at) { required.has(at) == (chosen[place].status == :required) }
   }
 
-  require every place, at in given { at < found.size and identical(chosen[place], found[at]) }
-  require every at, finding in found { describes(finding, book.permits, at) }
-  claim has_prerequisites_first(chosen)
+  require given.all_distinct(at => at) and every permit in named { given.has(permit) }
+  require follow_prerequisites(given, named, required, book)
+
+  claim are_chosen(chosen, names, interview)
+
+  prove has_prerequisites_first(chosen)
+  prove every at in given { is_asked_for(at, names, chosen, book) }
+}
+
+proof fn as_in_full_report(chosen: [Finding], given: [Size], evidence: Evidence) {
+  require chosen.size == given.size
+  require every place, at in given { is_the_finding(chosen[place], evidence, at) }
+  claim every place, at in given {
+    every same: Finding {
+      if is_the_finding(same, evidence, at) { identical(chosen[place], same) }
+    }
+  } by {
+    the_finding_is_unique(chosen[place], same, evidence, at)
+  }
 }
