@@ -30,9 +30,6 @@ pub fn assess(interview: Interview) -> List<Finding> {
   var cache = RuleCache.new(evidence), found = List<Finding>()
   for permit in 0..interview.book.permits.size {
     invariant identical(cache.evidence, evidence) and found.size == permit
-    invariant every at, finding in found {
-      is_right(finding, interview, at) and is_the_finding(finding, evidence, at)
-    }
 
     found.push(assess_one(permit, edit cache))
   }

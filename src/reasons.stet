@@ -258,10 +258,6 @@ fn Evidence.joint_reason(
     }
   }
 
-  prove every case: List<Int> {
-    any_applies(cited, interview.book, case) == holds(condition, case)
-  }
-
   prove every ending: List<Int> {
     if interview.could_end_as(ending) {
       interview.book.requires(permit, ending) == any it in conditions { holds(it, ending) }

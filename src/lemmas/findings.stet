@@ -86,6 +86,7 @@ pub proof fn the_finding_is_unique(one: Finding, other: Finding, evidence: Evide
   require is_the_finding(one, evidence, permit) and is_the_finding(other, evidence, permit)
   claim identical(one, other)
 
+  // A finding depends on the cache only through its verdicts.
   prove every first: List<Verdict> {
     every second: List<Verdict> {
       if are_verdicts_for(permit, first, evidence.interview)

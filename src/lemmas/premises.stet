@@ -399,10 +399,6 @@ proof fn all_conditions_admit(setting: Setting, premises: [Premise], conditions:
       == (fits(case, setting.blank) and every it in conditions { holds(it, case) })
   } by {
     all_premises_admit(setting, premises)
-    prove setting.allows_all(premises, case, case) == setting.admits(case)
-    prove every at in 0..premises.size {
-      setting.allows(premises[at], case, case) == holds(conditions[at], case)
-    }
   }
 }
 
@@ -434,7 +430,6 @@ proof fn ruling_out_settles(
 
   claim setting.are_grounds(premises, condition, [])
 
-  prove setting.fixes(condition, premises, [])
   prove every nth, premise in premises {
     not setting.fixes(condition, premises.filter(other => other != premise), [])
   } by {

@@ -138,9 +138,7 @@ pub proof fn verdicts_are_unique(
     and evidence.gives_verdicts(permit, other)
   claim identical(one, other)
 
-  prove one.size == other.size
   prove every nth in 0..one.size { one[nth].applies == other[nth].applies }
-  prove every nth in 0..one.size { identical(one[nth], other[nth]) }
 }
 
 // Whether the questions at these positions are just the missing ones.

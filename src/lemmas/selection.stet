@@ -29,7 +29,6 @@ proof fn chosen_by_name(
   claim are_chosen(chosen, names, interview)
 
   prove has_prerequisites_first(chosen)
-  prove every at in given { is_asked_for(at, names, chosen, book) }
 }
 
 proof fn as_in_full_report(chosen: [Finding], given: [Size], evidence: Evidence) {
@@ -40,6 +39,7 @@ proof fn as_in_full_report(chosen: [Finding], given: [Size], evidence: Evidence)
       if is_the_finding(same, evidence, at) { identical(chosen[place], same) }
     }
   } by {
+    // It makes no difference that the full report works the permits out in another order.
     the_finding_is_unique(chosen[place], same, evidence, at)
   }
 }
