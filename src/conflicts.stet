@@ -4,9 +4,8 @@
 // list is halved again and again, and what the other half says is worked into the goal on the way
 // down. Most searches then only see the little that's still open.
 import ./conditions { Condition, all_of, any_of, holds }
-import ./decisions { can_hold }
 import ./narrowing { narrow, trimmed }
-import ./search { Range, fits }
+import ./search { Range, find_example, fits, guessing }
 
 // Whether each case that meets the goal breaks one of the conditions at these positions.
 pub spec fn rule_out(
@@ -71,17 +70,25 @@ fn Pool.needed(self, candidates: [Size], goal: Condition, ranges: [Range]) -> Li
 
   var narrowed = copy ranges
   if not narrow(edit narrowed, goal) { return [] }
-  left = trimmed(goal, narrowed)
+  left = if narrowed == ranges { goal } else { trimmed(goal, narrowed) }
 
   // A case that meets the goal has to break a candidate, which tells the search where to look.
   breaks_one = any_of(candidates.map(at => @opposites[at]))
-  if not can_hold(all_of([left, breaks_one]), narrowed) { return [] }
+  example = find_example(all_of([left, breaks_one]), narrowed) else return []
   if candidates.size == 1 { return candidates }
+
+  // The same example will often do for one of the halves.
+  near = guessing(narrowed, example)
+  prove every case: List<Int> {
+    (fits(case, near) and holds(left, case)) == (fits(case, ranges) and holds(goal, case))
+  }
 
   first = candidates[..candidates.size / 2]
   second = candidates[candidates.size / 2..]
-  later = @needed(second, @added_to(left, first), narrowed)
-  @needed(first, @added_to(left, later), narrowed) + later
+  later = @needed(second, @added_to(left, first), near)
+  earlier = @needed(first, @added_to(left, later), near)
+  prove every at in earlier { first.has(at) and not later.has(at) }
+  earlier + later
 }
 
 fn Pool.added_to(self, goal: Condition, chosen: [Size]) -> Condition {
