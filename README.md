@@ -172,6 +172,9 @@ names of its assumptions.
 fails with `UnknownPermit { name }` for the first name that isn't a permit's. With no names, it returns
 no findings.
 
+`read_rules` and `read_answers` fail with a `Mistake`, which has a line and a column, for any mistake in
+their text, just as the command reports it.
+
 `read_rules` fails with a `Clash` for assumptions that can't all hold. `Interview.answer` fails with
 `AnswerError.contradiction(answers, assumptions)` for an answer that can't hold with the others, and
 keeps those. An answer that replaces another is judged without the one that it replaces. `read_answers`
@@ -211,7 +214,8 @@ is answered" means every way of answering all the unanswered questions that meet
 **Proved of `permits.assess_only`,** for any list of names, whenever it returns or fails:
 
 - If a name isn't a permit's, it fails with the first such name.
-- Otherwise each named permit is there exactly once, and every finding is the same as `assess` gives.
+- Otherwise each named permit is there exactly once. Every finding has the right status, reasons and
+  missing questions, and is the same as `assess` gives.
 - A required permit's prerequisites are there too, above it, and are required. No other permit is there
   unless it's named.
 
@@ -246,6 +250,9 @@ program rather than let it give a wrong result.
 - That a contradiction in the answers is reported at the right line, and that either kind's message
   names a set that clashes, with none to spare.
 - That a misplaced `#` is reported where it is, and that proper comments never change a finding.
+- That an indented permit, a count like `1.000` and rules with no permit are each refused where they
+  are, and that no other layout or number is.
+- That `--only` doesn't wait for the permits that it leaves out.
 - That permits otherwise keep the file's order, the order of reasons, assumptions and missing
   questions, and that no reason or missing question is listed twice.
 - Which rules, answers and assumptions are cited, and which questions are asked, where several sets
@@ -262,9 +269,10 @@ tries every way of answering.
 Settling a permit exactly is a satisfiability problem, and there's no limit on the time that it takes.
 A thousand permits that share a prerequisite, or two rules that share a list of 4,000 codes, take
 about a second. A list of 200 business types, with a permit for each, takes less, and one of 1,000
-takes about three seconds. These are slow:
+takes about two seconds. If an assumption gives each of those 1,000 types a code, and each rule asks
+for one type or one code, it takes one to four. These are slow:
 
-- A chain of a thousand permits, each with an open rule of its own, takes about 20 seconds and prints
+- A chain of a thousand permits, each with an open rule of its own, takes about 8 seconds and prints
   40 MB.
 - Hundreds of open rules behind one permit, if they ask the same questions and half of their terms
   have a `not`. 600 such rules over 140 questions took 25 seconds, and 900 over 200 took more than
@@ -272,5 +280,9 @@ takes about three seconds. These are slow:
 - A rule that lists a thousand codes and pairs each code with a question of its own took about 40
   seconds. Two rules that share such a list took three minutes or more.
 - 200 business types whose permits form one chain of prerequisites take about 7 seconds.
-- Many reasons that each need a hundred answers and a hundred assumptions. A hundred of those took
-  11 seconds.
+- Hundreds of reasons that each cite hundreds of answers and assumptions. With 1,000 coded types, rules
+  like `code = 1000` and a no to 500 of the types, that took about 15 seconds. It's slower for their
+  size if the assumptions form a long chain: 67 reasons along a shuffled chain of 200 took 3 seconds.
+- 1,000 coded types whose rules ask for more than one thing, with no answers. Rules like
+  `t0 or code = 1000` took 35 seconds, `code = 1000 or code = 1700` took 60, and `code = 1000 and big`
+  took 80.
