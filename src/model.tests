@@ -41,6 +41,9 @@ pub fn Asked.written(self, value: Int) -> Text {
   digits = "{value.abs() / one}.{(value.abs() % one).zero_pad(6)}"
   var end = digits.size
   while digits[end - 1] == '0' { end -= 1 }
+
+  // A count can't be compared with 1.125, which might mean 1125, but it can with 1.1250.
+  if @kind == "count" and end == digits.size - 3 { end += 1 }
   "{sign}{digits[..end].trim_suffix(".")}"
 }
 
