@@ -55,6 +55,9 @@ pub fn needed_against(goal: Condition, ranges: [Range], conditions: [Condition])
   pool.needed(all, goal, ranges)
 }
 
+// Rewriting a goal costs about as much as a search, so it only pays if many searches will follow.
+const min_candidates_to_narrow = 16
+
 type Pool { conditions: [Condition], opposites: List<Condition> }
   claim @opposites.size == @conditions.size and every at, opposite in @opposites {
     every case: List<Int> { holds(opposite, case) == not holds(@conditions[at], case) }
@@ -69,7 +72,7 @@ fn Pool.needed(self, candidates: [Size], goal: Condition, ranges: [Range]) -> Li
   claim has_no_spare(result, @conditions, goal, ranges)
 
   var narrowed = copy ranges
-  if not narrow(edit narrowed, goal) { return [] }
+  if candidates.size >= min_candidates_to_narrow and not narrow(edit narrowed, goal) { return [] }
   left = if narrowed == ranges { goal } else { trimmed(goal, narrowed) }
 
   // A case that meets the goal has to break a candidate, which tells the search where to look.
