@@ -22,16 +22,16 @@ pub spec fn meets_all(values: [Bool], clauses: [Clause]) -> Bool {
 }
 
 // Returns values that meet every clause, or none if there are no such values.
-pub fn solve(given: [Clause], take guesses: List<Bool>) -> List<Bool>? {
+pub fn solve(take clauses: List<Clause>, take guesses: List<Bool>) -> List<Bool>? {
   claim if result is none {
-    every values: List<Bool> { not meets_all(values, given) }
+    every values: List<Bool> { not meets_all(values, old clauses) }
   }
 
-  var clauses = copy given, solver = Solver.new(guesses)
+  var solver = Solver.new(guesses)
   for at, clause in clauses { solver.index(at, clause) }
   loop {
     invariant every values: List<Bool> {
-      if meets_all(values, given) { meets_all(values, clauses) }
+      if meets_all(values, old clauses) { meets_all(values, clauses) }
     }
 
     if solver.propagate(clauses) is some(conflict) {

@@ -31,16 +31,17 @@ pub fn Encoding.new() -> Encoding {
 }
 
 // Returns a value for each variable, close to what the guess gives it, or none if no case is left.
-pub fn Encoding.solve(self, guess: [Int]) -> List<Bool>? {
+pub fn Encoding.solve(take self, guess: [Int]) -> List<Bool>? {
   claim if result is none {
-    every case: List<Int> { not @allows(case) }
+    every case: List<Int> { not (old self).allows(case) }
   }
 
   prove every case: List<Int> {
     describes(@meanings.map(it => holds(it, case)), @meanings, case)
   }
 
-  clauses.solve(@clauses, @meanings.map(meaning => meaning.is_met(guess)))
+  guesses = @meanings.map(meaning => meaning.is_met(guess))
+  clauses.solve(take @clauses, guesses)
 }
 
 pub fn Encoding.add_goal(edit self, goal: Condition) {
@@ -105,12 +106,9 @@ fn Encoding.literal_for(edit self, condition: Condition) -> Literal {
 
   match condition {
     :compare(it) => {
-      key = (it.question, it.threshold)
-      if not @thresholds.has(key) {
-        @thresholds[key] = @new_literal(at_least(key.0, key.1)).variable
-      }
-
-      Literal { variable: @thresholds[key], value: it.is_at_least }
+      variable = @thresholds.get_or_insert((it.question, it.threshold), @meanings.size)
+      if variable == @meanings.size { @meanings.push(at_least(it.question, it.threshold)) }
+      Literal { variable, value: it.is_at_least }
     }
     :all(parts) => {
       literals = @literals_for(parts.value)

@@ -108,7 +108,8 @@ fn solve_all(goals: [Condition], ranges: [Range]) -> List<Int>? {
   for goal in goals { encoding.add_goal(goal) }
 
   encoding.add_order()
-  for (question, threshold), _ in copy encoding.thresholds {
+  thresholds = copy encoding.thresholds
+  for (question, threshold), _ in thresholds {
     invariant every case: List<Int> {
       if fits(case, ranges) and every goal in goals { holds(goal, case) } { encoding.allows(case) }
     }
@@ -121,7 +122,7 @@ fn solve_all(goals: [Condition], ranges: [Range]) -> List<Int>? {
 
   // Each guess moves only as far as the thresholds make it.
   var moved = copy ranges
-  for (question, threshold), variable in encoding.thresholds {
+  for (question, threshold), variable in thresholds {
     edit range = moved[question]
     range.guess = if values[variable] {
       max(range.guess, threshold)
