@@ -277,6 +277,8 @@ for one type or one code, it takes one to four. These are slow:
 - Hundreds of open rules behind one permit, if they ask the same questions and half of their terms
   have a `not`. 600 such rules over 140 questions took 25 seconds, and 900 over 200 took more than
   three minutes.
+- Hundreds of assumptions that tie the same questions together in no pattern. With 500 of three terms
+  each, over 100 questions, 20 permits took about 10 seconds.
 - A rule that lists a thousand codes and pairs each code with a question of its own took about 40
   seconds. Two rules that share such a list took three minutes or more.
 - 200 business types whose permits form one chain of prerequisites take about 7 seconds.
