@@ -287,4 +287,4 @@ for one type or one code, it takes one to four. These are slow:
   size if the assumptions form a long chain: 67 reasons along a shuffled chain of 200 took 3 seconds.
 - 1,000 coded types whose rules ask for more than one thing, with no answers. Rules like
   `t0 or code = 1000` took 35 seconds, `code = 1000 or code = 1700` took 60, and `code = 1000 and big`
-  took 80.
+  took about 100.
