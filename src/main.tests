@@ -45,6 +45,104 @@ test "with no file of answers, every question is open" with scenarios {
   })
 }
 
+test "an open permit cites the rules of all that need it, however far up the chain" with scenarios {
+  rules = """
+    question home: yes/no "Will you work from home?"
+    question seats: count
+    question music: yes/no
+    permit cafe
+      needs occupancy
+      rule 8.10: not home
+    permit occupancy
+      needs zoning
+      rule 14.10: music and seats > 20
+    permit zoning
+    """
+  expected = """
+    zoning: undetermined
+      any of these may apply, given music = yes:
+        rule 14.10 (for occupancy, which needs this)
+        rule 8.10 (for cafe, which needs this through occupancy)
+      missing answer: home (Will you work from home?)
+      missing answer: seats
+
+    occupancy: undetermined
+      prerequisites: zoning
+      any of these may apply, given music = yes:
+        rule 14.10
+        rule 8.10 (for cafe, which needs this)
+      missing answer: home (Will you work from home?)
+      missing answer: seats
+
+    cafe: undetermined
+      prerequisites: occupancy
+      rule 8.10 may apply
+      missing answer: home (Will you work from home?)
+
+    """
+  expect_findings(rules, "music = yes\nhome = ?\n", expected)
+}
+
+test "a permit can be settled with no answers, and only a count has no gap from 10 to 11"
+    with scenarios {
+  rules = """
+    question seats: count
+    question area: number
+    question late: yes/no
+    permit seating
+      rule small: seats <= 10
+      rule large: seats >= 11
+    permit floor
+      rule size: area <= 10 or area >= 11
+    permit noise
+      rule hours: late and not late
+    """
+  expected = """
+    seating: required
+      one of these is sure to apply:
+        rule small
+        rule large
+
+    floor: undetermined
+      rule size may apply
+      missing answer: area
+
+    noise: not required
+      rule hours can never apply
+
+    """
+  with_files(rules, "", () => {
+    expect run_command("town") == CommandResult { stdout: expected }
+  })
+}
+
+test "numbers are exact and are printed plainly, in files with CR LF" with scenarios {
+  rules = """
+    question cost: number
+    question chill: number
+    question seats: count
+    permit building
+      rule works: cost > 999999999999.999998
+    permit freezer
+      rule cold: chill < -18.5
+    permit arena
+      rule crowd: seats = 1000
+    """
+  expected = """
+    building: required
+      rule works applies, given cost = 999999999999.999999
+
+    freezer: not required
+      rule cold doesn't apply, given chill = -18.5
+
+    arena: required
+      rule crowd applies, given seats = 1000
+
+    """
+  answers = "cost = 999999999999.999999\r\nchill = -18.50\r\nseats = 1e3\r\n"
+  expect_findings(rules.replace("\n", "\r\n") + "\r\n", answers, expected)
+}
+
 test "a fault in either file is reported in place of any findings" with scenarios {
   with_tool(() => {
     write_file("typo", "food = yes\nfod = no")
@@ -55,6 +153,33 @@ test "a fault in either file is reported in place of any findings" with scenario
       == refused(1, "broken:2:9: no permit named 'b' is declared")
     write_file("circle", "permit a needs a")
     expect run_command("circle") == refused(1, "circle: circular prerequisites: a needs a")
+  })
+}
+
+test "a circle is reported even if the answers call for none of its permits" with scenarios {
+  rules = """
+    question food: yes/no
+    permit sign
+      rule s: always
+    permit cafe
+      needs fire
+      rule r: food
+    permit fire
+      needs occupancy
+    permit occupancy
+      needs cafe
+    """
+  circle = "cafe needs fire, which needs occupancy, which needs cafe"
+  with_files(rules, "food = no\n", () => {
+    expect run_command("town owner") == refused(1, "town: circular prerequisites: {circle}")
+  })
+}
+
+test "an answer of the wrong kind is refused, even if no rule asks for it" with scenarios {
+  rules = "question food: yes/no\nquestion seats: count\npermit cafe\n  rule r: food\n"
+  with_files(rules, "food = yes\nseats = 2.5\n", () => {
+    expect run_command("town owner")
+      == refused(1, "owner:2:1: the answer to 'seats' has to be a whole number, 0 or more")
   })
 }
 

@@ -1,6 +1,6 @@
 // What the command prints for rules that have assumptions.
 import server/scenarios { CommandResult, run_command, write_file }
-import ./main { expect_findings, refused, with_tool }
+import ./main { expect_findings, refused, with_files, with_tool }
 
 const bar = """
   question serves_spirits: yes/no
@@ -150,6 +150,36 @@ test "assumptions can settle a permit, or spare a question, before any answer" w
   expect_findings(rules, "", expected)
 }
 
+test "a reason prefers the answers that its rule mentions first" with scenarios {
+  rules = """
+    question spirits: yes/no
+    question alcohol: yes/no
+    question music: yes/no
+    question late: yes/no
+    question patio: yes/no
+    assume drinks: if spirits then alcohol
+    permit noise
+      rule loud: late or music
+    permit club
+      rule night: late and alcohol
+    permit beer_garden
+      rule outdoors: alcohol and patio
+    """
+  expected = """
+    noise: required
+      rule loud applies, given late = yes
+
+    club: required
+      rule night applies, given late = yes, spirits = yes, assuming drinks
+
+    beer_garden: undetermined
+      rule outdoors may apply, given spirits = yes, assuming drinks
+      missing answer: patio
+
+    """
+  expect_findings(rules, "spirits = yes\nmusic = yes\nlate = yes\n", expected)
+}
+
 test "the words of an assumption can still be names" with scenarios {
   rules = """
     question if: yes/no
@@ -208,5 +238,13 @@ test "answers that contradict the assumptions are reported in place of findings"
     write_file("town", bar)
     write_file("owner", "seats = 12\nfloor_area = 80\nserves_spirits = yes\nserves_alcohol = yes\n")
     expect run_command("town owner") == refused(1, "owner:3:1: {message}")
+  })
+}
+
+test "a thousand with a comma is a mistake, and not a contradiction" with scenarios {
+  rules =
+    "question seats: count\nassume big: seats > 500\npermit arena\n  rule crowd: seats >= 1000\n"
+  with_files(rules, "seats = 1,000\n", () => {
+    expect run_command("town owner") == refused(1, "owner:1:10: expected the end of the line")
   })
 }
