@@ -1,6 +1,7 @@
 // What assumptions do to the findings, in the ticket's words, tried through the library's
 // interface.
 import random
+import ./helpers { Parts, parts_of }
 import ./model { Asked, World, assuming_world, number_in }
 import ./permits {
   AnswerError, Answer, CitedAnswer, CitedRule, Clash, Finding, Interview, Mistake, Reason, Status,
@@ -158,27 +159,6 @@ test "the missing answers are what's left of the plain list, dropping last first
 
 fn World.any_applies(self, rules: [CitedRule], way: [Int]) -> Bool {
   rules.any(rule => @rules[number_in(rule.name)].1.is_true(way))
-}
-
-data Parts {
-  status: Status,
-  rules: List<CitedRule>,
-  answers: List<CitedAnswer>,
-  assumed: List<Text>,
-}
-
-fn parts_of(reason: Reason) -> Parts {
-  match reason {
-    :applies(rule, answers, assumed) => Parts { status: :required, rules: [rule], answers, assumed }
-    :does_not_apply(rule, answers, assumed) => Parts {
-      status: :not_required,
-      rules: [rule],
-      answers,
-      assumed,
-    }
-    :one_must_apply(rules, answers, assumed) => Parts { status: :required, rules, answers, assumed }
-    :may_apply(rules, answers, assumed) => Parts { status: :undetermined, rules, answers, assumed }
-  }
 }
 
 test "every reason bears out the status, and has no rule, answer or assumption to spare" (

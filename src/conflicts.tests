@@ -1,9 +1,9 @@
 import random
-import ./samples { cases_in, plainly_holds, random_condition }
+import ./samples { cases_in, plainly_holds, random_condition, zero_to_three }
 
 test "halving leaves what dropping one condition at a time would" (seed: u64) {
   var rng = random.new(seed)
-  ranges = List.filled(4, Range { low: 0, high: 3, guess: 0 })
+  ranges = List.filled(4, zero_to_three)
   goal = random_condition(edit rng, 2)
   cases = cases_in(ranges).filter(case => plainly_holds(goal, case))
 

@@ -1,8 +1,7 @@
 import ./assumptions { exactly_one_of }
 import ./conditions { at_least }
 import ./questions { is_yes }
-
-const open = Range { low: 0, high: 1, guess: 0 }
+import ./samples { no, open }
 
 fn settles(asked: [Size], condition: Condition, assumed: Condition = all_of([])) -> Bool {
   is_sure_to_settle(asked, condition, assumed, [open, open, open])
@@ -13,7 +12,7 @@ test "with nothing assumed, it takes every question that bears on a condition to
   expect settles([0, 1], condition)
   expect not settles([0, 2], condition) and not settles([1, 2], condition)
   expect settles([], any_of([is_yes(0), is_yes(0).negated()]))
-  expect is_sure_to_settle([1], condition, all_of([]), [Range.exactly(0), open])
+  expect is_sure_to_settle([1], condition, all_of([]), [no, open])
 }
 
 test "an assumption can let one question stand in for others" {

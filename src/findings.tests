@@ -1,4 +1,5 @@
 import ./answer_file
+import ./helpers { Parts, parts_of }
 import ./model { Asked, World, comparison_worlds, number_in, random_world }
 import ./questions { Answer }
 import ./reasons { CitedAnswer, CitedRule }
@@ -242,13 +243,7 @@ test "every reason is true, bears out the status, and has nothing to spare" (see
     permit = number_in(finding.permit)
     truth = all.map(ending => world.is_required(permit, ending))
     for reason in finding.reasons {
-      (status, rules, answers): (Status, List<CitedRule>, List<CitedAnswer>) = match reason {
-        :applies(rule, given, _) => (:required, [rule], given)
-        :does_not_apply(rule, given, _) => (:not_required, [rule], given)
-        :one_must_apply(several, given, _) => (:required, several, given)
-        :may_apply(several, given, _) => (:undetermined, several, given)
-      }
-
+      Parts { status, rules, answers, .. } = parts_of(reason)
       expect finding.status == status and world.results(rules, all) == truth
       world.check_citations(permit, rules, answers)
       if status == :not_required { continue }
@@ -269,11 +264,7 @@ test "every reason is true, bears out the status, and has nothing to spare" (see
 
 test "a permit's own rules are cited first, and none is cited twice" (seed: u64) {
   for finding in random_world(seed).findings() {
-    rules: List<CitedRule> = finding.reasons.flat_map(reason => match reason {
-      :applies(rule, _, _) | :does_not_apply(rule, _, _) => List.filled(1, rule)
-      :one_must_apply(several, _, _) | :may_apply(several, _, _) => several
-    })
-
+    rules = finding.reasons.flat_map(reason => parts_of(reason).rules)
     expect rules.map(rule => rule.permit != finding.permit).is_sorted()
     expect Set.of(rules.map(rule => rule.name)).size == rules.size
   }

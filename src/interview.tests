@@ -1,4 +1,5 @@
 import ./rule_file
+import ./samples { open }
 
 fn new_interview() -> Interview {
   Interview.new(rule_file.parse("question food: yes/no question seats: count permit p"))
@@ -8,7 +9,7 @@ test "an answer can be given, changed and taken back" {
   var interview = new_interview()
   interview.answer("seats", :number(12))
   interview.answer("seats", :number(30))
-  expect interview.setting().known == [Range { low: 0, high: 1, guess: 0 }, Range.exactly(30)]
+  expect interview.setting().known == [open, Range.exactly(30)]
   interview.answer("seats", none)
   expect interview.setting().known == new_interview().setting().known
 }

@@ -2,10 +2,7 @@ import random
 import ./assumptions { if_then }
 import ./conditions { any_of }
 import ./questions { is_yes }
-
-const open = Range { low: 0, high: 1, guess: 0 }
-const yes = Range.exactly(1)
-const no = Range.exactly(0)
+import ./samples { no, open, yes }
 
 // Assumption 0 leads from question 0 to 1, and assumption 1 from question 1 to 2.
 fn chain(known: [Range]) -> Setting {

@@ -1,5 +1,6 @@
 import ./answer_file
 import ./findings { assess }
+import ./helpers { parts_of }
 import ./model { random_world }
 import ./rule_file
 
@@ -82,18 +83,11 @@ test "a paragraph names all that its finding holds, and nothing more" (seed: u64
     expect text.starts_with("{finding.permit}: {finding.status.name.replace("_", " ")}\n")
     expect words_after("missing answer: ", text) == finding.missing.map(question => question.name)
 
-    var rules = List<CitedRule>(), answers = List<Text>()
-    for reason in finding.reasons {
-      (several, said): (List<CitedRule>, List<CitedAnswer>) = match reason {
-        :applies(rule, its, _) | :does_not_apply(rule, its, _) => ([rule], its)
-        :one_must_apply(group, its, _) | :may_apply(group, its, _) => (group, its)
-      }
-
-      rules.append(several)
-      if not said.is_empty() {
-        answers.push(said.map(it => "{it.question} = {it.answer}").join(", "))
-      }
-    }
+    parts = finding.reasons.map(parts_of)
+    rules = parts.flat_map(it => it.rules)
+    answers = parts
+      .filter(it => not it.answers.is_empty())
+      .map(it => it.answers.map(said => "{said.question} = {said.answer}").join(", "))
 
     expect words_after("  rule ", text) == rules.map(rule => rule.name)
     shown = text.lines().filter_map(line => line.cut_text(", given ").1)

@@ -1,5 +1,6 @@
 import ./assumptions { Clash }
 import ./conditions { all_of, at_least }
+import ./helpers { mistake_in }
 import ./rulebook { Circle }
 
 const cafe = """
@@ -20,11 +21,6 @@ const cafe = """
   permit business
   """
 
-fn mistake_in(text: Str) -> Text {
-  _ = parse(text) catch scan.ParseError(e) { return "{e.line}:{e.column}: {e.message}" }
-  "none"
-}
-
 test "a file declares questions, and permits with their prerequisites and rules" {
   book = parse(each(cafe, "\u{FEFF}" + cafe.replace("\n", "\r\n")))
   expect book.questions.list == [
@@ -44,30 +40,31 @@ test "a file declares questions, and permits with their prerequisites and rules"
 }
 
 test "a file with no permit is refused, after any other mistake and ahead of a clash" {
-  expect mistake_in(each("", "# Nothing yet", "assume x: not always"))
+  expect mistake_in(parse, each("", "# Nothing yet", "assume x: not always"))
     == "1:1: these rules declare no permit"
-  expect mistake_in("# permit p\n  rule r: always") == "2:3: 'rule' has to follow a permit"
+  expect mistake_in(parse, "# permit p\n  rule r: always") == "2:3: 'rule' has to follow a permit"
 }
 
 test "a mistake in a declaration is reported where it is" {
-  expect mistake_in("question a: count\nquestion a: number")
+  expect mistake_in(parse, "question a: count\nquestion a: number")
     == "2:10: there's already a question named 'a'"
-  expect mistake_in("permit p\npermit p") == "2:8: there's already a permit named 'p'"
-  expect mistake_in("permit p rule r: always\npermit q rule r: always")
+  expect mistake_in(parse, "permit p\npermit p") == "2:8: there's already a permit named 'p'"
+  expect mistake_in(parse, "permit p rule r: always\npermit q rule r: always")
     == "2:15: there's already a rule named 'r'"
-  expect mistake_in("permit p\n  needs q") == "2:9: no permit named 'q' is declared"
-  expect mistake_in("question a: text")
+  expect mistake_in(parse, "permit p\n  needs q") == "2:9: no permit named 'q' is declared"
+  expect mistake_in(parse, "question a: text")
     == "1:13: expected 'yes/no', 'count' or 'number', but found 'text'"
-  expect mistake_in("permit p\nquestion a: yes/no\nrule r: a")
+  expect mistake_in(parse, "permit p\nquestion a: yes/no\nrule r: a")
     == "3:1: 'rule' has to follow a permit"
-  expect mistake_in("question a: yes/no\npermit p rule r: a a")
+  expect mistake_in(parse, "question a: yes/no\npermit p rule r: a a")
     == "2:20: expected 'question', 'assume', 'permit', 'needs' or 'rule', but found 'a'"
 }
 
 test "names that only look alike are different names" {
   twin = each("Caf\u{E9}", "cafe\u{301}", "caf\u{200D}\u{E9}")
   expect parse("permit caf\u{E9} permit {twin}").permits.size == 2
-  expect mistake_in("permit caf\u{E9} needs {twin}") == "1:19: no permit named '{twin}' is declared"
+  expect mistake_in(parse, "permit caf\u{E9} needs {twin}")
+    == "1:19: no permit named '{twin}' is declared"
 }
 
 test "circular prerequisites are a fault, even if no rule calls for those permits" {
@@ -84,7 +81,7 @@ test "a damaged file is read or refused, without a panic" (position: u16, new_by
 test "a comment ends with its line, however lines are broken" {
   line_break = each("\r", "\r\n", "\u{85}", "\u{2028}", "\u{2029}")
   expect parse(cafe.replace("\n", line_break)).rules == parse(cafe).rules
-  expect mistake_in("permit p # note{line_break}  needs q")
+  expect mistake_in(parse, "permit p # note{line_break}  needs q")
     == "2:9: no permit named 'q' is declared"
 }
 
@@ -95,19 +92,19 @@ test "an assumption goes wherever a question may, below the questions that it us
     permit q rule r: a assume last: a
     """)
   expect book.assumptions.map(it => it.name) == ["a", "p", "last"]
-  expect mistake_in("assume x: a question a: yes/no")
+  expect mistake_in(parse, "assume x: a question a: yes/no")
     == "1:11: no question named 'a' is declared above this line"
-  expect mistake_in("permit p assume x: always\nrule r: always")
+  expect mistake_in(parse, "permit p assume x: always\nrule r: always")
     == "2:1: 'rule' has to follow a permit"
-  expect mistake_in("assume: always") == "1:7: expected the name of an assumption"
+  expect mistake_in(parse, "assume: always") == "1:7: expected the name of an assumption"
 }
 
 test "an assumption can't share its name with a rule or another assumption" {
-  expect mistake_in("assume x: always\nassume x: always")
+  expect mistake_in(parse, "assume x: always\nassume x: always")
     == "2:8: there's already an assumption named 'x'"
-  expect mistake_in("permit p rule x: always\nassume x: always")
+  expect mistake_in(parse, "permit p rule x: always\nassume x: always")
     == "2:8: there's already a rule named 'x'"
-  expect mistake_in("assume x: always\npermit p rule x: always")
+  expect mistake_in(parse, "assume x: always\npermit p rule x: always")
     == "2:15: there's already an assumption named 'x'"
 }
 

@@ -1,7 +1,15 @@
-// Small random conditions and ranges, on four questions whose answers go from 0 to 3.
+// Conditions and ranges for tests. The random ones are on four questions, whose answers go from 0
+// to 3.
 import random
 import ./conditions { Condition, all_of, any_of, at_least, below }
 import ./search { Range }
+
+// The ranges of a yes/no question.
+pub const open = Range { low: 0, high: 1, guess: 0 }
+pub const yes = Range.exactly(1)
+pub const no = Range.exactly(0)
+
+pub const zero_to_three = Range { low: 0, high: 3, guess: 0 }
 
 pub fn random_condition(edit rng: random.Rng, depth: Int) -> Condition {
   if depth == 0 or rng.below(5) == 0 {

@@ -1,8 +1,5 @@
 import ./conditions { any_of, at_least }
-
-const open = Range { low: 0, high: 1, guess: 0 }
-const yes = Range.exactly(1)
-const no = Range.exactly(0)
+import ./samples { no, open, yes }
 
 fn a() -> Condition { at_least(0, 1) }
 fn b() -> Condition { at_least(1, 1) }

@@ -1,4 +1,5 @@
 import ./conditions { at_least, below }
+import ./helpers { mistake_in }
 import ./questions { Question }
 
 // Reads a condition on the yes/no questions a, b and order, and the count seats.
@@ -11,11 +12,6 @@ fn parsed(text: Str) -> Condition {
   condition = read_condition(edit input, declared)
   input.expect_end()
   condition
-}
-
-fn mistake_in(text: Str) -> Text {
-  _ = parsed(text) catch e { return "{e.column}: {e.message}" }
-  "none"
 }
 
 test "not binds most tightly, then and, then or" {
@@ -39,20 +35,21 @@ test "a condition may have line breaks and comments" {
 }
 
 test "a mistake in a condition is named" {
-  expect mistake_in("a and") == "6: expected the name of a question"
-  expect mistake_in("a and or b") == "7: expected the name of a question, but found 'or'"
-  expect mistake_in("a or c") == "6: no question named 'c' is declared above this line"
-  expect mistake_in("a = no") == "1: 'a' is a yes/no question: write 'a' or 'not a'"
-  expect mistake_in("seats") == "1: 'seats' takes a number: compare it, as in 'seats > 0'"
-  expect mistake_in("seats > 0.1234567")
-    == "9: expected a number with at most 12 digits before the point and 6 after it, "
+  expect mistake_in(parsed, "a and") == "1:6: expected the name of a question"
+  expect mistake_in(parsed, "a and or b") == "1:7: expected the name of a question, but found 'or'"
+  expect mistake_in(parsed, "a or c") == "1:6: no question named 'c' is declared above this line"
+  expect mistake_in(parsed, "a = no") == "1:1: 'a' is a yes/no question: write 'a' or 'not a'"
+  expect mistake_in(parsed, "seats") == "1:1: 'seats' takes a number: compare it, as in 'seats > 0'"
+  expect mistake_in(parsed, "seats > 0.1234567")
+    == "1:9: expected a number with at most 12 digits before the point and 6 after it, "
       + "but found '0.1234567'"
   expect parsed(each("(a", "a order", "seats > 1,000", "1 < seats")) fails ParseError { .. }
 }
 
 test "deep nesting is refused before it can fill the stack" {
   expect parsed("(".repeat(200) + "a" + ")".repeat(200)) == parsed("a")
-  expect mistake_in(each("(", "not ").repeat(100_000)).ends_with("more than 200 levels deep")
+  expect mistake_in(parsed, each("(", "not ").repeat(100_000))
+    .ends_with("more than 200 levels deep")
 }
 
 test "quoted text ends on its own line" {
@@ -73,11 +70,6 @@ fn assumed(text: Str, names: Str = "a b c") -> (Condition, Text) {
   (condition, input.rest.trim())
 }
 
-fn mistake_in_assumed(text: Str) -> Text {
-  _ = assumed(text) catch e { return "{e.column}: {e.message}" }
-  "none"
-}
-
 test "an assumption has one of four forms" {
   expect assumed("exactly one of c, a,b") == (exactly_one_of([3, 1, 2]), "")
   expect assumed("at most # of these\n one of a, b permit p")
@@ -88,20 +80,20 @@ test "an assumption has one of four forms" {
 }
 
 test "a mistake in an assumption is named" {
-  expect mistake_in_assumed("exactly one of a b")
-    == "16: a list needs two or more questions, with commas between them"
-  expect mistake_in_assumed("exactly one of a, b, a") == "22: 'a' is listed twice"
-  expect mistake_in_assumed("at most one of a, seats")
-    == "19: 'seats' takes a number: list only yes/no questions"
-  expect mistake_in_assumed("at most one of a, d")
-    == "19: no question named 'd' is declared above this line"
-  expect mistake_in_assumed("exactly one of a, not b")
-    == "19: expected the name of a question, but found 'not'"
-  expect mistake_in_assumed("exactly one of a, b,") == "21: expected the name of a question"
-  expect mistake_in_assumed("exactly one a, b") == "13: expected 'of', but found 'a'"
-  expect mistake_in_assumed("at most two of a, b") == "9: expected 'one', but found 'two'"
-  expect mistake_in_assumed("if a b") == "6: expected 'then', but found 'b'"
-  expect mistake_in_assumed("if") == "3: expected the name of a question"
+  expect mistake_in(assumed, "exactly one of a b")
+    == "1:16: a list needs two or more questions, with commas between them"
+  expect mistake_in(assumed, "exactly one of a, b, a") == "1:22: 'a' is listed twice"
+  expect mistake_in(assumed, "at most one of a, seats")
+    == "1:19: 'seats' takes a number: list only yes/no questions"
+  expect mistake_in(assumed, "at most one of a, d")
+    == "1:19: no question named 'd' is declared above this line"
+  expect mistake_in(assumed, "exactly one of a, not b")
+    == "1:19: expected the name of a question, but found 'not'"
+  expect mistake_in(assumed, "exactly one of a, b,") == "1:21: expected the name of a question"
+  expect mistake_in(assumed, "exactly one a, b") == "1:13: expected 'of', but found 'a'"
+  expect mistake_in(assumed, "at most two of a, b") == "1:9: expected 'one', but found 'two'"
+  expect mistake_in(assumed, "if a b") == "1:6: expected 'then', but found 'b'"
+  expect mistake_in(assumed, "if") == "1:3: expected the name of a question"
 }
 
 test "the forms don't nest" {

@@ -2,6 +2,7 @@
 # Runs the built program, $PROGRAM, on business types that assumptions tie to codes. Each run takes
 # a few seconds at most.
 set -eu
+. "$(dirname "$0")/helpers.sh"
 
 # Writes rules for so many types, each with a permit whose rule is like $2, and an assumption like
 # $3. In those, TYPE and CODE stand for its own.
@@ -28,11 +29,6 @@ say_no_to() { seq "$@" | sed 's/.*/t& = no/' > answers; }
 run() {
   timeout 30 "$PROGRAM" rules answers > out ||
     { echo "no report in time for '$(tail -n 1 rules)', given '$(tail -n 1 answers)'"; exit 1; }
-}
-
-expect_count() {
-  found=$(grep -c -- "$2" out || true)
-  test "$found" = "$1" || { echo "expected $1 lines with '$2', but found $found"; exit 1; }
 }
 
 write_rules 1000 TYPE

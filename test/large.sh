@@ -1,11 +1,7 @@
 #!/bin/sh
 # Runs the built program, $PROGRAM, on rulebooks that are far larger than a real one.
 set -eu
-
-expect_count() {
-  found=$(grep -c -- "$2" out || true)
-  test "$found" = "$1" || { echo "expected $1 lines with '$2', but found $found"; exit 1; }
-}
+. "$(dirname "$0")/helpers.sh"
 
 # One open question is carried down a chain of 5,000 prerequisites, and so is its answer.
 awk 'BEGIN {
