@@ -1,6 +1,5 @@
+// Findings for rules that were written by hand. against_model.tests has the random ones.
 import ./answer_file
-import ./helpers { Parts, parts_of }
-import ./model { Asked, World, comparison_worlds, number_in, random_world }
 import ./questions { Answer }
 import ./reasons { CitedAnswer, CitedRule }
 import ./rule_file
@@ -21,10 +20,6 @@ fn findings_for(rules: Str, answers: Str = "") -> List<Finding> {
 
 fn finding_for(condition: Str, answers: Str = "") -> Finding {
   findings_for("permit p rule r: {condition}", answers)[0]
-}
-
-fn World.findings(self) -> List<Finding> {
-  assess(answer_file.parse(rule_file.parse(@rules_text()), @answers_text()))
 }
 
 test "an unanswered question isn't a no, even under negation" {
@@ -65,32 +60,6 @@ test "a shared prerequisite can be settled while the permits that need it aren't
   expect findings_for(rules).map(it => it.status) == [:required, :undetermined, :undetermined]
 }
 
-test "each status is the one that trying every ending gives" (seed: u64) {
-  world = random_world(seed)
-  findings = world.findings()
-  order = findings.map(finding => number_in(finding.permit))
-  expect order.sorted() == [0, 1, 2, 3]
-  for (permit, needed) in world.needs {
-    expect order.find(needed) is some(first) and order[first..].has(permit)
-  }
-
-  for finding in findings {
-    expect finding.status == world.status(number_in(finding.permit))
-  }
-}
-
-fn World.status(self, permit: Int) -> Status {
-  all = @endings(@answers)
-  count = all.count(ending => @is_required(permit, ending))
-  if count == all.size { :required } else if count == 0 { :not_required } else { :undetermined }
-}
-
-test "each sign is exact at fractional, negative and extreme thresholds" {
-  for world in comparison_worlds(each(Asked.seats, Asked.area)) {
-    expect world.findings()[0].status == world.status(0)
-  }
-}
-
 fn missing_for(condition: Str, answers: Str = "") -> List<Text> {
   finding_for(condition, answers).missing.map(question => question.name)
 }
@@ -110,27 +79,6 @@ test "a question that a rule mentions to no effect isn't named" {
 test "a question can matter to a permit, and not to its prerequisite" {
   findings = findings_for("permit top needs base rule t: a and b permit base rule r: a")
   expect findings.map(it => it.missing.map(question => question.name)) == [["a"], ["a", "b"]]
-}
-
-test "the missing answers are those that could change the result" (seed: u64) {
-  world = random_world(seed)
-  all = world.endings(world.answers)
-  for finding in world.findings() {
-    permit = number_in(finding.permit)
-    required = all.filter(ending => world.is_required(permit, ending))
-    others = all.filter(ending => not world.is_required(permit, ending))
-    expected = Asked.all.filter(question => {
-      rest = Set.of(required.map(ending => all_but(question, ending)))
-      others.any(ending => rest.has(all_but(question, ending)))
-    })
-
-    expect finding.missing.map(it => it.name) == expected.map(it => "{it.name}")
-    expect finding.missing.is_empty() == (finding.status != :undetermined)
-  }
-}
-
-fn all_but(question: Asked, ending: [Int]) -> List<Int> {
-  ending[..Int(question)] + ending[Int(question) + 1..]
 }
 
 // Fills in the pattern's # with each of 0 to 39, and joins the copies.
@@ -200,116 +148,6 @@ test "a prerequisite cites the rule at the far end of its chain, after its own" 
   far = CitedRule { name: "r", permit: "top", needed_by: "middle" }
   expect findings_for(rules, "a = yes")[0].reasons
     == [:applies(own("s"), [said("a", :yes)], []), :applies(far, [said("a", :yes)], [])]
-}
-
-// For each ending, whether any of the cited rules is true in it.
-fn World.results(self, rules: [CitedRule], all: [List<Int>]) -> List<Bool> {
-  all.map(ending => rules.any(rule => @rules[number_in(rule.name)].1.is_true(ending)))
-}
-
-// Whether these answers are all that it takes to leave the rules as the world's answers do.
-fn World.are_enough(self, answers: [CitedAnswer], rules: [CitedRule]) -> Bool {
-  kept = Asked.all.map(it => {
-    if answers.any(cited => cited.question == it.name) { @answers[Int(it)] } else { none }
-  })
-
-  all = @endings(kept)
-  restored = all.map(ending => Asked.all.map(it => @answers[Int(it)] else ending[Int(it)]))
-  @results(rules, all) == @results(rules, restored)
-}
-
-fn World.check_citations(self, permit: Int, rules: [CitedRule], answers: [CitedAnswer]) {
-  for rule in rules {
-    owner = @rules[number_in(rule.name)].0
-    expect number_in(rule.permit) == owner
-    if rule.needed_by is some(link) {
-      expect @leads_to(owner, number_in(link)) and @needs.has((number_in(link), permit))
-    } else {
-      expect owner == permit
-    }
-  }
-
-  expect @are_enough(answers, rules)
-  for cited in answers {
-    expect @answers_text().lines().has("{cited.question} = {cited.answer}")
-    expect not @are_enough(answers.filter(other => other != cited), rules)
-  }
-}
-
-test "every reason is true, bears out the status, and has nothing to spare" (seed: u64) {
-  world = random_world(seed)
-  all = world.endings(world.answers)
-  for finding in world.findings() {
-    permit = number_in(finding.permit)
-    truth = all.map(ending => world.is_required(permit, ending))
-    for reason in finding.reasons {
-      Parts { status, rules, answers, .. } = parts_of(reason)
-      expect finding.status == status and world.results(rules, all) == truth
-      world.check_citations(permit, rules, answers)
-      if status == :not_required { continue }
-      for rule in rules {
-        expect world.results(rules.filter(other => other != rule), all) != truth
-      }
-    }
-
-    // It takes every rule to show that a permit isn't required.
-    rule_count = world.rules.count(((owner, _)) => world.leads_to(owner, permit))
-    if finding.status == :not_required {
-      expect finding.reasons.size == rule_count
-    } else {
-      expect not finding.reasons.is_empty()
-    }
-  }
-}
-
-test "a permit's own rules are cited first, and none is cited twice" (seed: u64) {
-  for finding in random_world(seed).findings() {
-    rules = finding.reasons.flat_map(reason => parts_of(reason).rules)
-    expect rules.map(rule => rule.permit != finding.permit).is_sorted()
-    expect Set.of(rules.map(rule => rule.name)).size == rules.size
-  }
-}
-
-test "a rule that applies cites the answers that it mentions first, where others would do" (
-  seed: u64,
-) {
-  world = random_world(seed)
-  for reason in world.findings().flat_map(finding => finding.reasons) {
-    :applies(rule, answers, _) = reason else continue
-    mentioned = world.rules[number_in(rule.name)].1.mentions()
-    var kept = mentioned.map(question => said(question.name, :yes))  // Only the names count.
-    for question in reverse mentioned {
-      fewer = kept.filter(other => other.question != question.name)
-      if world.are_enough(fewer, [rule]) { kept = fewer }
-    }
-
-    expect answers.map(cited => cited.question) == kept.map(cited => cited.question)
-  }
-}
-
-// The tests above would pass on dull worlds too, so this says what they have to be drawn with.
-test "the drawn worlds have every kind of condition, threshold and reason" {
-  worlds = List.filled_by(300, seed => random_world(u64(seed)))
-  rules = worlds.flat_map(world => world.rules_text().lines().map(line => "{line}\n"))
-  for part in [
-    "not always",
-    "not not",
-    "not (",
-    "((",
-    " -1\n",
-    ".000001",
-    " -999999999999.999999",
-  ] {
-    expect rules.any(rule => rule.contains(part))
-  }
-
-  expect rules.any(rule => rule.contains(" and ") and rule.contains(" or ") and not rule.has('('))
-
-  reasons = worlds.flat_map(world => world.findings().flat_map(finding => finding.reasons))
-  expect reasons.any(reason => reason is :applies(_, [_, _, ..], []))
-  expect reasons.any(reason => reason is :does_not_apply(_, [_, _, ..], []))
-  expect reasons.any(reason => reason is :one_must_apply(_, [_, ..], []))
-  expect reasons.any(reason => reason is :may_apply([_, _, ..], [_, ..], []))
 }
 
 test "a reason cites no assumption where the answers alone would do" {

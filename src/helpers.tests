@@ -1,5 +1,6 @@
 // What the tests of several modules share.
 import scan
+import ./model { Asked, unanswered }
 import ./permits { CitedAnswer, CitedRule, Reason, Status }
 
 // Returns the mistake that reading the text fails with, as "line:column: message".
@@ -27,5 +28,33 @@ pub fn parts_of(reason: Reason) -> Parts {
     }
     :one_must_apply(rules, answers, assumed) => Parts { status: :required, rules, answers, assumed }
     :may_apply(rules, answers, assumed) => Parts { status: :undetermined, rules, answers, assumed }
+  }
+}
+
+// Keeps just the answers that are cited, each of which has to be one that was given.
+pub fn only_cited(cited: [CitedAnswer], answers: [Int?]) -> List<Int?> {
+  var kept = unanswered
+  for it in cited {
+    asked = Asked.from_name(it.question) else panic("only the model's questions are declared")
+    expect kept[Int(asked)] is none
+    expect answers[Int(asked)] is some(value) and asked.written(value) == "{it.answer}"
+    kept[Int(asked)] = answers[Int(asked)]
+  }
+
+  kept
+}
+
+// Expects the answers and the assumptions to pass the test, but not without any one of them.
+pub fn expect_just_enough(answers: [Int?], assumed: [Text], passes: fn([Int?], [Text]) -> Bool) {
+  expect passes(answers, assumed)
+  expect assumed == Set.of(assumed).keys().sorted()
+  for name in assumed {
+    expect not passes(answers, assumed.filter(other => other != name))
+  }
+
+  for at, answer in answers {
+    var fewer = copy answers
+    fewer[at] = none
+    expect answer is none or not passes(fewer, assumed)
   }
 }

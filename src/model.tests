@@ -302,6 +302,19 @@ pub fn World.endings(self, answers: [Int?]) -> List<List<Int>> {
   all
 }
 
+pub const unanswered: List<Int?> = [none, none, none, none, none]
+
+pub fn World.assumed(self) -> List<Text> { List.filled_by(@assumptions.size, n => "s{n}") }
+
+// Every way to fill in these answers that meets the named assumptions.
+pub fn World.ways(self, answers: [Int?], assumed: [Text]) -> List<List<Int>> {
+  @endings(answers).filter(way => assumed.all(name => @assumptions[number_in(name)].is_true(way)))
+}
+
+pub fn World.can_hold(self, answers: [Int?], assumed: [Text]) -> Bool {
+  not @ways(answers, assumed).is_empty()
+}
+
 pub fn World.leads_to(self, from: Int, to: Int) -> Bool {
   from == to or @needs.any(((permit, needed)) => permit == from and @leads_to(needed, to))
 }
@@ -309,6 +322,20 @@ pub fn World.leads_to(self, from: Int, to: Int) -> Bool {
 pub fn World.is_required(self, permit: Int, ending: [Int]) -> Bool {
   @rules.any(((owner, formula)) => owner == permit and formula.is_true(ending))
     or @needs.any(((other, needed)) => needed == permit and @is_required(other, ending))
+}
+
+// Whether any two of the ways that answer these questions alike have the same outcome.
+pub fn decide(asked: [Asked], ways: [List<Int>], outcome: fn([Int]) -> Bool) -> Bool {
+  passing = Set.of(ways.filter(way => outcome(way)).map(way => asked.map(it => way[Int(it)])))
+  ways.all(way => outcome(way) or not passing.has(asked.map(it => way[Int(it)])))
+}
+
+// The questions whose answer alone could change whether the permit is required.
+pub fn World.listed_without_assumptions(self, permit: Int) -> List<Asked> {
+  all = @endings(@answers)
+  Asked.all.filter(asked => {
+    not decide(Asked.all.filter(other => other != asked), all, way => @is_required(permit, way))
+  })
 }
 
 // Takes away permits that need none of the others. It takes a circle for any to be left.
