@@ -2,7 +2,8 @@
 import ./conditions { Condition, all_of, answer_in, any_of, holds }
 import ./premises { Premise, Setting }
 import ./questions { is_yes }
-import ./search { Range, find_example, fits }
+import ./ranges { Range, fits }
+import ./search { find_example }
 
 // Only the cases in which the condition holds are taken into account.
 pub data Assumption { name: Text, condition: Condition }

@@ -5,7 +5,8 @@
 // down. Most searches then only see the little that's still open.
 import ./conditions { Condition, all_of, any_of, holds }
 import ./narrowing { narrow, trimmed }
-import ./search { Range, find_example, fits, guessing }
+import ./ranges { Range, fits, guessing }
+import ./search { find_example }
 
 // Whether each case that meets the goal breaks one of the conditions at these positions.
 pub spec fn rule_out(

@@ -5,9 +5,10 @@
 part lemmas/decisions
 
 import ./conditions {
-  Condition, agree_on, all_of, any_of, holds, answer_in, answers_to, differ_only_in, ignores,
+  Condition, agree_on, all_of, answers_to, any_of, differ_only_in, holds, ignores,
 }
-import ./search { Range, find_example, fits, guessing, is_within }
+import ./ranges { Range, fits, guessing }
+import ./search { find_example }
 
 pub fn can_hold(condition: Condition, ranges: [Range]) -> Bool {
   claim result == any case: List<Int> { fits(case, ranges) and holds(condition, case) }

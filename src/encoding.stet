@@ -1,5 +1,5 @@
 // Turns conditions into clauses, with a variable for each threshold and each "and" or "or".
-import ./clauses { Clause, Literal, is_true, meets, meets_all }
+import ./clauses { Clause, Literal, meets_all }
 import ./conditions { Condition, at_least, holds }
 
 pub type Encoding {

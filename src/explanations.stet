@@ -2,8 +2,8 @@
 // interview and of the names that a reason cites, and not of how the reasons are found.
 import ./conditions { Condition, answer_in, holds }
 import ./interview { Interview, allows, fills_in }
-import ./questions { Question }
-import ./reasons { CitedAnswer, CitedRule, Reason }
+import ./questions { CitedAnswer, Question, has_answer_to }
+import ./reasons { CitedRule, Reason }
 import ./rulebook { Rule, Rulebook, is_valid, leads_to }
 
 // `is_required` is none for a permit that's undetermined, and only then are questions missing.
@@ -261,8 +261,4 @@ pub spec fn answer_alike(asked: [Question], book: Rulebook, case: [Int], other: 
   every at, question in book.questions.list {
     if asked.has(question) { answer_in(case, at) == answer_in(other, at) }
   }
-}
-
-pub spec fn has_answer_to(question: Str, answers: [CitedAnswer]) -> Bool {
-  any cited in answers { cited.question == question }
 }

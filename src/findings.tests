@@ -1,7 +1,7 @@
 // Findings for rules that were written by hand. against_model.tests has the random ones.
 import ./answer_file
-import ./questions { Answer }
-import ./reasons { CitedAnswer, CitedRule }
+import ./questions { Answer, CitedAnswer }
+import ./reasons { CitedRule }
 import ./rule_file
 
 const asked = """

@@ -8,8 +8,8 @@ import ./explanations {
 import ./findings { Finding, asks_what_matters, has_right_reasons, has_right_status }
 import ./interview { Interview }
 import ./permits { assess, assess_only }
-import ./questions { Answer }
-import ./reasons { CitedAnswer, CitedRule, Reason }
+import ./questions { Answer, CitedAnswer }
+import ./reasons { CitedRule, Reason }
 import ./rulebook { chain_goes_on, is_valid, leads_to }
 
 // Nobody is told to get a permit but not its prerequisite, or that they can do without the

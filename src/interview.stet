@@ -1,13 +1,11 @@
 // What one business owner has said so far, in answer to a rulebook's questions.
 import ./assumptions { all_hold, names_in }
 import ./conditions { all_of }
-import ./explanations { has_answer_to }
 import ./premises { Premise, Setting }
-import ./questions { Answer, Kind }
-import ./reasons { CitedAnswer }
+import ./questions { Answer, CitedAnswer, Kind, has_answer_to, range_of }
+import ./ranges { Range, fits, narrows }
 import ./rulebook { Rulebook }
-import ./search { Range, find_example, fits }
-import ./support { narrows }
+import ./search { find_example }
 
 pub type Interview {
   pub readonly book: Frozen<Rulebook>,
@@ -200,13 +198,13 @@ fn setting_of(book: Rulebook, answers: [Answer?]) -> Setting {
 
   questions = book.questions.list
   Setting {
-    known: List.filled_by(questions.size, at => range_of(questions[at].kind, answers[at])),
-    blank: questions.map(question => range_of(question.kind, none)),
+    known: List.filled_by(questions.size, at => known_range(questions[at].kind, answers[at])),
+    blank: questions.map(question => range_of(question.kind)),
     assumed: book.assumptions.map(assumption => assumption.condition),
   }
 }
 
-pub fn range_of(kind: Kind, given: Answer?) -> Range {
-  answer = given else return Range { low: kind.lowest, high: kind.highest, guess: 0 }
+fn known_range(kind: Kind, given: Answer?) -> Range {
+  answer = given else return range_of(kind)
   Range.exactly(kind.encode(answer) else panic("an answer is checked when it's given"))
 }

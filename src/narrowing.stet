@@ -1,7 +1,7 @@
 // Draws the plain consequences of a goal, with no search. If `code` has to be 7, then
 // `if cart then code = 8` leaves only a no for `cart`, and has nothing more to say.
 import ./conditions { Condition, all_of, any_of, holds }
-import ./search { Range, fits }
+import ./ranges { Range, fits }
 
 // Judges each comparison by itself, so only a false is sure.
 fn might_be(value: Bool, condition: Condition, ranges: [Range]) -> Bool {

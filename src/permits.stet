@@ -24,6 +24,7 @@ pub type Questions = questions.Questions
 pub type Question = questions.Question
 pub type Kind = questions.Kind
 pub type Answer = questions.Answer
+pub type CitedAnswer = questions.CitedAnswer
 pub type Number = questions.Number
 pub type SixPlaces = questions.SixPlaces
 pub type Interview = interviews.Interview
@@ -32,7 +33,6 @@ pub type Finding = findings.Finding
 pub type Status = findings.Status
 pub type Reason = reasons.Reason
 pub type CitedRule = reasons.CitedRule
-pub type CitedAnswer = reasons.CitedAnswer
 
 // A mistake in the text of the rules or the answers, with its line and column.
 pub type Mistake = scan.ParseError

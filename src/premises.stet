@@ -9,10 +9,8 @@ import ./conflicts { has_no_spare, needed_against, rule_out }
 import ./decisions {
   bearing_questions_settle, bears_on, can_hold, is_sure_to_settle, open_questions, would_settle,
 }
-import ./search { Range, fits, is_within }
-import ./support {
-  are_enough, keeps_answers, narrows, needed_alternatives, needed_answers, with_known,
-}
+import ./ranges { Range, fits, is_within, narrows }
+import ./support { are_enough, keeps_answers, needed_alternatives, needed_answers, with_known }
 
 // `known` has the ranges with the answers given, and `blank` the ranges with none.
 pub data Setting { known: List<Range>, blank: List<Range>, assumed: List<Condition> }

@@ -1,6 +1,5 @@
 import random
 import ./assumptions { if_then }
-import ./conditions { any_of }
 import ./questions { is_yes }
 import ./samples { no, open, yes }
 

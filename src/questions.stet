@@ -1,6 +1,7 @@
 // The kinds of question, their answers, and how both are put in terms of conditions.
 
-import ./conditions { Condition, all_of, any_of, at_least, below, answer_in, holds }
+import ./conditions { Condition, all_of, answer_in, any_of, at_least, below, holds }
+import ./ranges { Range }
 
 // Numbers are exact, so that 0.1 is never a little over a threshold of 0.1.
 pub type SixPlaces = Decimal(6)
@@ -19,6 +20,9 @@ pub table Kind | word: Str | expected: Str               | lowest: Int | highest
   count        | "count"   | "a whole number, 0 or more" | 0           | max_count    | millionths
   number       | "number"  | "a number"                  | -max_number | max_number   | 1
 }
+
+// Every answer that a question of this kind can have.
+pub fn range_of(kind: Kind) -> Range { Range { low: kind.lowest, high: kind.highest, guess: 0 } }
 
 pub data Question { name: Text, kind: Kind, wording: Text? = none }
 
@@ -86,6 +90,13 @@ pub fn Answer.read(word: Str) -> Answer fails NotAnAnswer {
     "no" => :no
     else => :number(read_number(word) else fail NotAnAnswer { word })
   }
+}
+
+// An answer and its question's name, as a reason or a contradiction cites them.
+pub data CitedAnswer { question: Text, answer: Answer }
+
+pub spec fn has_answer_to(question: Str, answers: [CitedAnswer]) -> Bool {
+  any cited in answers { cited.question == question }
 }
 
 // Whether this is an answer to that kind of question, as README.md describes the kinds.

@@ -6,15 +6,13 @@ import ./conditions { Condition, agree_on, all_of, any_of, holds }
 import ./decisions
 import ./explanations {
   answer_alike, any_applies, are_just_enough, are_unanswered, bears_out,
-  cites_each_rule_that_agrees, explains, goes_with, has_answer_to, has_no_spare_rule, is_about,
-  is_always, is_citation_of, is_met, is_right_reason, were_given, were_made, would_settle,
+  cites_each_rule_that_agrees, explains, goes_with, has_no_spare_rule, is_about, is_always,
+  is_citation_of, is_met, is_right_reason, were_given, were_made, would_settle,
 }
 import ./interview { Interview, answers_in, are_answers_in, fills_in, is_setting_of }
 import ./premises { Premise, Setting }
-import ./questions { Answer, Question }
+import ./questions { CitedAnswer, Question, has_answer_to }
 import ./rulebook { Rule, Rulebook, leads_to }
-
-pub data CitedAnswer { question: Text, answer: Answer }
 
 pub data CitedRule {
   name: Text,

@@ -1,7 +1,8 @@
 // Puts findings into words.
 import printf
 import ./findings { Finding, Status }
-import ./reasons { CitedAnswer, CitedRule, Reason }
+import ./questions { CitedAnswer }
+import ./reasons { CitedRule, Reason }
 
 // Returns a paragraph for each finding.
 pub fn report(findings: [Finding]) -> Text { findings.map(paragraph).join("\n") }

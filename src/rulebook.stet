@@ -5,8 +5,7 @@ part lemmas/rulebook
 import graph
 import ./assumptions { Assumption, Clash, all_hold, example_of }
 import ./conditions { Condition, holds }
-import ./interview { range_of }
-import ./questions { Questions }
+import ./questions { Questions, range_of }
 
 // `prerequisites` are positions in the list of permits.
 pub data Permit { name: Text, title: Text? = none, prerequisites: List<Size> = [] }
@@ -94,7 +93,7 @@ internal fn Rulebook.new(
     an_order_rules_out_circles(permits, moved_to, ring)
   }
 
-  example = example_of(assumptions, questions.list.map(question => range_of(question.kind, none)))
+  example = example_of(assumptions, questions.list.map(question => range_of(question.kind)))
   Rulebook {
     questions,
     permits: order.map(from => Permit {

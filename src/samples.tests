@@ -2,7 +2,7 @@
 // to 3.
 import random
 import ./conditions { Condition, all_of, any_of, at_least, below }
-import ./search { Range }
+import ./ranges { Range }
 
 // The ranges of a yes/no question.
 pub const open = Range { low: 0, high: 1, guess: 0 }

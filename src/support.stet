@@ -5,8 +5,9 @@
 part lemmas/support
 
 import ./conditions { Condition, all_of, answer_in, holds }
-import ./decisions { bears_on, can_hold, settled_value, does_bear_on, tips }
-import ./search { Range, find_example, fits, guessing, is_within }
+import ./decisions { bears_on, can_hold, does_bear_on, settled_value }
+import ./ranges { Range, fits, guessing, is_within, narrows }
+import ./search { find_example }
 
 // Returns answered questions that are enough to leave the condition as it is: settled the same way,
 // or else depending in the same way on the missing answers. They're in the order it mentions them.
@@ -89,13 +90,6 @@ pub spec fn are_enough(
 pub spec fn with_known(case: [Int], known: [Range]) -> [Int] {
   range_list(0, known.size)
     .map(at => if known[at].low == known[at].high { known[at].low } else { answer_in(case, at) })
-}
-
-// Whether each question is either still blank, or has one of the answers that it could have.
-pub spec fn narrows(known: [Range], blank: [Range]) -> Bool {
-  known.size == blank.size and every at, range in known {
-    range == blank[at] or (range.low == range.high and is_within(range.low, blank[at]))
-  }
 }
 
 // Returns the positions of alternatives that, between them, hold whenever any of them does. Only
