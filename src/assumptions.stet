@@ -32,19 +32,23 @@ pub fn example_of(assumptions: [Assumption], blank: [Range]) -> List<Int> fails 
   if find_example(all_of(copy assumed), blank) is some(case) { return case }
 
   setting = Setting { known: blank, blank, assumed }
-  fail Clash { assumptions: names_in(setting.clash(), assumptions) }
+  fail Clash { assumptions: cite_assumptions(setting.clash(), assumptions) }
 }
 
 // Returns the names of the assumptions that are among the premises.
-pub fn names_in(premises: [Premise], assumptions: [Assumption]) -> List<Text> {
+pub fn cite_assumptions(premises: [Premise], assumptions: [Assumption]) -> List<Text> {
   claim if premises.all_distinct(it => it) and assumptions.all_distinct(it => it.name) {
-    are_names_in(result, premises, assumptions)
+    are_assumptions_of(result, premises, assumptions)
   }
 
   premises.filter_map(it => if it is :assumption(at) { assumptions[at].name } else { none })
 }
 
-pub spec fn are_names_in(names: [Text], premises: [Premise], assumptions: [Assumption]) -> Bool {
+pub spec fn are_assumptions_of(
+  names: [Text],
+  premises: [Premise],
+  assumptions: [Assumption],
+) -> Bool {
   has_each = every at: Size {
     if at < assumptions.size {
       names.has(assumptions[at].name) == premises.has(:assumption(at))

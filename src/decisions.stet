@@ -165,7 +165,7 @@ fn tipping_goal(
 }
 
 // Whether answering these questions is sure to settle the condition, where `assumed` holds.
-pub spec fn would_settle(
+pub spec fn would_settle_condition(
   asked: [Size],
   condition: Condition,
   assumed: Condition,
@@ -190,7 +190,7 @@ pub proof fn bearing_questions_settle(asked: [Size], condition: Condition, range
     if bears_on(question, condition, ranges) { asked.has(question) }
   }
 
-  claim would_settle(asked, condition, all_of([]), ranges)
+  claim would_settle_condition(asked, condition, all_of([]), ranges)
 
   prove every case: List<Int> {
     every other: List<Int> {
@@ -211,7 +211,7 @@ pub fn is_sure_to_settle(
   assumed: Condition,
   ranges: [Range],
 ) -> Bool {
-  claim result == would_settle(asked, condition, assumed, ranges)
+  claim result == would_settle_condition(asked, condition, assumed, ranges)
 
   // With nothing asked, the two cases have nothing in common, and are quicker to find one at a
   // time.

@@ -18,14 +18,14 @@ spec fn describes(values: [Bool], meanings: [Condition], case: [Int]) -> Bool {
 }
 
 // Whether the clauses leave this case in.
-pub spec fn Encoding.allows(self, case: [Int]) -> Bool {
+pub spec fn Encoding.leaves_in(self, case: [Int]) -> Bool {
   every values: List<Bool> {
     if describes(values, @meanings, case) { meets_all(values, @clauses) }
   }
 }
 
 pub fn Encoding.new() -> Encoding {
-  claim every case: List<Int> { result.allows(case) }
+  claim every case: List<Int> { result.leaves_in(case) }
 
   Encoding { meanings: [], clauses: [], thresholds: Map() }
 }
@@ -33,7 +33,7 @@ pub fn Encoding.new() -> Encoding {
 // Returns a value for each variable, close to what the guess gives it, or none if no case is left.
 pub fn Encoding.solve(take self, guess: [Int]) -> List<Bool>? {
   claim if result is none {
-    every case: List<Int> { not (old self).allows(case) }
+    every case: List<Int> { not (old self).leaves_in(case) }
   }
 
   prove every case: List<Int> {
@@ -46,7 +46,7 @@ pub fn Encoding.solve(take self, guess: [Int]) -> List<Bool>? {
 
 pub fn Encoding.add_goal(edit self, goal: Condition) {
   claim every case: List<Int> {
-    if (old self).allows(case) and holds(goal, case) { @allows(case) }
+    if (old self).leaves_in(case) and holds(goal, case) { @leaves_in(case) }
   }
 
   // A plain "or" is a clause already, and needs no variable of its own.
@@ -57,7 +57,7 @@ pub fn Encoding.add_goal(edit self, goal: Condition) {
 // Says that an answer which reaches a threshold reaches the lower ones too.
 pub fn Encoding.add_order(edit self) {
   claim every case: List<Int> {
-    if (old self).allows(case) { @allows(case) }
+    if (old self).leaves_in(case) { @leaves_in(case) }
   }
 
   keys = @thresholds.keys().sorted()
@@ -83,7 +83,7 @@ spec fn stands_for(literal: Literal, condition: Condition, meanings: [Condition]
 fn Encoding.literals_for(edit self, parts: [Condition]) -> List<Literal> {
   claim (old @meanings).is_prefix_of(@meanings)
   claim every case: List<Int> {
-    if (old self).allows(case) { @allows(case) }
+    if (old self).leaves_in(case) { @leaves_in(case) }
   }
 
   claim result.size == parts.size
@@ -99,7 +99,7 @@ fn Encoding.literals_for(edit self, parts: [Condition]) -> List<Literal> {
 fn Encoding.literal_for(edit self, condition: Condition) -> Literal {
   claim (old @meanings).is_prefix_of(@meanings)
   claim every case: List<Int> {
-    if (old self).allows(case) { @allows(case) }
+    if (old self).leaves_in(case) { @leaves_in(case) }
   }
 
   claim stands_for(result, condition, @meanings)

@@ -1,7 +1,7 @@
 // What makes an explanation right. These definitions are only for claims. They speak of the
 // interview and of the names that a reason cites, and not of how the reasons are found.
 import ./conditions { Condition, answer_in, holds }
-import ./interview { Interview, allows, fills_in }
+import ./interview { Interview, is_possible_answer, fills_in }
 import ./questions { CitedAnswer, Question, has_answer_to }
 import ./reasons { CitedRule, Reason }
 import ./rulebook { Rule, Rulebook, is_valid, leads_to }
@@ -122,10 +122,10 @@ pub spec fn is_citation_of(cited: CitedRule, rule: Rule, book: Rulebook, permit:
 }
 
 pub spec fn any_applies(rules: [CitedRule], book: Rulebook, case: [Int]) -> Bool {
-  any cited in rules { is_met(cited, book, case) }
+  any cited in rules { rule_applies(cited, book, case) }
 }
 
-pub spec fn is_met(cited: CitedRule, book: Rulebook, case: [Int]) -> Bool {
+pub spec fn rule_applies(cited: CitedRule, book: Rulebook, case: [Int]) -> Bool {
   any rule in book.rules { rule.name == cited.name and holds(rule.condition, case) }
 }
 
@@ -133,8 +133,9 @@ pub spec fn is_met(cited: CitedRule, book: Rulebook, case: [Int]) -> Bool {
 pub spec fn has_no_spare_rule(rules: [CitedRule], interview: Interview) -> Bool {
   every alone in 0..rules.size {
     any ending: List<Int> {
-      interview.could_end_as(ending)
-        and every at, cited in rules { is_met(cited, interview.book, ending) == (at == alone) }
+      interview.could_end_as(ending) and every at, cited in rules {
+        rule_applies(cited, interview.book, ending) == (at == alone)
+      }
     }
   }
 }
@@ -227,7 +228,7 @@ pub spec fn goes_with(
   keeps_answers = is_valid(case, interview.book.questions)
     and every at, question in interview.book.questions.list {
       if has_answer_to(question.name, answers) {
-        allows(question.kind, interview.answers[at], case[at])
+        is_possible_answer(question.kind, interview.answers[at], case[at])
       }
     }
 
@@ -237,7 +238,7 @@ pub spec fn goes_with(
 }
 
 // Whether the permit comes out the same in any two endings that answer these questions alike.
-pub spec fn would_settle(asked: [Question], interview: Interview, permit: Int) -> Bool {
+pub spec fn would_settle_permit(asked: [Question], interview: Interview, permit: Int) -> Bool {
   every case: List<Int> {
     every other: List<Int> {
       if interview.could_end_as(case)

@@ -3,7 +3,7 @@ part lemmas/findings
 
 import ./conditions { Condition, agree_on, any_of, differ_only_in, holds }
 import ./decisions { bears_on }
-import ./explanations { answer_alike, are_unanswered, explains, would_settle }
+import ./explanations { answer_alike, are_unanswered, explains, would_settle_permit }
 import ./interview { Interview, fills_in, is_setting_of }
 import ./premises { Setting }
 import ./questions { Question }
@@ -101,10 +101,10 @@ pub spec fn asks_what_matters(finding: Finding, interview: Interview, permit: In
   }
 
   needs_each = every asked in finding.missing {
-    not would_settle(finding.missing.filter(other => other != asked), interview, permit)
+    not would_settle_permit(finding.missing.filter(other => other != asked), interview, permit)
   }
 
-  would_settle(finding.missing, interview, permit) and needs_each and asks_no_other
+  would_settle_permit(finding.missing, interview, permit) and needs_each and asks_no_other
 }
 
 // Whether, with no assumptions, the interview could end in two ways that differ only in this

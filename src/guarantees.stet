@@ -3,7 +3,8 @@
 part lemmas/guarantees
 
 import ./explanations {
-  answer_alike, any_applies, bears_out, explains, goes_with, is_met, were_given, would_settle,
+  answer_alike, any_applies, bears_out, explains, goes_with, rule_applies, were_given,
+  would_settle_permit,
 }
 import ./findings { Finding, asks_what_matters, has_right_reasons, has_right_status }
 import ./interview { Interview }
@@ -108,7 +109,7 @@ pub fn no_question_is_held_back(earlier: Interview, later: Interview, permit: Si
     }
   }
 
-  prove earlier.could_end_as(later.example) and would_settle(missing, earlier, permit)
+  prove earlier.could_end_as(later.example) and would_settle_permit(missing, earlier, permit)
   assess(later)[permit].status != :undetermined
 }
 
@@ -118,7 +119,7 @@ pub fn no_question_is_held_back(earlier: Interview, later: Interview, permit: Si
 pub proof fn no_result_has_a_hidden_assumption(mine: Interview, permit: Size, business: List<Int>) {
   require permit < mine.book.permits.size and assess(mine)[permit].status != :undetermined
   require every reason in assess(mine)[permit].reasons {
-    goes_with(answers_in(reason), assumptions_in(reason), mine, business)
+    goes_with(answers_cited_by(reason), assumptions_cited_by(reason), mine, business)
   }
 
   require is_valid(business, mine.book.questions)
@@ -136,7 +137,7 @@ pub fn no_result_has_a_hidden_reason(mine: Interview, theirs: Interview, permit:
 
   finding = assess(mine)[permit]
   if finding.status == :undetermined { return true }
-  if not finding.reasons.all(reason => has_given(theirs, answers_in(reason))) { return true }
+  if not finding.reasons.all(reason => has_given(theirs, answers_cited_by(reason))) { return true }
 
   // There's always some way for each interview to end.
   prove mine.could_end_as(mine.example) and theirs.could_end_as(theirs.example)
@@ -147,9 +148,9 @@ pub fn no_result_has_a_hidden_reason(mine: Interview, theirs: Interview, permit:
     if theirs.could_end_as(case) { mine.book.requires(permit, case) == is_required }
   } by {
     prove every reason in finding.reasons {
-      goes_with(answers_in(reason), assumptions_in(reason), mine, case)
+      goes_with(answers_cited_by(reason), assumptions_cited_by(reason), mine, case)
     } by {
-      both_go_with(answers_in(reason), assumptions_in(reason), mine, theirs, case)
+      both_go_with(answers_cited_by(reason), assumptions_cited_by(reason), mine, theirs, case)
     }
 
     reasons_carry_over(finding.reasons, is_required, mine, permit, case)
@@ -171,7 +172,7 @@ pub fn no_typed_answer_is_dropped(interview: Interview, question: Size, typed: S
   after.answers[question] is not none
 }
 
-fn answers_in(reason: Reason) -> [CitedAnswer] {
+fn answers_cited_by(reason: Reason) -> [CitedAnswer] {
   match reason {
     :applies(_, answers, _) | :does_not_apply(_, answers, _) => answers
     :one_must_apply(_, answers, _) | :may_apply(_, answers, _) => answers

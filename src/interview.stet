@@ -1,9 +1,9 @@
 // What one business owner has said so far, in answer to a rulebook's questions.
-import ./assumptions { all_hold, names_in }
+import ./assumptions { all_hold, cite_assumptions }
 import ./conditions { all_of }
 import ./premises { Premise, Setting }
 import ./questions { Answer, CitedAnswer, Kind, has_answer_to, range_of }
-import ./ranges { Range, fits, narrows }
+import ./ranges { Range, fits, is_blank_or_answered }
 import ./rulebook { Rulebook }
 import ./search { find_example }
 
@@ -104,14 +104,14 @@ fn find_ending(book: Rulebook, answers: [Answer?]) -> List<Int> fails AnswerErro
 
   clash = setting.clash()
   fail AnswerError.contradiction(
-    answers_in(clash, book, answers),
-    names_in(clash, book.assumptions),
+    cite_answers(clash, book, answers),
+    cite_assumptions(clash, book.assumptions),
   )
 }
 
 // Returns the answers that are among the premises.
-pub fn answers_in(premises: [Premise], book: Rulebook, answers: [Answer?]) -> List<CitedAnswer> {
-  claim if premises.all_distinct(it => it) { are_answers_in(result, premises, book, answers) }
+pub fn cite_answers(premises: [Premise], book: Rulebook, answers: [Answer?]) -> List<CitedAnswer> {
+  claim if premises.all_distinct(it => it) { are_answers_of(result, premises, book, answers) }
 
   premises.filter_map(it => {
     :answer(at) = it else return none
@@ -120,7 +120,7 @@ pub fn answers_in(premises: [Premise], book: Rulebook, answers: [Answer?]) -> Li
   })
 }
 
-pub spec fn are_answers_in(
+pub spec fn are_answers_of(
   cited: [CitedAnswer],
   premises: [Premise],
   book: Rulebook,
@@ -154,11 +154,12 @@ pub spec fn can_end(book: Rulebook, answers: [Answer?]) -> Bool {
 
 // Whether it would be a way to end if there were no assumptions.
 pub spec fn fills_in(case: [Int], book: Rulebook, answers: [Answer?]) -> Bool {
-  case.size == answers.size == book.questions.list.size
-    and every at in 0..case.size { allows(book.questions.list[at].kind, answers[at], case[at]) }
+  case.size == answers.size == book.questions.list.size and every at in 0..case.size {
+    is_possible_answer(book.questions.list[at].kind, answers[at], case[at])
+  }
 }
 
-pub spec fn allows(kind: Kind, given: Answer?, value: Int) -> Bool {
+pub spec fn is_possible_answer(kind: Kind, given: Answer?, value: Int) -> Bool {
   if given is some(answer) {
     kind.encode(answer) == value
   } else {
@@ -180,7 +181,7 @@ pub spec fn is_setting_of(setting: Setting, book: Rulebook, answers: [Answer?]) 
 
   has_assumptions
     and known.size == answers.size == book.questions.list.size
-    and narrows(known, blank)
+    and is_blank_or_answered(known, blank)
     and (every case: List<Int> { fits(case, known) == fills_in(case, book, answers) })
     and (every case: List<Int> { setting.admits(case) == is_ending(case, book, answers) })
     and every at, question in book.questions.list {
@@ -188,7 +189,7 @@ pub spec fn is_setting_of(setting: Setting, book: Rulebook, answers: [Answer?]) 
         and blank[at].high == question.kind.highest
         and (known[at] == blank[at]) == (answers[at] is none)
         and (known[at].low == known[at].high) == (answers[at] is not none)
-        and allows(question.kind, answers[at], known[at].low)
+        and is_possible_answer(question.kind, answers[at], known[at].low)
     }
 }
 

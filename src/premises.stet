@@ -7,9 +7,10 @@ part lemmas/premises
 import ./conditions { Condition, agree_on, all_of, answer_in, any_of, at_least, below, holds }
 import ./conflicts { has_no_spare, needed_against, rule_out }
 import ./decisions {
-  bearing_questions_settle, bears_on, can_hold, is_sure_to_settle, open_questions, would_settle,
+  bearing_questions_settle, bears_on, can_hold, is_sure_to_settle, open_questions,
+  would_settle_condition,
 }
-import ./ranges { Range, fits, is_within, narrows }
+import ./ranges { Range, fits, is_within, is_blank_or_answered }
 import ./support { are_enough, keeps_answers, needed_alternatives, needed_answers, with_known }
 
 // `known` has the ranges with the answers given, and `blank` the ranges with none.
@@ -69,7 +70,7 @@ pub fn Setting.assumptions(self) -> List<Premise> {
 }
 
 // Whether both of these cases go with the premise.
-pub spec fn Setting.allows(self, premise: Premise, case: [Int], other: [Int]) -> Bool {
+pub spec fn Setting.both_meet(self, premise: Premise, case: [Int], other: [Int]) -> Bool {
   match premise {
     :answer(at) => at < @known.size
       and is_within(answer_in(case, at), @known[at])
@@ -80,17 +81,17 @@ pub spec fn Setting.allows(self, premise: Premise, case: [Int], other: [Int]) ->
   }
 }
 
-pub spec fn Setting.allows_all(self, premises: [Premise], case: [Int], other: [Int]) -> Bool {
+pub spec fn Setting.both_meet_all(self, premises: [Premise], case: [Int], other: [Int]) -> Bool {
   fits(case, @blank)
     and fits(other, @blank)
-    and every premise in premises { @allows(premise, case, other) }
+    and every premise in premises { @both_meet(premise, case, other) }
 }
 
 // Whether the premises leave no two cases that disagree on the condition, or else no case at all.
 pub spec fn Setting.follows(self, conclusion: Conclusion, premises: [Premise]) -> Bool {
   every case: List<Int> {
     every other: List<Int> {
-      if @allows_all(premises, case, other) {
+      if @both_meet_all(premises, case, other) {
         conclusion is :is_settled(condition) and holds(condition, case) == holds(condition, other)
       }
     }
@@ -98,7 +99,7 @@ pub spec fn Setting.follows(self, conclusion: Conclusion, premises: [Premise]) -
 }
 
 pub fn Setting.can_conclude(self, conclusion: Conclusion, premises: [Premise]) -> Bool {
-  proved require narrows(@known, @blank)
+  proved require is_blank_or_answered(@known, @blank)
   claim result == @follows(conclusion, premises)
 
   var ranges = copy @blank, assumed = List<Condition>(), asked = List<Size>()
@@ -125,7 +126,7 @@ pub fn Setting.needed(
   candidates: [Premise],
   granted: [Premise] = [],
 ) -> List<Premise> {
-  proved require narrows(@known, @blank) and @follows(conclusion, granted + candidates)
+  proved require is_blank_or_answered(@known, @blank) and @follows(conclusion, granted + candidates)
   claim @follows(conclusion, granted + result) and result.all_distinct(it => it)
   claim every premise in result {
     candidates.has(premise)
@@ -168,7 +169,8 @@ pub fn Setting.needed(
 
 // Where no case is left, returns answers and assumptions that clash, with none to spare.
 pub fn Setting.clash(self) -> List<Premise> {
-  proved require narrows(@known, @blank) and every case: List<Int> { not @admits(case) }
+  proved require is_blank_or_answered(@known, @blank)
+    and every case: List<Int> { not @admits(case) }
   claim @follows(:is_impossible, result)
   claim every premise in result {
     (@is_answer(premise) or @is_assumption(premise))
@@ -219,7 +221,7 @@ pub spec fn Setting.is_settled_by(self, asked: [Size], condition: Condition) -> 
 // Starts from the questions that bear on whether any of the alternatives holds, and drops those
 // that the assumptions make spare, last first.
 pub fn Setting.questions_for(self, alternatives: List<Condition>) -> List<Size> {
-  proved require narrows(@known, @blank)
+  proved require is_blank_or_answered(@known, @blank)
   claim @is_settled_by(result, any_of(alternatives))
   claim every question in result {
     bears_on(question, any_of(alternatives), @known)
@@ -249,7 +251,7 @@ pub spec fn Setting.fixes(
 ) -> Bool {
   every case: List<Int> {
     every other: List<Int> {
-      if @allows_all(premises, case, other) and agree_on(missing, case, other) {
+      if @both_meet_all(premises, case, other) and agree_on(missing, case, other) {
         holds(condition, case) == holds(condition, other)
       }
     }
@@ -274,13 +276,13 @@ pub spec fn Setting.are_grounds(
 // Returns the answers and assumptions that it takes to settle the condition, once the missing
 // questions are answered. The answers that it mentions come first, and the assumptions last.
 pub fn Setting.grounds_for(self, condition: Condition, missing: [Size]) -> List<Premise> {
-  proved require narrows(@known, @blank) and @is_settled_by(missing, condition)
+  proved require is_blank_or_answered(@known, @blank) and @is_settled_by(missing, condition)
   proved require any case: List<Int> { @admits(case) }
   proved require every at in missing { at < @known.size and @known[at].low < @known[at].high }
   claim @are_grounds(result, condition, missing)
 
   // Where the answers alone would do, there's no assumption among them.
-  claim if would_settle(missing, condition, all_of([]), @known) {
+  claim if would_settle_condition(missing, condition, all_of([]), @known) {
     every premise in result { premise is :answer(_) }
   }
 
@@ -308,7 +310,7 @@ pub fn Setting.grounds_for(self, condition: Condition, missing: [Size]) -> List<
 // Returns what `needed` would for a condition that's settled already, but far sooner. Its value is
 // known, so there's only the opposite to rule out.
 fn Setting.needed_to_settle(self, condition: Condition, candidates: [Premise]) -> List<Premise> {
-  proved require narrows(@known, @blank)
+  proved require is_blank_or_answered(@known, @blank)
     and @are_all(candidates)
     and candidates.all_distinct(it => it)
   proved require @is_settled_by([], condition) and any case: List<Int> { @admits(case) }

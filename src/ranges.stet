@@ -13,7 +13,7 @@ pub spec fn fits(case: [Int], ranges: [Range]) -> Bool {
 }
 
 // Whether each question is either still blank, or has one of the answers that it could have.
-pub spec fn narrows(known: [Range], blank: [Range]) -> Bool {
+pub spec fn is_blank_or_answered(known: [Range], blank: [Range]) -> Bool {
   known.size == blank.size and every at, range in known {
     range == blank[at] or (range.low == range.high and is_within(range.low, blank[at]))
   }

@@ -1,15 +1,15 @@
 // Says which rules, answers and assumptions are behind a permit's status.
 part lemmas/reasons
 
-import ./assumptions { are_names_in, names_in }
+import ./assumptions { are_assumptions_of, cite_assumptions }
 import ./conditions { Condition, agree_on, all_of, any_of, holds }
 import ./decisions
 import ./explanations {
   answer_alike, any_applies, are_just_enough, are_unanswered, bears_out,
   cites_each_rule_that_agrees, explains, goes_with, has_no_spare_rule, is_about, is_always,
-  is_citation_of, is_met, is_right_reason, were_given, were_made, would_settle,
+  is_citation_of, rule_applies, is_right_reason, were_given, were_made, would_settle_permit,
 }
-import ./interview { Interview, answers_in, are_answers_in, fills_in, is_setting_of }
+import ./interview { Interview, cite_answers, are_answers_of, fills_in, is_setting_of }
 import ./premises { Premise, Setting }
 import ./questions { CitedAnswer, Question, has_answer_to }
 import ./rulebook { Rule, Rulebook, leads_to }
@@ -58,8 +58,8 @@ fn Evidence.cite(self, condition: Condition, missing: [Question]) -> Grounds {
   proof asking_by_position(asked, missing, condition, @setting, @interview)
   premises = @setting.grounds_for(condition, asked)
   grounds = Grounds {
-    answers: answers_in(premises, book, @interview.answers),
-    assumptions: names_in(premises, book.assumptions),
+    answers: cite_answers(premises, book, @interview.answers),
+    assumptions: cite_assumptions(premises, book.assumptions),
   }
 
   proof names_stand_for_positions(
@@ -174,7 +174,7 @@ pub fn Evidence.reasons(
   proved require is_status_of(permit, is_required, @interview)
   proved require are_verdicts_for(permit, verdicts, @interview)
   proved require are_unanswered(missing, @interview)
-  proved require would_settle(missing, @interview, permit)
+  proved require would_settle_permit(missing, @interview, permit)
   proved require is_required is none or missing.is_empty()
   claim explains(result, missing, @interview, permit, is_required)
 
@@ -240,7 +240,7 @@ fn Evidence.joint_reason(
   proved require is_required != false and are_verdicts_for(permit, verdicts, @interview)
   proved require every it in verdicts { it.applies != true }
   proved require are_unanswered(missing, @interview)
-  proved require would_settle(missing, @interview, permit)
+  proved require would_settle_permit(missing, @interview, permit)
   claim is_right_reason(result, missing, @interview, permit, is_required)
 
   interview = @interview
@@ -252,7 +252,7 @@ fn Evidence.joint_reason(
 
   prove every nth, it in open {
     every case: List<Int> {
-      is_met(it.rule, interview.book, case) == holds(conditions[nth], case)
+      rule_applies(it.rule, interview.book, case) == holds(conditions[nth], case)
     }
   }
 
@@ -273,7 +273,7 @@ fn Evidence.joint_reason(
       if @setting.admits(ending)
           and every other in needed { holds(conditions[other], ending) == (other == at) } {
         interview.could_end_as(ending)
-          and every nth, it in cited { is_met(it, interview.book, ending) == (nth == alone) }
+          and every nth, it in cited { rule_applies(it, interview.book, ending) == (nth == alone) }
       }
     }
   }

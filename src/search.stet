@@ -90,7 +90,9 @@ fn solve_all(goals: [Condition], ranges: [Range]) -> List<Int>? {
   thresholds = copy encoding.thresholds
   for (question, threshold), _ in thresholds {
     invariant every case: List<Int> {
-      if fits(case, ranges) and every goal in goals { holds(goal, case) } { encoding.allows(case) }
+      if fits(case, ranges) and every goal in goals { holds(goal, case) } {
+        encoding.leaves_in(case)
+      }
     }
 
     if threshold <= ranges[question].low { encoding.add_goal(at_least(question, threshold)) }

@@ -6,13 +6,13 @@ part lemmas/support
 
 import ./conditions { Condition, all_of, answer_in, holds }
 import ./decisions { bears_on, can_hold, does_bear_on, settled_value }
-import ./ranges { Range, fits, guessing, is_within, narrows }
+import ./ranges { Range, fits, guessing, is_within, is_blank_or_answered }
 import ./search { find_example }
 
 // Returns answered questions that are enough to leave the condition as it is: settled the same way,
 // or else depending in the same way on the missing answers. They're in the order it mentions them.
 pub fn needed_answers(condition: Condition, known: [Range], blank: [Range]) -> List<Size> {
-  proved require narrows(known, blank)
+  proved require is_blank_or_answered(known, blank)
   claim are_enough(result, condition, known, blank)
 
   // Each one was answered, is listed once, and can't be left out.

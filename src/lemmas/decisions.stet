@@ -110,7 +110,7 @@ proof fn twins_stand_for_another_case(
         and holds(condition, answers_to(twins, both)))
   }
 
-  claim would_settle(asked, condition, assumed, ranges)
+  claim would_settle_condition(asked, condition, assumed, ranges)
     == not any both: List<Int> { fits(both, doubled) and holds(goal, both) }
 
   prove every case: List<Int> {

@@ -20,7 +20,7 @@ proof fn settles_either_way(
     if at < questions.size { asked.has(at) == missing.has(questions[at]) }
   }
 
-  claim would_settle(missing, interview, permit) == setting.is_settled_by(asked, condition)
+  claim would_settle_permit(missing, interview, permit) == setting.is_settled_by(asked, condition)
 
   prove every case: List<Int> {
     every other: List<Int> {
@@ -52,15 +52,15 @@ proof fn questions_by_name(
       and not setting.is_settled_by(asked.filter(other => other != at), condition)
   }
 
-  claim are_unanswered(missing, interview) and would_settle(missing, interview, permit)
+  claim are_unanswered(missing, interview) and would_settle_permit(missing, interview, permit)
   claim every it in missing {
-    not would_settle(missing.filter(other => other != it), interview, permit)
+    not would_settle_permit(missing.filter(other => other != it), interview, permit)
   }
 
   prove every at in asked { interview.answers[at] is none }
   settles_either_way(missing, asked, condition, setting, interview, permit)
   prove every nth, it in missing {
-    not would_settle(missing.filter(other => other != it), interview, permit)
+    not would_settle_permit(missing.filter(other => other != it), interview, permit)
   } by {
     settles_either_way(
       missing.filter(other => other != it),

@@ -1,13 +1,13 @@
 part of guarantees
 
-spec fn rules_in(reason: Reason) -> [CitedRule] {
+spec fn rules_cited_by(reason: Reason) -> [CitedRule] {
   match reason {
     :applies(rule, _, _) | :does_not_apply(rule, _, _) => [rule]
     :one_must_apply(rules, _, _) | :may_apply(rules, _, _) => rules
   }
 }
 
-spec fn assumptions_in(reason: Reason) -> [Text] {
+spec fn assumptions_cited_by(reason: Reason) -> [Text] {
   match reason {
     :applies(_, _, names) | :does_not_apply(_, _, names) => names
     :one_must_apply(_, _, names) | :may_apply(_, _, names) => names
@@ -43,7 +43,7 @@ proof fn reasons_carry_over(
 ) {
   require explains(reasons, [], mine, permit, is_required)
   require every reason in reasons {
-    goes_with(answers_in(reason), assumptions_in(reason), mine, case)
+    goes_with(answers_cited_by(reason), assumptions_cited_by(reason), mine, case)
   }
 
   require every ending: List<Int> {
@@ -53,14 +53,21 @@ proof fn reasons_carry_over(
   claim mine.book.requires(permit, case) == is_required
 
   prove every reason in reasons {
-    bears_out(rules_in(reason), answers_in(reason), assumptions_in(reason), [], mine, permit)
-      and goes_with(answers_in(reason), assumptions_in(reason), mine, mine.example)
-      and any_applies(rules_in(reason), mine.book, case) == is_required
+    bears_out(
+      rules_cited_by(reason),
+      answers_cited_by(reason),
+      assumptions_cited_by(reason),
+      [],
+      mine,
+      permit,
+    )
+      and goes_with(answers_cited_by(reason), assumptions_cited_by(reason), mine, mine.example)
+      and any_applies(rules_cited_by(reason), mine.book, case) == is_required
   }
 
   if is_required {
-    prove every cited in rules_in(reasons[0]) {
-      if is_met(cited, mine.book, case) { mine.book.requires(permit, case) }
+    prove every cited in rules_cited_by(reasons[0]) {
+      if rule_applies(cited, mine.book, case) { mine.book.requires(permit, case) }
     }
   }
 }

@@ -41,11 +41,11 @@ proof fn gathered_stand_for_premises(
   assumed: List<Condition>,
   asked: [Size],
 ) {
-  require narrows(setting.known, setting.blank)
+  require is_blank_or_answered(setting.known, setting.blank)
     and setting.gathers(premises, ranges, assumed, asked)
   claim every case: List<Int> {
     every other: List<Int> {
-      setting.allows_all(premises, case, other)
+      setting.both_meet_all(premises, case, other)
         == (fits(case, ranges)
           and fits(other, ranges)
           and holds(all_of(assumed), case)
@@ -56,7 +56,7 @@ proof fn gathered_stand_for_premises(
 
   claim every case: List<Int> {
     if fits(case, ranges) and holds(all_of(assumed), case) {
-      setting.allows_all(premises, case, case)
+      setting.both_meet_all(premises, case, case)
     }
   }
 }
@@ -143,7 +143,8 @@ proof fn answers_give_known(
   case: List<Int>,
   other: List<Int>,
 ) {
-  require narrows(setting.known, setting.blank) and setting.allows_all(premises, case, other)
+  require is_blank_or_answered(setting.known, setting.blank)
+    and setting.both_meet_all(premises, case, other)
   require every it: Premise {
     if setting.is_answer(it) { premises.has(it) }
   }
@@ -152,22 +153,23 @@ proof fn answers_give_known(
 
   prove every at: Size {
     if at < setting.known.size and setting.known[at] != setting.blank[at] {
-      setting.is_answer(:answer(at)) and setting.allows(:answer(at), case, other)
+      setting.is_answer(:answer(at)) and setting.both_meet(:answer(at), case, other)
     }
   }
 }
 
 proof fn all_premises_admit(setting: Setting, premises: [Premise]) {
-  require narrows(setting.known, setting.blank) and setting.are_all(premises)
+  require is_blank_or_answered(setting.known, setting.blank) and setting.are_all(premises)
   claim every case: List<Int> {
     every other: List<Int> {
-      setting.allows_all(premises, case, other) == (setting.admits(case) and setting.admits(other))
+      setting.both_meet_all(premises, case, other)
+        == (setting.admits(case) and setting.admits(other))
     }
   }
 
   prove every case: List<Int> {
     every other: List<Int> {
-      if setting.allows_all(premises, case, other) {
+      if setting.both_meet_all(premises, case, other) {
         setting.admits(case) and setting.admits(other)
       }
     }
@@ -175,7 +177,7 @@ proof fn all_premises_admit(setting: Setting, premises: [Premise]) {
     answers_give_known(setting, premises, case, other)
     prove every at: Size {
       if at < setting.assumed.size {
-        setting.is_assumption(:assumption(at)) and setting.allows(:assumption(at), case, other)
+        setting.is_assumption(:assumption(at)) and setting.both_meet(:assumption(at), case, other)
       }
     }
   }
@@ -188,7 +190,7 @@ proof fn asking_either_way(
   asked: [Premise],
   condition: Condition,
 ) {
-  require narrows(setting.known, setting.blank)
+  require is_blank_or_answered(setting.known, setting.blank)
     and setting.are_all(granted)
     and are_asking(asked, questions)
   claim setting.follows(:is_settled(condition), granted + asked)
@@ -204,7 +206,7 @@ proof fn needed_questions(
   asked: [Premise],
   condition: Condition,
 ) {
-  require narrows(setting.known, setting.blank)
+  require is_blank_or_answered(setting.known, setting.blank)
     and setting.are_all(granted)
     and are_asking(asked, questions)
   require setting.follows(:is_settled(condition), granted + asked)
@@ -238,14 +240,14 @@ proof fn answers_alone(
   missing: [Size],
   condition: Condition,
 ) {
-  require narrows(setting.known, setting.blank) and are_asking(asked, missing)
+  require is_blank_or_answered(setting.known, setting.blank) and are_asking(asked, missing)
   require every it: Premise { given.has(it) == setting.is_answer(it) }
   claim setting.follows(:is_settled(condition), asked + given)
-    == would_settle(missing, condition, all_of([]), setting.known)
+    == would_settle_condition(missing, condition, all_of([]), setting.known)
 
   prove every case: List<Int> {
     every other: List<Int> {
-      if setting.allows_all(given, case, other) {
+      if setting.both_meet_all(given, case, other) {
         fits(case, setting.known) and fits(other, setting.known)
       }
     }
@@ -265,7 +267,8 @@ proof fn enough_either_way(
   spec known = setting.known
   spec blank = setting.blank
 
-  require narrows(known, blank) and would_settle(missing, condition, all_of([]), known)
+  require is_blank_or_answered(known, blank)
+    and would_settle_condition(missing, condition, all_of([]), known)
   require every at in missing { at < known.size and known[at].low < known[at].high }
   require every it in premises { it is :answer(at) and questions.has(at) }
   require every at in questions { at < known.size and premises.has(:answer(at)) }
@@ -275,7 +278,7 @@ proof fn enough_either_way(
 
   prove every case: List<Int> {
     every other: List<Int> {
-      setting.allows_all(premises, case, other)
+      setting.both_meet_all(premises, case, other)
         == (keeps_answers(case, questions, known, blank)
           and keeps_answers(other, questions, known, blank))
     }
@@ -292,7 +295,7 @@ proof fn enough_either_way(
   if are_enough(questions, condition, known, blank) {
     prove every case: List<Int> {
       every other: List<Int> {
-        if setting.allows_all(premises, case, other) and agree_on(missing, case, other) {
+        if setting.both_meet_all(premises, case, other) and agree_on(missing, case, other) {
           holds(condition, case) == holds(condition, other)
         }
       }
@@ -312,7 +315,8 @@ proof fn answers_are_grounds(
   spec known = setting.known
   spec blank = setting.blank
 
-  require narrows(known, blank) and would_settle(missing, condition, all_of([]), known)
+  require is_blank_or_answered(known, blank)
+    and would_settle_condition(missing, condition, all_of([]), known)
   require every at in missing { at < known.size and known[at].low < known[at].high }
   require premises.size == questions.size
     and every nth, at in questions { premises[nth] == :answer(at) }
@@ -345,7 +349,7 @@ proof fn all_together(
   missing: [Size],
   condition: Condition,
 ) {
-  require narrows(setting.known, setting.blank)
+  require is_blank_or_answered(setting.known, setting.blank)
     and setting.are_all(premises)
     and are_asking(asked, missing)
   require setting.is_settled_by(missing, condition)
@@ -377,11 +381,11 @@ proof fn needed_are_grounds(
   }
 }
 
-// Whether the premise allows just the cases in which the condition holds.
+// Whether the premise is met by just the cases in which the condition holds.
 spec fn Setting.says(self, premise: Premise, condition: Condition) -> Bool {
   every case: List<Int> {
     every other: List<Int> {
-      @allows(premise, case, other) == (holds(condition, case) and holds(condition, other))
+      @both_meet(premise, case, other) == (holds(condition, case) and holds(condition, other))
     }
   }
 }
@@ -392,7 +396,7 @@ spec fn Setting.all_say(self, premises: [Premise], conditions: [Condition]) -> B
 }
 
 proof fn all_conditions_admit(setting: Setting, premises: [Premise], conditions: [Condition]) {
-  require narrows(setting.known, setting.blank) and setting.are_all(premises)
+  require is_blank_or_answered(setting.known, setting.blank) and setting.are_all(premises)
   require setting.all_say(premises, conditions)
   claim every case: List<Int> {
     setting.admits(case)
@@ -440,7 +444,7 @@ proof fn ruling_out_settles(
             and holds(opposite, case)
             and (every at in needed { at == needed[nth] or holds(conditions[at], case) })
             and (every it in conditions { holds(it, other) }) {
-          setting.allows_all(premises.filter(it => it != premise), case, other)
+          setting.both_meet_all(premises.filter(it => it != premise), case, other)
             and not holds(opposite, other)
         }
       }

@@ -213,7 +213,8 @@ proof fn goes_with_either_way(
 ) {
   require is_setting_of(setting, interview.book, interview.answers)
   require stand_for(answers, assumptions, premises, setting, interview.book)
-  claim goes_with(answers, assumptions, interview, case) == setting.allows_all(premises, case, case)
+  claim goes_with(answers, assumptions, interview, case)
+    == setting.both_meet_all(premises, case, case)
 }
 
 proof fn enough_either_way(
@@ -234,15 +235,16 @@ proof fn enough_either_way(
 
   alike_either_way(asked, missing, interview.book)
   prove every case: List<Int> {
-    goes_with(answers, assumptions, interview, case) == setting.allows_all(premises, case, case)
+    goes_with(answers, assumptions, interview, case) == setting.both_meet_all(premises, case, case)
   } by {
     goes_with_either_way(answers, assumptions, premises, setting, interview, case)
   }
 
   prove every case: List<Int> {
     every other: List<Int> {
-      setting.allows_all(premises, case, other)
-        == (setting.allows_all(premises, case, case) and setting.allows_all(premises, other, other))
+      setting.both_meet_all(premises, case, other)
+        == (setting.both_meet_all(premises, case, case)
+          and setting.both_meet_all(premises, other, other))
     }
   }
 }
@@ -299,10 +301,10 @@ proof fn names_stand_for_positions(
   spec book = interview.book
 
   require is_setting_of(setting, book, interview.answers) and are_at(asked, missing, book)
-  require are_answers_in(grounds.answers, premises, book, interview.answers)
-  require are_names_in(grounds.assumptions, premises, book.assumptions)
+  require are_answers_of(grounds.answers, premises, book, interview.answers)
+  require are_assumptions_of(grounds.assumptions, premises, book.assumptions)
   require setting.are_grounds(premises, condition, asked)
-  require if decisions.would_settle(asked, condition, all_of([]), setting.known) {
+  require if decisions.would_settle_condition(asked, condition, all_of([]), setting.known) {
     every premise in premises { premise is :answer(_) }
   }
 
@@ -367,7 +369,7 @@ proof fn names_stand_for_positions(
 
   alike_either_way(asked, missing, book)
   prove if answers_fix(condition, missing, interview) {
-    decisions.would_settle(asked, condition, all_of([]), setting.known)
+    decisions.would_settle_condition(asked, condition, all_of([]), setting.known)
   }
 }
 

@@ -66,7 +66,7 @@ proof fn taking_back(
   known: [Range],
   blank: [Range],
 ) {
-  require narrows(known, blank) and lies_between(narrower, known, blank)
+  require is_blank_or_answered(known, blank) and lies_between(narrower, known, blank)
   require question < known.size and narrower[question] == known[question]
   require known[question] != blank[question]
     and wider == narrower.with_item_at(question, blank[question])
@@ -99,7 +99,7 @@ proof fn what_is_left(
   known: [Range],
   blank: [Range],
 ) {
-  require narrows(known, blank) and lies_between(ranges, known, blank)
+  require is_blank_or_answered(known, blank) and lies_between(ranges, known, blank)
   require is_as_known(condition, ranges, known)
     and each_is_needed(needed, condition, ranges, known, blank)
   require every at: Size {
@@ -152,7 +152,7 @@ proof fn settled_is_as_known(
   known: [Range],
   blank: [Range],
 ) {
-  require narrows(known, blank) and lies_between(ranges, known, blank)
+  require is_blank_or_answered(known, blank) and lies_between(ranges, known, blank)
   require every case: List<Int> {
     if fits(case, known) { holds(condition, case) == settled }
   }
@@ -226,7 +226,7 @@ proof fn enough_is_as_known(
   known: [Range],
   blank: [Range],
 ) {
-  require narrows(known, blank) and lies_between(ranges, known, blank)
+  require is_blank_or_answered(known, blank) and lies_between(ranges, known, blank)
   require every at in questions { at < ranges.size and ranges[at] == known[at] }
   claim if are_enough(questions, condition, known, blank) { is_as_known(condition, ranges, known) }
 }
