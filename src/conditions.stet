@@ -94,19 +94,10 @@ pub fn Condition.questions(self) -> Set<Size> {
   }
 }
 
-// Returns the same condition, asked about question `to` wherever this one asks about `from`.
-pub fn Condition.renamed(self, from: Size, to: Size) -> Condition {
-  claim every case: List<Int> {
-    if from < case.size {
-      holds(result, case) == holds(self, case.with_item_at(from, answer_in(case, to)))
-    }
-  }
-
+pub fn Condition.mentions_only_below(self, limit: Int) -> Bool {
   match self {
-    :compare(it) =>
-      :compare(if it.question == from { Comparison { ..it, question: to } } else { it })
-    :all(parts) => all_of(parts.value.map(part => part.renamed(from, to)))
-    :any(parts) => any_of(parts.value.map(part => part.renamed(from, to)))
+    :compare(it) => it.question < limit
+    :all(parts) | :any(parts) => parts.value.all(part => part.mentions_only_below(limit))
   }
 }
 
@@ -118,6 +109,16 @@ pub fn Condition.renumbered(self, to: [Size]) -> Condition {
     :compare(it) => :compare(Comparison { ..it, question: to[it.question] })
     :all(parts) => all_of(parts.value.map(part => part.renumbered(to)))
     :any(parts) => any_of(parts.value.map(part => part.renumbered(to)))
+  }
+}
+
+// Whether `renumbered` would make any difference. This is quicker, since it builds nothing.
+pub fn Condition.is_changed_by(self, to: [Size]) -> Bool {
+  claim result or every case: List<Int> { holds(self, case) == holds(self, answers_to(to, case)) }
+
+  match self {
+    :compare(it) => to[it.question] != it.question
+    :all(parts) | :any(parts) => parts.value.any(part => part.is_changed_by(to))
   }
 }
 
@@ -142,4 +143,9 @@ pub proof fn ignores(condition: Condition, question: Int, case: [Int], other: [I
   }
 
   claim holds(condition, case) == holds(condition, other)
+}
+
+pub proof fn ignores_later_answers(condition: Condition, count: Size, case: [Int]) {
+  require condition.mentions_only_below(count) and count <= case.size
+  claim holds(condition, case) == holds(condition, case[..count])
 }

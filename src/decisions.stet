@@ -4,11 +4,10 @@
 // condition is settled whenever all the cases that are still possible agree on it.
 part lemmas/decisions
 
-import ./conditions {
-  Condition, agree_on, all_of, answers_to, any_of, differ_only_in, holds, ignores,
-}
+import ./conditions { Condition, agree_on, all_of, any_of, differ_only_in, holds }
 import ./ranges { Range, fits, guessing }
 import ./search { find_example }
+import ./twins { can_tip, could_tip, is_tipping_pair }
 
 pub fn can_hold(condition: Condition, ranges: [Range]) -> Bool {
   claim result == any case: List<Int> { fits(case, ranges) and holds(condition, case) }
@@ -56,7 +55,7 @@ pub spec fn tips(
 
 // Returns the questions that bear on whether any of the alternatives holds, in order.
 pub fn open_questions(alternatives: List<Condition>, ranges: [Range]) -> List<Size> {
-  require not any_of(alternatives).mentions(ranges.size)
+  require any_of(alternatives).mentions_only_below(ranges.size)
   claim every question: Size {
     result.has(question) == bears_on(question, any_of(alternatives), ranges)
   }
@@ -82,6 +81,7 @@ pub fn open_questions(alternatives: List<Condition>, ranges: [Range]) -> List<Si
   mentioned = condition.questions().keys().sorted()
   prove every question: Size { mentioned.has(question) == condition.mentions(question) }
 
+  nothing_assumed = all_of([])
   var open = List<Size>()
   for at, question in mentioned {
     invariant every it: Size {
@@ -89,7 +89,10 @@ pub fn open_questions(alternatives: List<Condition>, ranges: [Range]) -> List<Si
     }
 
     if ranges[question].low == ranges[question].high { continue }
-    if can_tip(question, alternatives, none_holds, near_start) { open.push(question) }
+    proof bearing_is_tipping_alone(question, condition, near_start)
+    if can_tip([question], alternatives, none_holds, nothing_assumed, near_start) {
+      open.push(question)
+    }
   }
 
   open
@@ -97,71 +100,12 @@ pub fn open_questions(alternatives: List<Condition>, ranges: [Range]) -> List<Si
 
 // Tests one question, where `open_questions` tests them all.
 pub fn does_bear_on(question: Size, condition: Condition, ranges: [Range]) -> Bool {
-  require question < ranges.size and not condition.mentions(ranges.size)
+  require question < ranges.size and condition.mentions_only_below(ranges.size)
   claim result == bears_on(question, condition, ranges)
 
   alternatives: List<Condition> = if condition is :any(parts) { parts.value } else { [condition] }
-  can_tip(question, alternatives, condition.negated(), ranges)
-}
-
-// Gives the question a twin, and looks for a case where no alternative holds, but one would if it
-// took the twin's answer.
-fn can_tip(
-  question: Size,
-  alternatives: List<Condition>,
-  none_holds: Condition,
-  ranges: [Range],
-) -> Bool {
-  proved require question < ranges.size and not any_of(alternatives).mentions(ranges.size)
-  proved require every case: List<Int> {
-    holds(none_holds, case) == not holds(any_of(alternatives), case)
-  }
-
-  claim result == bears_on(question, any_of(alternatives), ranges)
-
-  goal = tipping_goal(question, ranges.size, alternatives, none_holds)
-  with_twin = ranges + [ranges[question]]
-  proof twin_stands_for_change(question, any_of(alternatives), goal, ranges, with_twin)
-  can_hold(goal, with_twin)
-}
-
-fn tipping_goal(
-  question: Size,
-  twin: Size,
-  alternatives: List<Condition>,
-  none_holds: Condition,
-) -> Condition {
-  proved require question < twin
-  proved require every case: List<Int> {
-    holds(none_holds, case) == not holds(any_of(alternatives), case)
-  }
-
-  claim every case: List<Int> {
-    if case.size == twin + 1 {
-      holds(result, case)
-        == (not holds(any_of(alternatives), case)
-          and holds(any_of(alternatives), case.with_item_at(question, case[twin])))
-    }
-  }
-
-  // An alternative that doesn't mention the question can't be the one that starts to hold.
-  affected = alternatives.filter(it => it.mentions(question))
-  with_twin = affected.map(it => it.renamed(question, twin))
-  prove every case: List<Int> {
-    if case.size == twin + 1 and holds(none_holds, case) {
-      holds(any_of(with_twin), case)
-        == holds(any_of(alternatives), case.with_item_at(question, case[twin]))
-    }
-  } by {
-    spec swapped = case.with_item_at(question, case[twin])
-    prove every it in alternatives {
-      if not it.mentions(question) { holds(it, case) == holds(it, swapped) }
-    } by {
-      ignores(it, question, case, swapped)
-    }
-  }
-
-  all_of([any_of(with_twin), none_holds])
+  proof bearing_is_tipping_alone(question, any_of(alternatives), ranges)
+  can_tip([question], alternatives, condition.negated(), all_of([]), ranges)
 }
 
 // Whether answering these questions is sure to settle the condition, where `assumed` holds.
@@ -203,8 +147,6 @@ pub proof fn bearing_questions_settle(asked: [Size], condition: Condition, range
   }
 }
 
-// Gives each open question that isn't asked a twin, and looks for a case where the condition fails,
-// but would hold with the twins' answers.
 pub fn is_sure_to_settle(
   asked: [Size],
   condition: Condition,
@@ -214,54 +156,59 @@ pub fn is_sure_to_settle(
   claim result == would_settle_condition(asked, condition, assumed, ranges)
 
   // With nothing asked, the two cases have nothing in common, and are quicker to find one at a
-  // time.
+  // time than with twins.
   if asked.is_empty() {
     return not can_hold(all_of([condition, assumed]), ranges)
       or not can_hold(all_of([condition.negated(), assumed]), ranges)
   }
 
-  own: List<Size> = List.filled_by(ranges.size, at => at)
-  var twins: List<Size> =
-    own.map(at => if ranges[at].low == ranges[at].high { at } else { ranges.size + at })
-  for at in asked { twins[at] = at }
-
-  affected = affected_alternatives(condition, own, twins)
-
-  fails_first = all_of([condition.negated(), assumed]).renumbered(own)
-  goal = all_of([any_of(affected), assumed.renumbered(twins), fails_first])
-  doubled = ranges + ranges
-  proof twins_stand_for_another_case(asked, condition, assumed, goal, own, twins, ranges, doubled)
-  not can_hold(goal, doubled)
+  not can_the_rest_tip(asked, condition, assumed, ranges)
 }
 
-// Returns the alternatives that have twins in them, since no other can be the one that starts to
-// hold.
-fn affected_alternatives(condition: Condition, own: [Size], twins: [Size]) -> List<Condition> {
-  claim every case: List<Int> {
-    if not holds(condition, answers_to(own, case)) {
-      holds(condition, answers_to(twins, case)) == any it in result { holds(it, case) }
-    }
-  }
+fn can_the_rest_tip(
+  asked: [Size],
+  condition: Condition,
+  assumed: Condition,
+  ranges: [Range],
+) -> Bool {
+  require condition.mentions_only_below(ranges.size) and assumed.mentions_only_below(ranges.size)
+  claim result == not would_settle_condition(asked, condition, assumed, ranges)
 
+  rest = left_open(asked, ranges)
   alternatives = disjuncts(condition)
-  var affected = List<Condition>()
-  for at, alternative in alternatives {
-    invariant every case: List<Int> {
-      if not holds(condition, answers_to(own, case)) {
-        (any i in 0..at { holds(alternatives[i], answers_to(twins, case)) })
-          == any it in affected { holds(it, case) }
-      }
-    }
+  proof settling_is_leaving_nothing_to_tip(asked, rest, any_of(alternatives), assumed, ranges)
+  can_tip(rest, alternatives, condition.negated(), assumed, ranges)
+}
 
-    with_twins = alternative.renumbered(twins)
-    if with_twins != alternative.renumbered(own) { affected.push(with_twins) }
+// Returns the questions that would still have no answer, once these were asked.
+fn left_open(asked: [Size], ranges: [Range]) -> List<Size> {
+  claim every at in asked { at < ranges.size }
+  claim every at: Size {
+    result.has(at) == (at < ranges.size and ranges[at].low < ranges[at].high and not asked.has(at))
   }
 
-  affected
+  var is_open = ranges.map(range => range.low < range.high)
+  for nth, question in asked {
+    invariant is_open.size == ranges.size and every at: Size {
+      at >= ranges.size
+        or is_open[at] == (ranges[at].low < ranges[at].high and not asked[..nth].has(at))
+    }
+
+    is_open[question] = false
+  }
+
+  all: List<Size> = List.filled_by(ranges.size, at => at)
+  all.filter(at => is_open[at])
 }
 
 // Returns parts of which one holds just when the condition does.
 fn disjuncts(condition: Condition) -> List<Condition> {
+  claim every limit: Size {
+    if condition.mentions_only_below(limit) {
+      every part in result { part.mentions_only_below(limit) }
+    }
+  }
+
   claim every case: List<Int> {
     holds(condition, case) == any part in result { holds(part, case) }
   }
