@@ -15,20 +15,29 @@ pub fn can_hold(condition: Condition, ranges: [Range]) -> Bool {
   find_example(condition, ranges) is not none
 }
 
-// Returns the condition's value if the ranges settle it, and none if it could go either way.
-pub fn settled_value(condition: Condition, ranges: [Range]) -> Bool? {
-  claim (result == true) == every case: List<Int> {
-    if fits(case, ranges) { holds(condition, case) }
+// Returns the condition's value if it's the same in every case where `assumed` holds, and none if
+// it could go either way. With no such case, it returns false.
+pub fn settled_value(
+  condition: Condition,
+  ranges: [Range],
+  assumed: Condition = all_of([]),
+) -> Bool? {
+  spec is_possible = any case: List<Int> {
+    fits(case, ranges) and holds(assumed, case) and holds(condition, case)
   }
 
-  claim (result == false) == every case: List<Int> {
-    if fits(case, ranges) { not holds(condition, case) }
+  spec is_certain = every case: List<Int> {
+    if fits(case, ranges) and holds(assumed, case) { holds(condition, case) }
   }
 
-  // The guesses are a case, so the condition can't be both always true and always false.
+  claim (result == false) == not is_possible and (result == true) == (is_possible and is_certain)
+
+  // The guesses are a case, so with nothing assumed there's always one.
+  claim if assumed == all_of([]) { (result == true) == is_certain }
+
   prove fits(ranges.map(range => range.guess), ranges)
-  if not can_hold(condition, ranges) { return false }
-  if not can_hold(condition.negated(), ranges) { return true }
+  if not can_hold(all_of([condition, assumed]), ranges) { return false }
+  if not can_hold(all_of([condition.negated(), assumed]), ranges) { return true }
   none
 }
 
@@ -157,11 +166,7 @@ pub fn is_sure_to_settle(
 
   // With nothing asked, the two cases have nothing in common, and are quicker to find one at a
   // time than with twins.
-  if asked.is_empty() {
-    return not can_hold(all_of([condition, assumed]), ranges)
-      or not can_hold(all_of([condition.negated(), assumed]), ranges)
-  }
-
+  if asked.is_empty() { return settled_value(condition, ranges, assumed) is not none }
   not can_the_rest_tip(asked, condition, assumed, ranges)
 }
 

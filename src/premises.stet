@@ -7,10 +7,10 @@ part lemmas/premises
 import ./conditions { Condition, agree_on, all_of, answer_in, any_of, at_least, below, holds }
 import ./conflicts { has_no_spare, needed_against, rule_out }
 import ./decisions {
-  bearing_questions_settle, bears_on, can_hold, is_sure_to_settle, open_questions,
+  bearing_questions_settle, bears_on, can_hold, is_sure_to_settle, open_questions, settled_value,
   would_settle_condition,
 }
-import ./ranges { Range, fits, is_within, is_blank_or_answered }
+import ./ranges { Range, fits, is_blank_or_answered, is_within }
 import ./support { are_enough, keeps_answers, needed_alternatives, needed_answers, with_known }
 
 // `known` has the ranges with the answers given, and `blank` the ranges with none.
@@ -40,10 +40,7 @@ pub fn Setting.settled_value(self, condition: Condition) -> Bool? {
     if @admits(case) { not holds(condition, case) }
   }
 
-  assumed = all_of(copy @assumed)
-  if not can_hold(all_of([condition, assumed]), @known) { return false }
-  if not can_hold(all_of([condition.negated(), assumed]), @known) { return true }
-  none
+  settled_value(condition, @known, all_of(copy @assumed))
 }
 
 pub spec fn Setting.is_answer(self, premise: Premise) -> Bool {

@@ -41,6 +41,13 @@ pub fn needed_answers(condition: Condition, known: [Range], blank: [Range]) -> L
     invariant is_as_known(condition, ranges, known)
     invariant each_is_needed(needed, condition, ranges, known, blank)
 
+    // Without these, the first invariant takes over a minute to prove.
+    prove every it: Size {
+      mentioned[at..].has(it) == (it == question or mentioned[at + 1..].has(it))
+    }
+
+    prove not mentioned[at + 1..].has(question) and not needed.has(question)
+
     if known[question] == blank[question] { continue }
     spec narrower = ranges
     ranges[question] = blank[question]
