@@ -11,18 +11,16 @@ import ./decisions {
   would_settle_condition,
 }
 import ./ranges { Range, fits, is_blank_or_answered, is_within }
+import ./spares { Purpose, without_spares }
 import ./support { are_enough, keeps_answers, needed_alternatives, needed_answers, with_known }
 
 // `known` has the ranges with the answers given, and `blank` the ranges with none.
 pub data Setting { known: List<Range>, blank: List<Range>, assumed: List<Condition> }
 
-// Each holds the position of a question or an assumption.
+// Something that a conclusion can rest on. Each holds the position of a question or an assumption.
 pub type Premise =
   | answer(Size)      // The question has its known answer.
   | assumption(Size)  // The assumption holds.
-  | asked(Size)       // The question will be answered, one way or another.
-
-pub type Conclusion = is_settled(Condition) | is_impossible
 
 // Whether a case has the known answers and meets every assumption.
 pub spec fn Setting.admits(self, case: [Int]) -> Bool {
@@ -74,7 +72,6 @@ pub spec fn Setting.both_meet(self, premise: Premise, case: [Int], other: [Int])
       and is_within(answer_in(other, at), @known[at])
     :assumption(at) =>
       at < @assumed.size and holds(@assumed[at], case) and holds(@assumed[at], other)
-    :asked(at) => answer_in(case, at) == answer_in(other, at)
   }
 }
 
@@ -84,99 +81,64 @@ pub spec fn Setting.both_meet_all(self, premises: [Premise], case: [Int], other:
     and every premise in premises { @both_meet(premise, case, other) }
 }
 
-// Whether the premises leave no two cases that disagree on the condition, or else no case at all.
-pub spec fn Setting.follows(self, conclusion: Conclusion, premises: [Premise]) -> Bool {
-  every case: List<Int> {
+// Returns the ranges with just the answers that are among the premises, and just their assumptions.
+pub fn Setting.limited_to(self, premises: [Premise]) -> (List<Range>, Condition) {
+  proved require is_blank_or_answered(@known, @blank)
+  claim every case: List<Int> {
     every other: List<Int> {
-      if @both_meet_all(premises, case, other) {
-        conclusion is :is_settled(condition) and holds(condition, case) == holds(condition, other)
-      }
+      @both_meet_all(premises, case, other)
+        == (fits(case, result.0)
+          and fits(other, result.0)
+          and holds(result.1, case)
+          and holds(result.1, other))
     }
   }
-}
 
-pub fn Setting.can_conclude(self, conclusion: Conclusion, premises: [Premise]) -> Bool {
-  proved require is_blank_or_answered(@known, @blank)
-  claim result == @follows(conclusion, premises)
-
-  var ranges = copy @blank, assumed = List<Condition>(), asked = List<Size>()
+  var ranges = copy @blank, assumed = List<Condition>()
   for premise in premises {
     match premise {
       :answer(at) => ranges[at] = @known[at]
       :assumption(at) => assumed.push(@assumed[at])
-      :asked(at) => asked.push(at)
     }
   }
 
-  proof gathered_stand_for_premises(self, premises, ranges, assumed, asked)
-  match conclusion {
-    :is_settled(condition) => is_sure_to_settle(asked, condition, all_of(assumed), ranges)
-    :is_impossible => not can_hold(all_of(assumed), ranges)
-  }
+  proof gathered_stand_for_premises(self, premises, ranges, assumed)
+  (ranges, all_of(assumed))
 }
 
-// Goes from the last candidate to the first, and drops each one that the conclusion can do without,
-// given the premises that are granted and the candidates that remain.
-pub fn Setting.needed(
-  self,
-  conclusion: Conclusion,
-  candidates: [Premise],
-  granted: [Premise] = [],
-) -> List<Premise> {
-  proved require is_blank_or_answered(@known, @blank) and @follows(conclusion, granted + candidates)
-  claim @follows(conclusion, granted + result) and result.all_distinct(it => it)
-  claim every premise in result {
-    candidates.has(premise)
-      and not @follows(conclusion, granted + result.filter(other => other != premise))
+// Whether no case meets all of the premises.
+pub spec fn Setting.is_clash(self, premises: [Premise]) -> Bool {
+  every case: List<Int> { not @both_meet_all(premises, case, case) }
+}
+
+// The purpose of premises that show a clash.
+type Clashing { setting: read Setting }
+  claim is_blank_or_answered(@setting.known, @setting.blank)
+
+Clashing is Purpose {
+  Item = Premise
+
+  spec fn is_served_by(self, items: [Premise]) -> Bool { @setting.is_clash(items) }
+
+  fn are_enough(self, items: [Premise]) -> Bool {
+    (ranges, assumed) = @setting.limited_to(items)
+    not can_hold(assumed, ranges)
   }
-
-  // Most candidates are usually spare, so they're tried in batches, which grow while they can go.
-  var untried = candidates.size, needed = List<Premise>(), batch = 1
-  while untried > 0 {
-    invariant untried <= candidates.size and batch >= 1
-
-    // What's left is still enough, and what has been kept still can't go.
-    invariant @follows(conclusion, granted + candidates[..untried] + needed)
-    invariant every it in needed {
-      @needs(conclusion, it, granted + candidates[..untried], needed)
-    }
-
-    from = max(untried - batch, 0)
-    if @can_conclude(conclusion, granted + candidates[..from] + needed[..]) {
-      proof dropping(
-        self,
-        conclusion,
-        granted + candidates[..untried],
-        granted + candidates[..from],
-        needed,
-      )
-      untried = from
-      batch *= 2
-    } else if untried - from > 1 {
-      batch = (untried - from) / 2
-    } else {
-      proof keeping(self, conclusion, candidates[from], granted + candidates[..from], needed)
-      needed.insert(0, candidates[from])
-      untried = from
-    }
-  }
-
-  needed
 }
 
 // Where no case is left, returns answers and assumptions that clash, with none to spare.
 pub fn Setting.clash(self) -> List<Premise> {
   proved require is_blank_or_answered(@known, @blank)
     and every case: List<Int> { not @admits(case) }
-  claim @follows(:is_impossible, result)
+  claim @is_clash(result)
   claim every premise in result {
     (@is_answer(premise) or @is_assumption(premise))
-      and not @follows(:is_impossible, result.filter(other => other != premise))
+      and not @is_clash(result.filter(other => other != premise))
   }
 
   all = @answers() + @assumptions()
   proof all_premises_admit(self, all)
-  @needed(:is_impossible, all)
+  without_spares(all, Clashing { setting: self })
 }
 
 // Returns the positions of just enough of the alternatives. Those that are spare whatever is
@@ -215,6 +177,21 @@ pub spec fn Setting.is_settled_by(self, asked: [Size], condition: Condition) -> 
   }
 }
 
+// The purpose of questions that are asked to settle a condition.
+type Settling { condition: Condition, assumed: Condition, ranges: [Range] }
+
+Settling is Purpose {
+  Item = Size
+
+  spec fn is_served_by(self, items: [Size]) -> Bool {
+    would_settle_condition(items, @condition, @assumed, @ranges)
+  }
+
+  fn are_enough(self, items: [Size]) -> Bool {
+    is_sure_to_settle(items, @condition, @assumed, @ranges)
+  }
+}
+
 // Starts from the questions that bear on whether any of the alternatives holds, and drops those
 // that the assumptions make spare, last first.
 pub fn Setting.questions_for(self, alternatives: List<Condition>) -> List<Size> {
@@ -228,14 +205,11 @@ pub fn Setting.questions_for(self, alternatives: List<Condition>) -> List<Size> 
   open = open_questions(alternatives, @known)
   proof bearing_questions_settle(open, any_of(alternatives), @known)
   if @assumed.is_empty() { return open }
-
-  asked = open.map(at => Premise.asked(at))
-  granted = @answers() + @assumptions()
-  proof asking_either_way(self, open, granted, asked, any_of(alternatives))
-  needed = @needed(:is_settled(any_of(alternatives)), asked, granted)
-  left = open.filter(at => needed.has(:asked(at)))
-  proof needed_questions(self, left, granted, needed, any_of(alternatives))
-  left
+  without_spares(open, Settling {
+    condition: any_of(alternatives),
+    assumed: all_of(copy @assumed),
+    ranges: @known,
+  })
 }
 
 // Whether the premises leave no two cases that agree on the missing questions, but not the
@@ -270,6 +244,23 @@ pub spec fn Setting.are_grounds(
     }
 }
 
+// The purpose of the premises that a reason cites.
+type Fixing { setting: read Setting, condition: read Condition, missing: [Size] }
+  claim is_blank_or_answered(@setting.known, @setting.blank)
+
+Fixing is Purpose {
+  Item = Premise
+
+  spec fn is_served_by(self, items: [Premise]) -> Bool {
+    @setting.fixes(@condition, items, @missing)
+  }
+
+  fn are_enough(self, items: [Premise]) -> Bool {
+    (ranges, assumed) = @setting.limited_to(items)
+    is_sure_to_settle(@missing, @condition, assumed, ranges)
+  }
+}
+
 // Returns the answers and assumptions that it takes to settle the condition, once the missing
 // questions are answered. The answers that it mentions come first, and the assumptions last.
 pub fn Setting.grounds_for(self, condition: Condition, missing: [Size]) -> List<Premise> {
@@ -283,11 +274,7 @@ pub fn Setting.grounds_for(self, condition: Condition, missing: [Size]) -> List<
     every premise in result { premise is :answer(_) }
   }
 
-  settled = Conclusion.is_settled(condition)
-  asked = missing.map(at => Premise.asked(at))
-  given = @answers()
-  proof answers_alone(self, given, asked, missing, condition)
-  if @assumed.is_empty() or @can_conclude(settled, asked + given[..]) {
+  if @assumed.is_empty() or is_sure_to_settle(missing, condition, all_of([]), @known) {
     needed = needed_answers(condition, @known, @blank)
     premises = needed.map(at => Premise.answer(at))
     proof answers_are_grounds(self, needed, premises, missing, condition)
@@ -295,17 +282,15 @@ pub fn Setting.grounds_for(self, condition: Condition, missing: [Size]) -> List<
   }
 
   mentioned = condition.questions().keys().filter(at => @known[at] != @blank[at])
-  candidates = Set.of(mentioned.map(at => Premise.answer(at)) + given).keys() + @assumptions()
+  candidates = Set.of(mentioned.map(at => Premise.answer(at)) + @answers()).keys() + @assumptions()
   if missing.is_empty() { return @needed_to_settle(condition, candidates) }
 
-  proof all_together(self, candidates, asked, missing, condition)
-  premises = @needed(settled, candidates, asked)
-  proof needed_are_grounds(self, premises, asked, missing, condition)
-  premises
+  proof all_premises_admit(self, candidates)
+  without_spares(candidates, Fixing { setting: self, condition, missing })
 }
 
-// Returns what `needed` would for a condition that's settled already, but far sooner. Its value is
-// known, so there's only the opposite to rule out.
+// Returns what `without_spares` would for a condition that's settled already, but far sooner. Its
+// value is known, so there's only the opposite to rule out.
 fn Setting.needed_to_settle(self, condition: Condition, candidates: [Premise]) -> List<Premise> {
   proved require is_blank_or_answered(@known, @blank)
     and @are_all(candidates)
@@ -329,6 +314,5 @@ fn Setting.condition_of(self, premise: Premise) -> Condition {
   match premise {
     :answer(at) => all_of([at_least(at, @known[at].low), below(at, @known[at].high + 1)])
     :assumption(at) => @assumed[at]
-    :asked(_) => panic("a settled condition rests only on answers and assumptions")
   }
 }

@@ -11,24 +11,25 @@ fn chain(known: [Range]) -> Setting {
 
 test "the last candidates are the first to go" {
   setting = chain([yes, yes, open])
-  settled = Conclusion.is_settled(is_yes(2))
-  expect setting.needed(settled, [:answer(0), :answer(1), :assumption(0), :assumption(1)])
+  fixing = Fixing { setting, condition: is_yes(2), missing: [] }
+  expect without_spares([:answer(0), :answer(1), :assumption(0), :assumption(1)], fixing)
     == [:answer(1), :assumption(1)]
-  expect setting.needed(settled, [:answer(0), :assumption(0), :assumption(1), :answer(1)])
+  expect without_spares([:answer(0), :assumption(0), :assumption(1), :answer(1)], fixing)
     == [:answer(0), :assumption(0), :assumption(1)]
 }
 
 test "a clash can run through an unanswered question" {
   all: List<Premise> = [:answer(0), :answer(2), :assumption(0), :assumption(1)]
-  expect chain([yes, open, no]).needed(:is_impossible, all) == all
-  expect not chain([no, open, no]).can_conclude(:is_impossible, all)
+  expect chain([yes, open, no]).clash() == all
+  expect not Clashing { setting: chain([no, open, no]) }.are_enough(all)
 }
 
-test "a question needn't be asked if what's granted lets another stand in for it" {
+test "a question needn't be asked if an assumption lets another stand in for it" {
   setting = chain([open, open, open])
-  either = Conclusion.is_settled(any_of([is_yes(0), is_yes(1)]))
-  expect setting.needed(either, [:asked(0), :asked(1)]) == [:asked(0), :asked(1)]
-  expect setting.needed(either, [:asked(0), :asked(1)], [:assumption(0)]) == [:asked(1)]
+  expect Setting { ..setting, assumed: [all_of([])] }.questions_for([is_yes(0), is_yes(1)])
+    == [0, 1]
+  expect Setting { ..setting, assumed: setting.assumed[..1] }.questions_for([is_yes(0), is_yes(1)])
+    == [1]
 }
 
 test "dropping in batches leaves what dropping one at a time would" (groups: [u16; 3]) {
@@ -43,8 +44,11 @@ test "dropping in batches leaves what dropping one at a time would" (groups: [u1
   }
 
   setting = Setting { known: List.filled(16, yes), blank: List.filled(16, open), assumed: [] }
-  expect setting.needed(:is_settled(condition), all.map(at => Premise.answer(at)))
-    == kept.map(at => Premise.answer(at))
+  expect without_spares(all.map(at => Premise.answer(at)), Fixing {
+    setting,
+    condition,
+    missing: [],
+  }) == kept.map(at => Premise.answer(at))
 }
 
 test "a settled condition gets the same premises by the quick way as by the general one" (
@@ -57,5 +61,5 @@ test "a settled condition gets the same premises by the quick way as by the gene
   var candidates = setting.answers() + setting.assumptions()
   rng.shuffle(edit candidates)
   expect setting.needed_to_settle(condition, candidates)
-    == setting.needed(:is_settled(condition), candidates)
+    == without_spares(candidates, Fixing { setting, condition, missing: [] })
 }

@@ -1,18 +1,11 @@
 part of premises
 
-// Whether the ranges, the conditions and the questions say just what these premises do.
-spec fn Setting.gathers(
-  self,
-  premises: [Premise],
-  ranges: [Range],
-  assumed: [Condition],
-  asked: [Size],
-) -> Bool {
+// Whether the ranges and the conditions say just what these premises do.
+spec fn Setting.gathers(self, premises: [Premise], ranges: [Range], assumed: [Condition]) -> Bool {
   are_real = every premise in premises {
     match premise {
       :answer(at) => at < @known.size
       :assumption(at) => at < @assumed.size
-      :asked(_) => true
     }
   }
 
@@ -28,10 +21,7 @@ spec fn Setting.gathers(
     }
   }
 
-  are_real
-    and has_ranges
-    and has_assumed
-    and every at: Size { asked.has(at) == premises.has(:asked(at)) }
+  are_real and has_ranges and has_assumed
 }
 
 proof fn gathered_stand_for_premises(
@@ -39,102 +29,23 @@ proof fn gathered_stand_for_premises(
   premises: [Premise],
   ranges: [Range],
   assumed: List<Condition>,
-  asked: [Size],
 ) {
   require is_blank_or_answered(setting.known, setting.blank)
-    and setting.gathers(premises, ranges, assumed, asked)
+    and setting.gathers(premises, ranges, assumed)
   claim every case: List<Int> {
     every other: List<Int> {
       setting.both_meet_all(premises, case, other)
         == (fits(case, ranges)
           and fits(other, ranges)
           and holds(all_of(assumed), case)
-          and holds(all_of(assumed), other)
-          and agree_on(asked, case, other))
+          and holds(all_of(assumed), other))
     }
   }
-
-  claim every case: List<Int> {
-    if fits(case, ranges) and holds(all_of(assumed), case) {
-      setting.both_meet_all(premises, case, case)
-    }
-  }
-}
-
-// Whether the conclusion would be lost if this one of the kept premises were dropped.
-spec fn Setting.needs(
-  self,
-  conclusion: Conclusion,
-  premise: Premise,
-  others: [Premise],
-  kept: [Premise],
-) -> Bool {
-  not @follows(conclusion, others + kept.filter(it => it != premise))
-}
-
-proof fn more_premises_do_no_harm(
-  setting: Setting,
-  conclusion: Conclusion,
-  fewer: [Premise],
-  more: [Premise],
-) {
-  require every it in fewer { more.has(it) }
-  claim if setting.follows(conclusion, fewer) { setting.follows(conclusion, more) }
-}
-
-proof fn dropping(
-  setting: Setting,
-  conclusion: Conclusion,
-  more: [Premise],
-  fewer: [Premise],
-  kept: [Premise],
-) {
-  require every it in fewer { more.has(it) }
-  require every it in kept { setting.needs(conclusion, it, more, kept) }
-  claim every it in kept { setting.needs(conclusion, it, fewer, kept) }
-}
-
-proof fn keeping(
-  setting: Setting,
-  conclusion: Conclusion,
-  premise: Premise,
-  others: [Premise],
-  kept: [Premise],
-) {
-  require setting.follows(conclusion, others + [premise] + kept)
-  require not setting.follows(conclusion, others + kept)
-  require every it in kept { setting.needs(conclusion, it, others + [premise], kept) }
-  claim not kept.has(premise) and setting.follows(conclusion, others + ([premise] + kept))
-  claim every it in [premise] + kept { setting.needs(conclusion, it, others, [premise] + kept) }
-
-  if kept.has(premise) {
-    more_premises_do_no_harm(setting, conclusion, others + [premise] + kept, others + kept)
-  }
-}
-
-// Whether these premises are to ask just those questions.
-spec fn are_asking(premises: [Premise], questions: [Size]) -> Bool {
-  (every it in premises { it is :asked(at) and questions.has(at) })
-    and every at in questions { premises.has(:asked(at)) }
 }
 
 // Whether these premises are all of the answers and assumptions, and nothing else.
 spec fn Setting.are_all(self, premises: [Premise]) -> Bool {
   every it: Premise { premises.has(it) == (@is_answer(it) or @is_assumption(it)) }
-}
-
-proof fn asking_is_agreeing(
-  setting: Setting,
-  premises: [Premise],
-  asked: [Premise],
-  missing: [Size],
-  condition: Condition,
-) {
-  require are_asking(asked, missing)
-  claim setting.follows(:is_settled(condition), asked + premises)
-    == setting.fixes(condition, premises, missing)
-  claim setting.follows(:is_settled(condition), premises + asked)
-    == setting.fixes(condition, premises, missing)
 }
 
 proof fn answers_give_known(
@@ -180,79 +91,6 @@ proof fn all_premises_admit(setting: Setting, premises: [Premise]) {
         setting.is_assumption(:assumption(at)) and setting.both_meet(:assumption(at), case, other)
       }
     }
-  }
-}
-
-proof fn asking_either_way(
-  setting: Setting,
-  questions: [Size],
-  granted: [Premise],
-  asked: [Premise],
-  condition: Condition,
-) {
-  require is_blank_or_answered(setting.known, setting.blank)
-    and setting.are_all(granted)
-    and are_asking(asked, questions)
-  claim setting.follows(:is_settled(condition), granted + asked)
-    == setting.is_settled_by(questions, condition)
-
-  all_premises_admit(setting, granted)
-}
-
-proof fn needed_questions(
-  setting: Setting,
-  questions: [Size],
-  granted: [Premise],
-  asked: [Premise],
-  condition: Condition,
-) {
-  require is_blank_or_answered(setting.known, setting.blank)
-    and setting.are_all(granted)
-    and are_asking(asked, questions)
-  require setting.follows(:is_settled(condition), granted + asked)
-  require every it in asked {
-    not setting.follows(:is_settled(condition), granted + asked.filter(other => other != it))
-  }
-
-  claim setting.is_settled_by(questions, condition)
-  claim every it in questions {
-    not setting.is_settled_by(questions.filter(other => other != it), condition)
-  }
-
-  prove every it in questions {
-    not setting.is_settled_by(questions.filter(other => other != it), condition)
-  } by {
-    spec premise = Premise.asked(it)
-    asking_either_way(
-      setting,
-      questions.filter(other => other != it),
-      granted,
-      asked.filter(other => other != premise),
-      condition,
-    )
-  }
-}
-
-proof fn answers_alone(
-  setting: Setting,
-  given: [Premise],
-  asked: [Premise],
-  missing: [Size],
-  condition: Condition,
-) {
-  require is_blank_or_answered(setting.known, setting.blank) and are_asking(asked, missing)
-  require every it: Premise { given.has(it) == setting.is_answer(it) }
-  claim setting.follows(:is_settled(condition), asked + given)
-    == would_settle_condition(missing, condition, all_of([]), setting.known)
-
-  prove every case: List<Int> {
-    every other: List<Int> {
-      if setting.both_meet_all(given, case, other) {
-        fits(case, setting.known) and fits(other, setting.known)
-      }
-    }
-  } by {
-    answers_give_known(setting, given, case, other)
   }
 }
 
@@ -339,45 +177,6 @@ proof fn answers_are_grounds(
       missing,
       condition,
     )
-  }
-}
-
-proof fn all_together(
-  setting: Setting,
-  premises: [Premise],
-  asked: [Premise],
-  missing: [Size],
-  condition: Condition,
-) {
-  require is_blank_or_answered(setting.known, setting.blank)
-    and setting.are_all(premises)
-    and are_asking(asked, missing)
-  require setting.is_settled_by(missing, condition)
-  claim setting.follows(:is_settled(condition), asked + premises)
-
-  all_premises_admit(setting, premises)
-}
-
-proof fn needed_are_grounds(
-  setting: Setting,
-  premises: [Premise],
-  asked: [Premise],
-  missing: [Size],
-  condition: Condition,
-) {
-  require are_asking(asked, missing) and premises.all_distinct(it => it)
-  require setting.follows(:is_settled(condition), asked + premises)
-  require every it in premises {
-    (setting.is_answer(it) or setting.is_assumption(it))
-      and not setting.follows(:is_settled(condition), asked + premises.filter(other => other != it))
-  }
-
-  claim setting.are_grounds(premises, condition, missing)
-
-  prove every it in premises {
-    not setting.fixes(condition, premises.filter(other => other != it), missing)
-  } by {
-    asking_is_agreeing(setting, premises.filter(other => other != it), asked, missing, condition)
   }
 }
 
