@@ -73,7 +73,8 @@ pub fn Condition.mentions(self, question: Int) -> Bool {
   }
 }
 
-// Returns the questions that the condition mentions.
+// Returns the questions that the condition mentions, in the order that it first does. That order
+// decides which answers a reason prefers.
 pub fn Condition.questions(self) -> Set<Size> {
   claim every question: Size { result.has(question) == @mentions(question) }
 

@@ -1,18 +1,15 @@
-// Picks out the answers, assumptions and missing questions that a conclusion really rests on.
-//
-// An assumption can tie any question to any other, so all three are weighed together here, where
-// `support` only has to look at the answers that a condition mentions.
+// The answers and assumptions that a conclusion can rest on, and what can be asked of them all
+// together: whether they settle a condition or clash, and which rules and questions still matter.
 part lemmas/premises
 
-import ./conditions { Condition, agree_on, all_of, answer_in, any_of, at_least, below, holds }
-import ./conflicts { has_no_spare, needed_against, rule_out }
+import ./conditions { Condition, agree_on, all_of, answer_in, any_of, holds }
 import ./decisions {
   bearing_questions_settle, bears_on, can_hold, is_sure_to_settle, open_questions, settled_value,
   would_settle_condition,
 }
 import ./ranges { Range, fits, is_blank_or_answered, is_within }
 import ./spares { Purpose, without_spares }
-import ./support { are_enough, keeps_answers, needed_alternatives, needed_answers, with_known }
+import ./support { needed_alternatives }
 
 // `known` has the ranges with the answers given, and `blank` the ranges with none.
 pub data Setting { known: List<Range>, blank: List<Range>, assumed: List<Condition> }
@@ -49,9 +46,15 @@ pub spec fn Setting.is_assumption(self, premise: Premise) -> Bool {
   premise is :assumption(at) and at < @assumed.size
 }
 
+// Whether these premises are all of the answers and assumptions, and nothing else.
+pub spec fn Setting.are_all(self, premises: [Premise]) -> Bool {
+  every it: Premise { premises.has(it) == (@is_answer(it) or @is_assumption(it)) }
+}
+
 // Returns a premise for each question that's answered, in order.
 pub fn Setting.answers(self) -> List<Premise> {
   claim every premise: Premise { result.has(premise) == @is_answer(premise) }
+  claim result.all_distinct(it => it)
 
   all: List<Size> = List.filled_by(@known.size, at => at)
   all.filter(at => @known[at] != @blank[at]).map(at => Premise.answer(at))
@@ -60,6 +63,7 @@ pub fn Setting.answers(self) -> List<Premise> {
 // Returns a premise for each assumption, in order.
 pub fn Setting.assumptions(self) -> List<Premise> {
   claim every premise: Premise { result.has(premise) == @is_assumption(premise) }
+  claim result.all_distinct(it => it)
 
   List.filled_by(@assumed.size, at => Premise.assumption(at))
 }
@@ -120,7 +124,7 @@ Clashing is Purpose {
 
   spec fn is_served_by(self, items: [Premise]) -> Bool { @setting.is_clash(items) }
 
-  fn are_enough(self, items: [Premise]) -> Bool {
+  fn can_do_with(self, items: [Premise]) -> Bool {
     (ranges, assumed) = @setting.limited_to(items)
     not can_hold(assumed, ranges)
   }
@@ -187,7 +191,7 @@ Settling is Purpose {
     would_settle_condition(items, @condition, @assumed, @ranges)
   }
 
-  fn are_enough(self, items: [Size]) -> Bool {
+  fn can_do_with(self, items: [Size]) -> Bool {
     is_sure_to_settle(items, @condition, @assumed, @ranges)
   }
 }
@@ -242,77 +246,4 @@ pub spec fn Setting.are_grounds(
       (@is_answer(premise) or @is_assumption(premise))
         and not @fixes(condition, premises.filter(other => other != premise), missing)
     }
-}
-
-// The purpose of the premises that a reason cites.
-type Fixing { setting: read Setting, condition: read Condition, missing: [Size] }
-  claim is_blank_or_answered(@setting.known, @setting.blank)
-
-Fixing is Purpose {
-  Item = Premise
-
-  spec fn is_served_by(self, items: [Premise]) -> Bool {
-    @setting.fixes(@condition, items, @missing)
-  }
-
-  fn are_enough(self, items: [Premise]) -> Bool {
-    (ranges, assumed) = @setting.limited_to(items)
-    is_sure_to_settle(@missing, @condition, assumed, ranges)
-  }
-}
-
-// Returns the answers and assumptions that it takes to settle the condition, once the missing
-// questions are answered. The answers that it mentions come first, and the assumptions last.
-pub fn Setting.grounds_for(self, condition: Condition, missing: [Size]) -> List<Premise> {
-  proved require is_blank_or_answered(@known, @blank) and @is_settled_by(missing, condition)
-  proved require any case: List<Int> { @admits(case) }
-  proved require every at in missing { at < @known.size and @known[at].low < @known[at].high }
-  claim @are_grounds(result, condition, missing)
-
-  // Where the answers alone would do, there's no assumption among them.
-  claim if would_settle_condition(missing, condition, all_of([]), @known) {
-    every premise in result { premise is :answer(_) }
-  }
-
-  if @assumed.is_empty() or is_sure_to_settle(missing, condition, all_of([]), @known) {
-    needed = needed_answers(condition, @known, @blank)
-    premises = needed.map(at => Premise.answer(at))
-    proof answers_are_grounds(self, needed, premises, missing, condition)
-    return premises
-  }
-
-  mentioned = condition.questions().keys().filter(at => @known[at] != @blank[at])
-  candidates = Set.of(mentioned.map(at => Premise.answer(at)) + @answers()).keys() + @assumptions()
-  if missing.is_empty() { return @needed_to_settle(condition, candidates) }
-
-  proof all_premises_admit(self, candidates)
-  without_spares(candidates, Fixing { setting: self, condition, missing })
-}
-
-// Returns what `without_spares` would for a condition that's settled already, but far sooner. Its
-// value is known, so there's only the opposite to rule out.
-fn Setting.needed_to_settle(self, condition: Condition, candidates: [Premise]) -> List<Premise> {
-  proved require is_blank_or_answered(@known, @blank)
-    and @are_all(candidates)
-    and candidates.all_distinct(it => it)
-  proved require @is_settled_by([], condition) and any case: List<Int> { @admits(case) }
-  claim @are_grounds(result, condition, [])
-
-  applies = can_hold(all_of([condition, all_of(copy @assumed)]), @known)
-  opposite = if applies { condition.negated() } else { condition }
-  conditions = candidates.map(it => @condition_of(it))
-  proof all_conditions_admit(self, candidates, conditions)
-  needed = needed_against(opposite, @blank, conditions)
-  premises = needed.map(at => candidates[at])
-  proof ruling_out_settles(self, premises, needed, candidates, conditions, condition, opposite)
-  premises
-}
-
-fn Setting.condition_of(self, premise: Premise) -> Condition {
-  claim @says(premise, result)
-
-  match premise {
-    :answer(at) => all_of([at_least(at, @known[at].low), below(at, @known[at].high + 1)])
-    :assumption(at) => @assumed[at]
-  }
 }

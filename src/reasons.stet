@@ -7,9 +7,10 @@ import ./decisions
 import ./explanations {
   answer_alike, any_applies, are_just_enough, are_unanswered, bears_out,
   cites_each_rule_that_agrees, explains, goes_with, has_no_spare_rule, is_about, is_always,
-  is_citation_of, rule_applies, is_right_reason, were_given, were_made, would_settle_permit,
+  is_citation_of, is_right_reason, rule_applies, were_given, were_made, would_settle_permit,
 }
-import ./interview { Interview, cite_answers, are_answers_of, fills_in, is_setting_of }
+import ./grounds { grounds_for }
+import ./interview { Interview, are_answers_of, cite_answers, fills_in, is_setting_of }
 import ./premises { Premise, Setting }
 import ./questions { CitedAnswer, Question, has_answer_to }
 import ./rulebook { Rule, Rulebook, leads_to }
@@ -56,7 +57,7 @@ fn Evidence.cite(self, condition: Condition, missing: [Question]) -> Grounds {
   book = @interview.book
   asked = missing.map(it => book.questions.find(it.name) else panic("it's one of the book's"))
   proof asking_by_position(asked, missing, condition, @setting, @interview)
-  premises = @setting.grounds_for(condition, asked)
+  premises = grounds_for(@setting, condition, asked)
   grounds = Grounds {
     answers: cite_answers(premises, book, @interview.answers),
     assumptions: cite_assumptions(premises, book.assumptions),

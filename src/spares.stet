@@ -7,7 +7,7 @@ pub trait Purpose {
 
   spec is_served_by(self, items: [Self.Item]) -> Bool
 
-  are_enough(self, items: [Self.Item]) -> Bool
+  can_do_with(self, items: [Self.Item]) -> Bool
     claim result == @is_served_by(items)
 }
 
@@ -30,7 +30,7 @@ pub fn without_spares<P: Purpose>(candidates: [P.Item], purpose: P) -> List<P.It
     invariant every it in kept { cannot_go(it, purpose, candidates[..untried], kept) }
 
     from = max(untried - batch, 0)
-    if purpose.are_enough(candidates[..from] + kept[..]) {
+    if purpose.can_do_with(candidates[..from] + kept[..]) {
       proof dropping(purpose, candidates[..untried], candidates[..from], kept)
       untried = from
       batch *= 2
