@@ -40,7 +40,7 @@ pub spec fn has_no_spare(
 
 // Returns the positions that would be left by going from the last condition to the first, and
 // dropping each one that it doesn't take to rule out the goal.
-pub fn needed_against(goal: Condition, ranges: [Range], conditions: [Condition]) -> List<Size> {
+pub fn enough_to_rule_out(goal: Condition, ranges: [Range], conditions: [Condition]) -> List<Size> {
   proved require every case: List<Int> {
     if fits(case, ranges) and holds(goal, case) {
       any it in conditions { not holds(it, case) }
@@ -53,7 +53,7 @@ pub fn needed_against(goal: Condition, ranges: [Range], conditions: [Condition])
 
   pool = Pool { conditions, opposites: conditions.map(it => it.negated()) }
   all: List<Size> = List.filled_by(conditions.size, at => at)
-  pool.needed(all, goal, ranges)
+  pool.pick_by_halving(all, goal, ranges)
 }
 
 // Rewriting a goal costs about as much as a search, so it only pays if many searches will follow.
@@ -64,7 +64,7 @@ type Pool { conditions: [Condition], opposites: List<Condition> }
     every case: List<Int> { holds(opposite, case) == not holds(@conditions[at], case) }
   }
 
-fn Pool.needed(self, candidates: [Size], goal: Condition, ranges: [Range]) -> List<Size> {
+fn Pool.pick_by_halving(self, candidates: [Size], goal: Condition, ranges: [Range]) -> List<Size> {
   proved require candidates.all_distinct(at => at)
     and every at in candidates { at < @conditions.size }
   proved require rule_out(candidates, @conditions, goal, ranges)
@@ -89,8 +89,8 @@ fn Pool.needed(self, candidates: [Size], goal: Condition, ranges: [Range]) -> Li
 
   first = candidates[..candidates.size / 2]
   second = candidates[candidates.size / 2..]
-  later = @needed(second, @added_to(left, first), near)
-  earlier = @needed(first, @added_to(left, later), near)
+  later = @pick_by_halving(second, @added_to(left, first), near)
+  earlier = @pick_by_halving(first, @added_to(left, later), near)
   prove every at in earlier { first.has(at) and not later.has(at) }
   earlier + later
 }

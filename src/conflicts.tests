@@ -21,5 +21,5 @@ test "halving leaves what dropping one condition at a time would" (seed: u64) {
     if not cases.any(case => fewer.all(it => plainly_holds(conditions[it], case))) { kept = fewer }
   }
 
-  expect needed_against(goal, ranges, conditions) == kept
+  expect enough_to_rule_out(goal, ranges, conditions) == kept
 }

@@ -13,12 +13,12 @@
 part lemmas/grounds
 
 import ./conditions { Condition, agree_on, all_of, at_least, below, holds }
-import ./conflicts { has_no_spare, needed_against, rule_out }
+import ./conflicts { has_no_spare, enough_to_rule_out, rule_out }
 import ./decisions { can_hold, is_sure_to_settle, would_settle_condition }
 import ./premises { Premise, Setting, all_premises_admit }
 import ./ranges { fits, is_blank_or_answered }
 import ./spares { Purpose, without_spares }
-import ./support { are_enough, keeps_answers, needed_answers, with_known }
+import ./support { are_enough, keeps_answers, supporting_answers, with_known }
 
 // Returns the answers and assumptions that it takes to settle the condition, once the missing
 // questions are answered. They're in order of preference.
@@ -106,7 +106,7 @@ fn grounds_among_answers(setting: Setting, condition: Condition, missing: [Size]
   claim setting.are_grounds(result, condition, missing)
   claim every premise in result { premise is :answer(_) }
 
-  questions = needed_answers(condition, setting.known, setting.blank)
+  questions = supporting_answers(condition, setting.known, setting.blank)
   premises = questions.map(at => Premise.answer(at))
   proof answers_are_grounds(setting, questions, premises, missing, condition)
   premises
@@ -127,7 +127,7 @@ fn grounds_by_ruling_out(
   opposite = if applies { condition.negated() } else { condition }
   conditions = candidates.map(it => condition_of(it, setting))
   proof all_conditions_admit(setting, candidates, conditions)
-  kept = needed_against(opposite, setting.blank, conditions)
+  kept = enough_to_rule_out(opposite, setting.blank, conditions)
   premises = kept.map(at => candidates[at])
   proof ruling_out_settles(setting, premises, kept, candidates, conditions, condition, opposite)
   premises

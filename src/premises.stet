@@ -9,7 +9,7 @@ import ./decisions {
 }
 import ./ranges { Range, fits, is_blank_or_answered, is_within }
 import ./spares { Purpose, without_spares }
-import ./support { needed_alternatives }
+import ./support { covering_alternatives }
 
 // `known` has the ranges with the answers given, and `blank` the ranges with none.
 pub data Setting { known: List<Range>, blank: List<Range>, assumed: List<Condition> }
@@ -164,10 +164,10 @@ pub fn Setting.alternatives_for(self, alternatives: [Condition]) -> List<Size> {
     }
   }
 
-  first = needed_alternatives(alternatives, @known)
+  first = covering_alternatives(alternatives, @known)
   if @assumed.is_empty() { return first }
   left = first.map(at => alternatives[at])
-  needed_alternatives(left, @known, all_of(copy @assumed)).map(at => first[at])
+  covering_alternatives(left, @known, all_of(copy @assumed)).map(at => first[at])
 }
 
 // Whether answering these questions is sure to settle the condition.

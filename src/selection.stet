@@ -124,7 +124,7 @@ fn positions_to_give(named: [Size], required: Set<Size>, book: Rulebook) -> List
 
     if given.has(permit) { continue }
     if required.has(permit) {
-      needs = needed_for(permit, book)
+      needs = prerequisite_flags(permit, book)
       for at, is_needed in needs {
         invariant every earlier in 0..at {
           if needs[earlier] { given.has(earlier) }
@@ -167,7 +167,7 @@ spec fn follow_prerequisites(
 
 // For each permit up to this one, returns whether needing this one means needing it. Prerequisites
 // come first in a rulebook, so one pass backward finds them all.
-fn needed_for(permit: Size, book: Rulebook) -> List<Bool> {
+fn prerequisite_flags(permit: Size, book: Rulebook) -> List<Bool> {
   proved require permit < book.permits.size
   claim result.size == permit + 1 and result[permit]
   claim every at, is_needed in result {

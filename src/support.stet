@@ -11,7 +11,7 @@ import ./search { find_example }
 
 // Returns answered questions that are enough to leave the condition as it is: settled the same way,
 // or else depending in the same way on the missing answers. They're in the order it mentions them.
-pub fn needed_answers(condition: Condition, known: [Range], blank: [Range]) -> List<Size> {
+pub fn supporting_answers(condition: Condition, known: [Range], blank: [Range]) -> List<Size> {
   proved require is_blank_or_answered(known, blank)
   claim are_enough(result, condition, known, blank)
 
@@ -101,7 +101,7 @@ pub spec fn with_known(case: [Int], known: [Range]) -> [Int] {
 
 // Returns the positions of alternatives that, between them, hold whenever any of them does. Only
 // the cases in which `assumed` holds count.
-pub fn needed_alternatives(
+pub fn covering_alternatives(
   alternatives: [Condition],
   known: [Range],
   assumed: Condition = all_of([]),

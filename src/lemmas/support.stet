@@ -55,7 +55,7 @@ spec fn is_settled(value: Bool, condition: Condition, ranges: [Range]) -> Bool {
   }
 }
 
-// Both of the tests that `needed_answers` makes tell whether the condition has changed, and an
+// Both of the tests that `supporting_answers` makes tell whether the condition has changed, and an
 // answer that was needed before still is.
 proof fn taking_back(
   question: Size,
