@@ -1,21 +1,22 @@
 // What makes an explanation right. These definitions are only for claims. They speak of the
 // interview and of the names that a reason cites, and not of how the reasons are found.
 import ./conditions { Condition, answer_in, holds }
-import ./interview { Interview, is_possible_answer, fills_in }
+import ./interview { Interview, fills_in, is_possible_answer }
 import ./questions { CitedAnswer, Question, has_answer_to }
 import ./reasons { CitedRule, Reason }
 import ./rulebook { Rule, Rulebook, is_valid, leads_to }
+import ./statuses { Status }
 
-// `is_required` is none for a permit that's undetermined, and only then are questions missing.
+// Questions are only missing for a permit that's undetermined.
 pub spec fn explains(
   reasons: [Reason],
   missing: [Question],
   interview: Interview,
   permit: Int,
-  is_required: Bool?,
+  status: Status,
 ) -> Bool {
   are_right = every reason in reasons {
-    is_right_reason(reason, missing, interview, permit, is_required)
+    is_right_reason(reason, missing, interview, permit, status)
   }
 
   // Rules are only cited as a group where none settles the permit by itself.
@@ -25,8 +26,8 @@ pub spec fn explains(
 
   are_right
     and group_stands_alone
-    and (is_required == false or not reasons.is_empty())
-    and cites_each_rule_that_agrees(reasons, interview, permit, is_required)
+    and (status == :not_required or not reasons.is_empty())
+    and cites_each_rule_that_agrees(reasons, interview, permit, status)
 }
 
 // A required permit cites each rule that's sure to apply. One that isn't required cites each rule
@@ -35,12 +36,12 @@ pub spec fn cites_each_rule_that_agrees(
   reasons: [Reason],
   interview: Interview,
   permit: Int,
-  is_required: Bool?,
+  status: Status,
 ) -> Bool {
-  value = is_required else return true
+  if status == :undetermined { return true }
   every rule in interview.book.rules {
     if leads_to(interview.book.permits, rule.permit, permit)
-        and is_always(value, rule.condition, interview) {
+        and is_always(status == :required, rule.condition, interview) {
       any reason in reasons { is_about(reason, rule.name) }
     }
   }
@@ -62,17 +63,17 @@ pub spec fn is_right_reason(
   missing: [Question],
   interview: Interview,
   permit: Int,
-  is_required: Bool?,
+  status: Status,
 ) -> Bool {
   match reason {
     :applies(rule, answers, assumptions) =>
-      is_required == true and bears_out([rule], answers, assumptions, missing, interview, permit)
-    :does_not_apply(rule, answers, assumptions) =>
-      is_required == false and bears_out([rule], answers, assumptions, missing, interview, permit)
-    :one_must_apply(rules, answers, assumptions) => is_required == true
+      status == :required and bears_out([rule], answers, assumptions, missing, interview, permit)
+    :does_not_apply(rule, answers, assumptions) => status == :not_required
+      and bears_out([rule], answers, assumptions, missing, interview, permit)
+    :one_must_apply(rules, answers, assumptions) => status == :required
       and bears_out(rules, answers, assumptions, missing, interview, permit)
       and has_no_spare_rule(rules, interview)
-    :may_apply(rules, answers, assumptions) => is_required is none
+    :may_apply(rules, answers, assumptions) => status == :undetermined
       and bears_out(rules, answers, assumptions, missing, interview, permit)
       and has_no_spare_rule(rules, interview)
   }

@@ -9,8 +9,7 @@ import ./premises { Setting }
 import ./questions { Question }
 import ./reasons { Evidence, Reason, RuleCache, Verdict, are_verdicts_for, verdicts_are_unique }
 import ./rulebook { Permit, are_named }
-
-pub type Status = required | not_required | undetermined
+import ./statuses { Status, is_status_of }
 
 pub data Finding {
   permit: Text,
@@ -55,9 +54,9 @@ pub spec fn are_right(found: [Finding], interview: Interview) -> Bool {
 
 pub spec fn is_right(finding: Finding, interview: Interview, permit: Int) -> Bool {
   describes(finding, interview.book.permits, permit)
-    and has_right_status(finding, interview, permit)
+    and is_status_of(finding.status, interview, permit)
     and asks_what_matters(finding, interview, permit)
-    and has_right_reasons(finding, interview, permit)
+    and explains(finding.reasons, finding.missing, interview, permit, finding.status)
 }
 
 pub spec fn describes(finding: Finding, permits: [Permit], permit: Int) -> Bool {
@@ -65,30 +64,6 @@ pub spec fn describes(finding: Finding, permits: [Permit], permit: Int) -> Bool 
     and finding.permit == permits[permit].name
     and finding.title == permits[permit].title
     and are_named(permits[permit].prerequisites, permits, finding.prerequisites)
-}
-
-// A permit is required, or not required, exactly if it's so however the interview ends.
-pub spec fn has_right_status(finding: Finding, interview: Interview, permit: Int) -> Bool {
-  book = interview.book
-  is_certain = every case: List<Int> {
-    if interview.could_end_as(case) { book.requires(permit, case) }
-  }
-
-  is_possible = any case: List<Int> { interview.could_end_as(case) and book.requires(permit, case) }
-  match finding.status {
-    :required => is_certain
-    :not_required => not is_possible
-    :undetermined => is_possible and not is_certain
-  }
-}
-
-// A finding cites what supported its status, and nothing else.
-pub spec fn has_right_reasons(finding: Finding, interview: Interview, permit: Int) -> Bool {
-  match finding.status {
-    :required => explains(finding.reasons, finding.missing, interview, permit, true)
-    :not_required => explains(finding.reasons, finding.missing, interview, permit, false)
-    :undetermined => explains(finding.reasons, finding.missing, interview, permit, none)
-  }
 }
 
 // A finding asks enough questions to settle the permit, and none that could be left off the list.
@@ -124,9 +99,9 @@ pub spec fn could_change(interview: Interview, permit: Int, question: Int) -> Bo
 fn assess_permit(evidence: Evidence, permit: Size, verdicts: [Verdict]) -> Finding {
   proved require are_verdicts_for(permit, verdicts, evidence.interview)
   claim describes(result, evidence.interview.book.permits, permit)
-  claim has_right_status(result, evidence.interview, permit)
+  claim is_status_of(result.status, evidence.interview, permit)
   claim asks_what_matters(result, evidence.interview, permit)
-  claim has_right_reasons(result, evidence.interview, permit)
+  claim explains(result.reasons, result.missing, evidence.interview, permit, result.status)
 
   interview = evidence.interview
   setting = evidence.setting
@@ -141,14 +116,13 @@ fn assess_permit(evidence: Evidence, permit: Size, verdicts: [Verdict]) -> Findi
     bears_on(at, any_of(conditions), setting.known) == could_change(interview, permit, at)
   }
 
-  is_required = setting.settled_value(any_of(conditions))
-  status: Status = match is_required {
+  status: Status = match setting.settled_value(any_of(conditions)) {
     some(true) => :required
     some(false) => :not_required
     none => :undetermined
   }
 
-  asked: List<Size> = if is_required is none { setting.questions_for(conditions) } else { [] }
+  asked: List<Size> = if status == :undetermined { setting.questions_for(conditions) } else { [] }
 
   missing = asked.map(at => book.questions.list[at])
   proof questions_by_name(missing, asked, any_of(conditions), setting, interview, permit)
@@ -157,7 +131,7 @@ fn assess_permit(evidence: Evidence, permit: Size, verdicts: [Verdict]) -> Findi
     title: book.permits[permit].title,
     prerequisites: book.permits[permit].prerequisites.map(at => book.permits[at].name),
     status,
-    reasons: evidence.reasons(permit, verdicts, is_required, missing),
+    reasons: evidence.reasons(permit, verdicts, status, missing),
     missing,
   }
 }

@@ -6,12 +6,13 @@ import ./explanations {
   answer_alike, any_applies, bears_out, explains, goes_with, rule_applies, were_given,
   would_settle_permit,
 }
-import ./findings { Finding, asks_what_matters, has_right_reasons, has_right_status }
+import ./findings { Finding, asks_what_matters }
 import ./interview { Interview }
 import ./permits { assess, assess_only }
 import ./questions { Answer, CitedAnswer }
 import ./reasons { CitedRule, Reason }
 import ./rulebook { chain_goes_on, is_valid, leads_to }
+import ./statuses { Status, is_status_of }
 
 // Nobody is told to get a permit but not its prerequisite, or that they can do without the
 // prerequisite of a permit that they may still need.
@@ -51,7 +52,7 @@ pub fn no_choice_hides_a_prerequisite(
 
   listed = interview.book.permits
   permit = listed.find_where(it => it.name == chosen[place].permit) else return false
-  prove has_right_status(chosen[place], interview, permit)
+  prove is_status_of(chosen[place].status, interview, permit)
 
   needed = listed[permit].prerequisites[step]
   prove every from: Size {
@@ -61,7 +62,7 @@ pub fn no_choice_hides_a_prerequisite(
   }
 
   above = chosen.find_where(it => it.permit == chosen[place].prerequisites[step]) else return false
-  prove has_right_status(chosen[above], interview, needed)
+  prove is_status_of(chosen[above].status, interview, needed)
   prove interview.could_end_as(interview.example)
 
   above < place and chosen[above].status == :required
@@ -126,7 +127,8 @@ pub proof fn no_result_has_a_hidden_assumption(mine: Interview, permit: Size, bu
   claim mine.book.requires(permit, business) == (assess(mine)[permit].status == :required)
 
   finding = assess(mine)[permit]
-  reasons_carry_over(finding.reasons, finding.status == :required, mine, permit, business)
+  nothing_is_missing(finding, mine, permit)  // Without this, the proof takes most of a minute.
+  reasons_carry_over(finding.reasons, finding.status, mine, permit, business)
 }
 
 // No result rests on an answer that it kept quiet about. Any other owner who gave the answers that
@@ -153,7 +155,7 @@ pub fn no_result_has_a_hidden_reason(mine: Interview, theirs: Interview, permit:
       both_go_with(answers_cited_by(reason), assumptions_cited_by(reason), mine, theirs, case)
     }
 
-    reasons_carry_over(finding.reasons, is_required, mine, permit, case)
+    reasons_carry_over(finding.reasons, finding.status, mine, permit, case)
   }
 
   assess(theirs)[permit].status == finding.status

@@ -17,6 +17,7 @@ import ./report as reports
 import ./rule_file
 import ./rulebook
 import ./selection
+import ./statuses
 
 pub type Rulebook = rulebook.Rulebook
 pub type Permit = rulebook.Permit
@@ -30,7 +31,7 @@ pub type SixPlaces = questions.SixPlaces
 pub type Interview = interviews.Interview
 
 pub type Finding = findings.Finding
-pub type Status = findings.Status
+pub type Status = statuses.Status
 pub type Reason = reasons.Reason
 pub type CitedRule = reasons.CitedRule
 

@@ -14,6 +14,7 @@ import ./interview { Interview, are_answers_of, cite_answers, fills_in, is_setti
 import ./premises { Premise, Setting }
 import ./questions { CitedAnswer, Question, has_answer_to }
 import ./rulebook { Rule, Rulebook, leads_to }
+import ./statuses { Status, is_status_of }
 
 pub data CitedRule {
   name: Text,
@@ -150,38 +151,23 @@ fn RuleCache.grounds_of(edit self, rule: Size) -> Grounds {
   @grounds[rule]
 }
 
-// Whether the permit is required however the interview ends (true), in no ending (false), or in
-// some.
-pub spec fn is_status_of(permit: Int, is_required: Bool?, interview: Interview) -> Bool {
-  is_certain = every case: List<Int> {
-    if interview.could_end_as(case) { interview.book.requires(permit, case) }
-  }
-
-  is_possible = any case: List<Int> {
-    interview.could_end_as(case) and interview.book.requires(permit, case)
-  }
-
-  (is_required == true) == is_certain and (is_required == false) == not is_possible
-}
-
-// `is_required` is none for a permit that's undetermined.
 pub fn Evidence.reasons(
   self,
   permit: Size,
   verdicts: [Verdict],
-  is_required: Bool?,
+  status: Status,
   missing: [Question],
 ) -> List<Reason> {
-  proved require is_status_of(permit, is_required, @interview)
+  proved require is_status_of(status, @interview, permit)
   proved require are_verdicts_for(permit, verdicts, @interview)
   proved require are_unanswered(missing, @interview)
   proved require would_settle_permit(missing, @interview, permit)
-  proved require is_required is none or missing.is_empty()
-  claim explains(result, missing, @interview, permit, is_required)
+  proved require status == :undetermined or missing.is_empty()
+  claim explains(result, missing, @interview, permit, status)
 
-  agreeing = @settled_reasons(permit, verdicts, is_required)
-  if is_required == false or not agreeing.is_empty() { return agreeing }
-  [@joint_reason(permit, verdicts, is_required, missing)]
+  agreeing = @settled_reasons(permit, verdicts, status)
+  if status == :not_required or not agreeing.is_empty() { return agreeing }
+  [@joint_reason(permit, verdicts, status, missing)]
 }
 
 // Returns a reason for each rule that's settled as the permit is.
@@ -189,16 +175,16 @@ fn Evidence.settled_reasons(
   self,
   permit: Size,
   verdicts: [Verdict],
-  is_required: Bool?,
+  status: Status,
 ) -> List<Reason> {
-  proved require is_status_of(permit, is_required, @interview)
+  proved require is_status_of(status, @interview, permit)
   proved require are_verdicts_for(permit, verdicts, @interview)
   claim every reason in result {
     reason is :applies(_, _, _) | :does_not_apply(_, _, _)
-      and is_right_reason(reason, [], @interview, permit, is_required)
+      and is_right_reason(reason, [], @interview, permit, status)
   }
 
-  claim cites_each_rule_that_agrees(result, @interview, permit, is_required)
+  claim cites_each_rule_that_agrees(result, @interview, permit, status)
 
   var reasons = List<Reason>()
   for nth, verdict in verdicts {
@@ -213,13 +199,13 @@ fn Evidence.settled_reasons(
       verdict.rule,
       @interview.book.rules[verdict.at],
       grounds,
-      is_required == true,
+      status,
       @interview,
       permit,
     )
     Grounds { answers, assumptions } = grounds
     reasons.push(
-      if is_required == true {
+      if status == :required {
         :applies(verdict.rule, answers, assumptions)
       } else {
         :does_not_apply(verdict.rule, answers, assumptions)
@@ -235,14 +221,14 @@ fn Evidence.joint_reason(
   self,
   permit: Size,
   verdicts: [Verdict],
-  is_required: Bool?,
+  status: Status,
   missing: [Question],
 ) -> Reason {
-  proved require is_required != false and are_verdicts_for(permit, verdicts, @interview)
+  proved require status != :not_required and are_verdicts_for(permit, verdicts, @interview)
   proved require every it in verdicts { it.applies != true }
   proved require are_unanswered(missing, @interview)
   proved require would_settle_permit(missing, @interview, permit)
-  claim is_right_reason(result, missing, @interview, permit, is_required)
+  claim is_right_reason(result, missing, @interview, permit, status)
 
   interview = @interview
   open = verdicts.filter(it => it.applies is none)
@@ -286,7 +272,7 @@ fn Evidence.joint_reason(
   proof rules_rest_on(cited, condition, grounds, missing, interview)
   prove bears_out(cited, answers, assumptions, missing, interview, permit)
 
-  if is_required == true {
+  if status == :required {
     :one_must_apply(cited, answers, assumptions)
   } else {
     :may_apply(cited, answers, assumptions)

@@ -1,8 +1,9 @@
 // Puts findings into words.
 import printf
-import ./findings { Finding, Status }
+import ./findings { Finding }
 import ./questions { CitedAnswer }
 import ./reasons { CitedRule, Reason }
+import ./statuses { Status }
 
 // Returns a paragraph for each finding.
 pub fn report(findings: [Finding]) -> Text { findings.map(paragraph).join("\n") }

@@ -15,9 +15,10 @@ spec fn assumptions_cited_by(reason: Reason) -> [Text] {
 }
 
 proof fn nothing_is_missing(finding: Finding, mine: Interview, permit: Size) {
-  require finding.status != :undetermined and has_right_status(finding, mine, permit)
-  require asks_what_matters(finding, mine, permit) and has_right_reasons(finding, mine, permit)
-  claim explains(finding.reasons, [], mine, permit, finding.status == :required)
+  require finding.status != :undetermined and is_status_of(finding.status, mine, permit)
+  require asks_what_matters(finding, mine, permit)
+    and explains(finding.reasons, finding.missing, mine, permit, finding.status)
+  claim explains(finding.reasons, [], mine, permit, finding.status)
 
   prove finding.missing == []
 }
@@ -36,12 +37,14 @@ proof fn both_go_with(
 
 proof fn reasons_carry_over(
   reasons: [Reason],
-  is_required: Bool,
+  status: Status,
   mine: Interview,
   permit: Size,
   case: List<Int>,
 ) {
-  require explains(reasons, [], mine, permit, is_required)
+  spec is_required = status == :required
+
+  require status != :undetermined and explains(reasons, [], mine, permit, status)
   require every reason in reasons {
     goes_with(answers_cited_by(reason), assumptions_cited_by(reason), mine, case)
   }

@@ -405,12 +405,13 @@ proof fn a_settled_rule_bears_out(
   cited: CitedRule,
   rule: Rule,
   grounds: Grounds,
-  applies: Bool,
+  status: Status,
   interview: Interview,
   permit: Size,
 ) {
   require interview.book.rules.has(rule) and is_citation_of(cited, rule, interview.book, permit)
-  require is_status_of(permit, applies, interview) and is_always(applies, rule.condition, interview)
+  require status != :undetermined and is_status_of(status, interview, permit)
+  require is_always(status == :required, rule.condition, interview)
   require rests_on(rule.condition, grounds, [], interview)
   claim bears_out([cited], grounds.answers, grounds.assumptions, [], interview, permit)
 
