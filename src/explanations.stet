@@ -251,14 +251,6 @@ pub spec fn would_settle_permit(asked: [Question], interview: Interview, permit:
   }
 }
 
-pub spec fn are_unanswered(asked: [Question], interview: Interview) -> Bool {
-  every it in asked {
-    any at, question in interview.book.questions.list {
-      question == it and interview.answers[at] is none
-    }
-  }
-}
-
 pub spec fn answer_alike(asked: [Question], book: Rulebook, case: [Int], other: [Int]) -> Bool {
   every at, question in book.questions.list {
     if asked.has(question) { answer_in(case, at) == answer_in(other, at) }

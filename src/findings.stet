@@ -3,11 +3,13 @@ part lemmas/findings
 
 import ./conditions { Condition, agree_on, any_of, differ_only_in, holds }
 import ./decisions { bears_on }
-import ./explanations { answer_alike, are_unanswered, explains, would_settle_permit }
-import ./interview { Interview, fills_in, is_setting_of }
+import ./explanations { answer_alike, explains, would_settle_permit }
+import ./interview { Interview, are_unanswered, fills_in, is_setting_of }
 import ./premises { Setting }
 import ./questions { Question }
-import ./reasons { Evidence, Reason, RuleCache, Verdict, are_verdicts_for, verdicts_are_unique }
+import ./reasons {
+  Evidence, Reason, RuleCache, Verdict, are_verdicts_for, questions_at, verdicts_are_unique,
+}
 import ./rulebook { Permit, are_named }
 import ./statuses { Status, is_status_of }
 
@@ -106,8 +108,9 @@ fn assess_permit(evidence: Evidence, permit: Size, verdicts: [Verdict]) -> Findi
   interview = evidence.interview
   setting = evidence.setting
   book = interview.book
-  links = book.links_to(permit)
-  conditions = book.rules.filter(rule => links[rule.permit] is not none).map(rule => rule.condition)
+
+  // The search's speed depends on the order of the rules, and was tuned with them in the file's.
+  conditions = verdicts.map(it => it.at).sorted().map(at => book.rules[at].condition)
   prove every case: List<Int> {
     holds(any_of(conditions), case) == book.requires(permit, case)
   }
@@ -125,13 +128,14 @@ fn assess_permit(evidence: Evidence, permit: Size, verdicts: [Verdict]) -> Findi
   asked: List<Size> = if status == :undetermined { setting.questions_for(conditions) } else { [] }
 
   missing = asked.map(at => book.questions.list[at])
+  prove missing == questions_at(asked, book)
   proof questions_by_name(missing, asked, any_of(conditions), setting, interview, permit)
   Finding {
     permit: book.permits[permit].name,
     title: book.permits[permit].title,
     prerequisites: book.permits[permit].prerequisites.map(at => book.permits[at].name),
     status,
-    reasons: evidence.reasons(permit, verdicts, status, missing),
+    reasons: evidence.reasons(permit, verdicts, status, asked),
     missing,
   }
 }

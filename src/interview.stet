@@ -209,3 +209,9 @@ fn known_range(kind: Kind, given: Answer?) -> Range {
   answer = given else return range_of(kind)
   Range.exactly(kind.encode(answer) else panic("an answer is checked when it's given"))
 }
+
+pub spec fn are_unanswered(questions: [Size], interview: Interview) -> Bool {
+  every at in questions {
+    at < interview.answers.size and interview.answers[at] is none
+  }
+}

@@ -5,12 +5,14 @@ import ./assumptions { are_assumptions_of, cite_assumptions }
 import ./conditions { Condition, agree_on, all_of, any_of, holds }
 import ./decisions
 import ./explanations {
-  answer_alike, any_applies, are_just_enough, are_unanswered, bears_out,
-  cites_each_rule_that_agrees, explains, goes_with, has_no_spare_rule, is_about, is_always,
-  is_citation_of, is_right_reason, rule_applies, were_given, were_made, would_settle_permit,
+  answer_alike, any_applies, are_just_enough, bears_out, cites_each_rule_that_agrees, explains,
+  goes_with, has_no_spare_rule, is_about, is_always, is_citation_of, is_right_reason, rule_applies,
+  were_given, were_made, would_settle_permit,
 }
 import ./grounds { grounds_for }
-import ./interview { Interview, are_answers_of, cite_answers, fills_in, is_setting_of }
+import ./interview {
+  Interview, are_answers_of, are_unanswered, cite_answers, fills_in, is_setting_of,
+}
 import ./premises { Premise, Setting }
 import ./questions { CitedAnswer, Question, has_answer_to }
 import ./rulebook { Rule, Rulebook, leads_to }
@@ -48,25 +50,21 @@ pub fn Evidence.new(interview: Interview) -> Evidence {
   Evidence { interview, setting: interview.setting() }
 }
 
-data Grounds { answers: List<CitedAnswer>, assumptions: List<Text> }
+pub data Grounds { answers: List<CitedAnswer>, assumptions: List<Text> }
 
-fn Evidence.cite(self, condition: Condition, missing: [Question]) -> Grounds {
+fn Evidence.cite(self, condition: Condition, missing: [Size]) -> Grounds {
   proved require are_unanswered(missing, @interview)
   proved require would_answers_settle(missing, condition, @interview)
   claim rests_on(condition, result, missing, @interview)
 
   book = @interview.book
-  asked = missing.map(it => book.questions.find(it.name) else panic("it's one of the book's"))
-  proof asking_by_position(asked, missing, condition, @setting, @interview)
-  premises = grounds_for(@setting, condition, asked)
+  premises = grounds_for(@setting, condition, missing)
   grounds = Grounds {
     answers: cite_answers(premises, book, @interview.answers),
     assumptions: cite_assumptions(premises, book.assumptions),
   }
 
-  proof names_stand_for_positions(
-    grounds, premises, missing, asked, condition, @setting, @interview,
-  )
+  proof names_stand_for_positions(grounds, premises, missing, condition, @setting, @interview)
   grounds
 }
 
@@ -79,7 +77,7 @@ fn Evidence.value_of(self, rule: Size) -> Bool? {
 
 // How things stand with one of the rules that could call for a permit. It has grounds just if it's
 // settled as the permit is, since one that was settled the other way had no part in the result.
-pub type Verdict { at: Size, rule: CitedRule, applies: Bool?, grounds: Grounds? }
+pub data Verdict { at: Size, rule: CitedRule, applies: Bool?, grounds: Grounds? }
 
 // Works out each rule when it's first wanted, and keeps that, since it can be a reason for many
 // permits.
@@ -156,14 +154,14 @@ pub fn Evidence.reasons(
   permit: Size,
   verdicts: [Verdict],
   status: Status,
-  missing: [Question],
+  missing: [Size],
 ) -> List<Reason> {
   proved require is_status_of(status, @interview, permit)
   proved require are_verdicts_for(permit, verdicts, @interview)
   proved require are_unanswered(missing, @interview)
-  proved require would_settle_permit(missing, @interview, permit)
+  proved require would_settle_permit(questions_at(missing, @interview.book), @interview, permit)
   proved require status == :undetermined or missing.is_empty()
-  claim explains(result, missing, @interview, permit, status)
+  claim explains(result, questions_at(missing, @interview.book), @interview, permit, status)
 
   agreeing = @settled_reasons(permit, verdicts, status)
   if status == :not_required or not agreeing.is_empty() { return agreeing }
@@ -222,13 +220,13 @@ fn Evidence.joint_reason(
   permit: Size,
   verdicts: [Verdict],
   status: Status,
-  missing: [Question],
+  missing: [Size],
 ) -> Reason {
   proved require status != :not_required and are_verdicts_for(permit, verdicts, @interview)
   proved require every it in verdicts { it.applies != true }
   proved require are_unanswered(missing, @interview)
-  proved require would_settle_permit(missing, @interview, permit)
-  claim is_right_reason(result, missing, @interview, permit, status)
+  proved require would_settle_permit(questions_at(missing, @interview.book), @interview, permit)
+  claim is_right_reason(result, questions_at(missing, @interview.book), @interview, permit, status)
 
   interview = @interview
   open = verdicts.filter(it => it.applies is none)
@@ -267,10 +265,12 @@ fn Evidence.joint_reason(
 
   prove has_no_spare_rule(cited, interview)
 
+  spec questions = questions_at(missing, interview.book)
+  proof alike_either_way(missing, questions, interview.book)
   grounds = @cite(condition, missing)
   Grounds { answers, assumptions } = grounds
-  proof rules_rest_on(cited, condition, grounds, missing, interview)
-  prove bears_out(cited, answers, assumptions, missing, interview, permit)
+  proof rules_rest_on(cited, condition, grounds, missing, questions, interview)
+  prove bears_out(cited, answers, assumptions, questions, interview, permit)
 
   if status == :required {
     :one_must_apply(cited, answers, assumptions)

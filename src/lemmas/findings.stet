@@ -52,7 +52,7 @@ proof fn questions_by_name(
       and not setting.is_settled_by(asked.filter(other => other != at), condition)
   }
 
-  claim are_unanswered(missing, interview) and would_settle_permit(missing, interview, permit)
+  claim are_unanswered(asked, interview) and would_settle_permit(missing, interview, permit)
   claim every it in missing {
     not would_settle_permit(missing.filter(other => other != it), interview, permit)
   }

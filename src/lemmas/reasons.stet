@@ -1,15 +1,11 @@
 part of reasons
 
-spec fn would_answers_settle(
-  missing: [Question],
-  condition: Condition,
-  interview: Interview,
-) -> Bool {
+spec fn would_answers_settle(missing: [Size], condition: Condition, interview: Interview) -> Bool {
   every case: List<Int> {
     every other: List<Int> {
       if interview.could_end_as(case)
           and interview.could_end_as(other)
-          and answer_alike(missing, interview.book, case, other) {
+          and agree_on(missing, case, other) {
         holds(condition, case) == holds(condition, other)
       }
     }
@@ -22,26 +18,26 @@ spec fn fixes(
   condition: Condition,
   answers: [CitedAnswer],
   assumptions: [Text],
-  missing: [Question],
+  missing: [Size],
   interview: Interview,
 ) -> Bool {
   every case: List<Int> {
     every other: List<Int> {
       if goes_with(answers, assumptions, interview, case)
           and goes_with(answers, assumptions, interview, other)
-          and answer_alike(missing, interview.book, case, other) {
+          and agree_on(missing, case, other) {
         holds(condition, case) == holds(condition, other)
       }
     }
   }
 }
 
-spec fn answers_fix(condition: Condition, missing: [Question], interview: Interview) -> Bool {
+spec fn answers_fix(condition: Condition, missing: [Size], interview: Interview) -> Bool {
   every case: List<Int> {
     every other: List<Int> {
       if fills_in(case, interview.book, interview.answers)
           and fills_in(other, interview.book, interview.answers)
-          and answer_alike(missing, interview.book, case, other) {
+          and agree_on(missing, case, other) {
         holds(condition, case) == holds(condition, other)
       }
     }
@@ -51,7 +47,7 @@ spec fn answers_fix(condition: Condition, missing: [Question], interview: Interv
 spec fn rests_on(
   condition: Condition,
   grounds: Grounds,
-  missing: [Question],
+  missing: [Size],
   interview: Interview,
 ) -> Bool {
   Grounds { answers, assumptions } = grounds
@@ -141,43 +137,6 @@ pub proof fn verdicts_are_unique(
   prove every nth in 0..one.size { one[nth].applies == other[nth].applies }
 }
 
-// Whether the questions at these positions are just the missing ones.
-spec fn are_at(asked: [Size], missing: [Question], book: Rulebook) -> Bool {
-  (every at in asked { at < book.questions.list.size }) and every at: Size {
-    if at < book.questions.list.size { asked.has(at) == missing.has(book.questions.list[at]) }
-  }
-}
-
-proof fn alike_either_way(asked: [Size], missing: [Question], book: Rulebook) {
-  require are_at(asked, missing, book)
-  claim every case: List<Int> {
-    every other: List<Int> {
-      agree_on(asked, case, other) == answer_alike(missing, book, case, other)
-    }
-  }
-}
-
-proof fn asking_by_position(
-  asked: [Size],
-  missing: [Question],
-  condition: Condition,
-  setting: Setting,
-  interview: Interview,
-) {
-  spec questions = interview.book.questions.list
-
-  require is_setting_of(setting, interview.book, interview.answers)
-  require are_unanswered(missing, interview) and would_answers_settle(missing, condition, interview)
-  require asked.size == missing.size and every nth, at in asked {
-    at < questions.size and questions[at].name == missing[nth].name
-  }
-
-  claim are_at(asked, missing, interview.book) and setting.is_settled_by(asked, condition)
-  claim every at in asked {
-    at < setting.known.size and setting.known[at].low < setting.known[at].high
-  }
-}
-
 // Whether the answers and the names are just those of the premises.
 spec fn stand_for(
   answers: [CitedAnswer],
@@ -221,19 +180,16 @@ proof fn enough_either_way(
   answers: [CitedAnswer],
   assumptions: [Text],
   premises: [Premise],
-  missing: [Question],
-  asked: [Size],
+  missing: [Size],
   condition: Condition,
   setting: Setting,
   interview: Interview,
 ) {
   require is_setting_of(setting, interview.book, interview.answers)
-    and are_at(asked, missing, interview.book)
   require stand_for(answers, assumptions, premises, setting, interview.book)
   claim fixes(condition, answers, assumptions, missing, interview)
-    == setting.fixes(condition, premises, asked)
+    == setting.fixes(condition, premises, missing)
 
-  alike_either_way(asked, missing, interview.book)
   prove every case: List<Int> {
     goes_with(answers, assumptions, interview, case) == setting.both_meet_all(premises, case, case)
   } by {
@@ -292,19 +248,18 @@ proof fn without_an_assumption(
 proof fn names_stand_for_positions(
   grounds: Grounds,
   premises: [Premise],
-  missing: [Question],
-  asked: [Size],
+  missing: [Size],
   condition: Condition,
   setting: Setting,
   interview: Interview,
 ) {
   spec book = interview.book
 
-  require is_setting_of(setting, book, interview.answers) and are_at(asked, missing, book)
+  require is_setting_of(setting, book, interview.answers)
   require are_answers_of(grounds.answers, premises, book, interview.answers)
   require are_assumptions_of(grounds.assumptions, premises, book.assumptions)
-  require setting.are_grounds(premises, condition, asked)
-  require if decisions.would_settle_condition(asked, condition, all_of([]), setting.known) {
+  require setting.are_grounds(premises, condition, missing)
+  require if decisions.would_settle_condition(missing, condition, all_of([]), setting.known) {
     every premise in premises { premise is :answer(_) }
   }
 
@@ -312,7 +267,7 @@ proof fn names_stand_for_positions(
 
   Grounds { answers, assumptions } = grounds
   prove were_given(answers, interview) and were_made(assumptions, book)
-  enough_either_way(answers, assumptions, premises, missing, asked, condition, setting, interview)
+  enough_either_way(answers, assumptions, premises, missing, condition, setting, interview)
   prove every cited in answers {
     every at: Size {
       if at < book.questions.list.size and book.questions.list[at].name == cited.question {
@@ -333,7 +288,6 @@ proof fn names_stand_for_positions(
       assumptions,
       premises.filter(other => other != :answer(at)),
       missing,
-      asked,
       condition,
       setting,
       interview,
@@ -360,16 +314,14 @@ proof fn names_stand_for_positions(
       assumptions.filter(other => other != name),
       premises.filter(other => other != :assumption(at)),
       missing,
-      asked,
       condition,
       setting,
       interview,
     )
   }
 
-  alike_either_way(asked, missing, book)
   prove if answers_fix(condition, missing, interview) {
-    decisions.would_settle_condition(asked, condition, all_of([]), setting.known)
+    decisions.would_settle_condition(missing, condition, all_of([]), setting.known)
   }
 }
 
@@ -386,10 +338,33 @@ spec fn are_rules_for(permit: Int, rules: [(Size, CitedRule)], book: Rulebook) -
   }
 }
 
+pub spec fn questions_at(positions: [Size], book: Rulebook) -> [Question] {
+  require every at in positions { at < book.questions.list.size }
+
+  positions.map(at => book.questions.list[at])
+}
+
+// Whether the questions at these positions are just the missing ones.
+spec fn are_at(asked: [Size], missing: [Question], book: Rulebook) -> Bool {
+  (every at in asked { at < book.questions.list.size }) and every at: Size {
+    if at < book.questions.list.size { asked.has(at) == missing.has(book.questions.list[at]) }
+  }
+}
+
+proof fn alike_either_way(asked: [Size], missing: [Question], book: Rulebook) {
+  require are_at(asked, missing, book)
+  claim every case: List<Int> {
+    every other: List<Int> {
+      agree_on(asked, case, other) == answer_alike(missing, book, case, other)
+    }
+  }
+}
+
 proof fn rules_rest_on(
   rules: [CitedRule],
   condition: Condition,
   grounds: Grounds,
+  asked: [Size],
   missing: [Question],
   interview: Interview,
 ) {
@@ -397,8 +372,10 @@ proof fn rules_rest_on(
     any_applies(rules, interview.book, case) == holds(condition, case)
   }
 
-  require rests_on(condition, grounds, missing, interview)
+  require rests_on(condition, grounds, asked, interview) and are_at(asked, missing, interview.book)
   claim are_just_enough(grounds.answers, grounds.assumptions, missing, rules, interview)
+
+  alike_either_way(asked, missing, interview.book)
 }
 
 proof fn a_settled_rule_bears_out(
@@ -415,5 +392,5 @@ proof fn a_settled_rule_bears_out(
   require rests_on(rule.condition, grounds, [], interview)
   claim bears_out([cited], grounds.answers, grounds.assumptions, [], interview, permit)
 
-  rules_rest_on([cited], rule.condition, grounds, [], interview)
+  rules_rest_on([cited], rule.condition, grounds, [], [], interview)
 }
