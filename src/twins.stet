@@ -63,7 +63,7 @@ pub fn can_tip(
   twins = twins_for(free, ranges.size)
   one_starts_to_hold = any_of(affected(alternatives, twins))
   goal = all_of([one_starts_to_hold, assumed.renumbered(twins), none_holds, assumed])
-  with_twins = ranges + free.map(at => ranges[at])
+  with_twins = ranges_with_twins(free, ranges)
   proof twins_stand_for_another_case(
     free,
     twins,
@@ -88,6 +88,18 @@ fn twins_for(free: [Size], question_count: Size) -> List<Size> {
   }
 
   twins
+}
+
+// A twin has its question's range. This runs for every open question of every permit, so it sizes
+// the list once, where `+` would copy it twice.
+fn ranges_with_twins(free: [Size], ranges: [Range]) -> List<Range> {
+  claim result == ranges + free.map(at => ranges[at])
+
+  var all = List<Range>()
+  all.reserve(ranges.size + free.size)
+  all.extend(ranges)
+  for at in free { all.push(ranges[at]) }
+  all
 }
 
 // Returns the alternatives with the twins put in, leaving out those that have none. Such a one is
