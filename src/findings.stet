@@ -3,15 +3,16 @@ part lemmas/findings
 
 import ./conditions { Condition, agree_on, any_of, differ_only_in, holds }
 import ./decisions { bears_on }
+import ./evidence { Evidence }
 import ./explanations { answer_alike, explains, would_settle_permit }
 import ./interview { Interview, are_unanswered, fills_in, is_setting_of }
 import ./premises { Setting }
 import ./questions { Question }
-import ./reasons {
-  Evidence, Reason, RuleCache, Verdict, are_verdicts_for, questions_at, verdicts_are_unique,
-}
+import ./reasoning { questions_at, reasons_for }
+import ./reasons { Reason }
 import ./rulebook { Permit, are_named }
 import ./statuses { Status, is_status_of }
+import ./verdicts { RuleCache, Verdict, are_as_if_uncached, are_verdicts_for, verdicts_are_unique }
 
 pub data Finding {
   permit: Text,
@@ -135,7 +136,7 @@ fn assess_permit(evidence: Evidence, permit: Size, verdicts: [Verdict]) -> Findi
     title: book.permits[permit].title,
     prerequisites: book.permits[permit].prerequisites.map(at => book.permits[at].name),
     status,
-    reasons: evidence.reasons(permit, verdicts, status, asked),
+    reasons: reasons_for(evidence, permit, verdicts, status, asked),
     missing,
   }
 }

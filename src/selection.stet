@@ -1,10 +1,11 @@
 // Picks out the findings for the permits that someone names.
 part lemmas/selection
 
+import ./evidence { Evidence }
 import ./findings { Finding, assess, assess_one, is_right, is_the_finding, the_finding_is_unique }
 import ./interview { Interview }
-import ./reasons { Evidence, RuleCache }
 import ./rulebook { Rulebook, are_named, chain_goes_on, leads_to }
+import ./verdicts { RuleCache }
 
 pub data UnknownPermit { name: Text }
 

@@ -77,7 +77,7 @@ proof fn questions_by_name(
 pub spec fn is_the_finding(finding: Finding, evidence: Evidence, permit: Size) -> Bool {
   any verdicts: List<Verdict> {
     are_verdicts_for(permit, verdicts, evidence.interview)
-      and evidence.gives_verdicts(permit, verdicts)
+      and are_as_if_uncached(permit, verdicts, evidence)
       and identical(finding, assess_permit(evidence, permit, verdicts))
   }
 }
@@ -90,9 +90,9 @@ pub proof fn the_finding_is_unique(one: Finding, other: Finding, evidence: Evide
   prove every first: List<Verdict> {
     every second: List<Verdict> {
       if are_verdicts_for(permit, first, evidence.interview)
-          and evidence.gives_verdicts(permit, first)
+          and are_as_if_uncached(permit, first, evidence)
           and are_verdicts_for(permit, second, evidence.interview)
-          and evidence.gives_verdicts(permit, second) {
+          and are_as_if_uncached(permit, second, evidence) {
         identical(first, second)
       }
     }
