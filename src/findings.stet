@@ -25,44 +25,46 @@ pub data Finding {
 
 // Returns a finding for each permit, with prerequisites first.
 pub fn assess(interview: Interview) -> List<Finding> {
-  claim are_right(result, interview)
-  claim every permit, finding in result { is_the_finding(finding, Evidence.new(interview), permit) }
+  claim are_right_findings(result, interview)
+  claim every permit, finding in result {
+    is_as_if_uncached(finding, Evidence.new(interview), permit)
+  }
 
   evidence = Evidence.new(interview)
   var cache = RuleCache.new(evidence), found = List<Finding>()
   for permit in 0..interview.book.permits.size {
     invariant identical(cache.evidence, evidence) and found.size == permit
 
-    found.push(assess_one(permit, edit cache))
+    found.push(assess_permit(permit, edit cache))
   }
 
   found
 }
 
 // Works out no more than this permit's finding needs.
-pub fn assess_one(permit: Size, edit cache: RuleCache) -> Finding {
+pub fn assess_permit(permit: Size, edit cache: RuleCache) -> Finding {
   claim identical(cache.evidence, old cache.evidence)
-  claim is_right(result, cache.evidence.interview, permit)
-  claim is_the_finding(result, cache.evidence, permit)
+  claim is_right_finding(result, cache.evidence.interview, permit)
+  claim is_as_if_uncached(result, cache.evidence, permit)
 
   verdicts = cache.verdicts(permit)
-  assess_permit(cache.evidence, permit, verdicts)
+  finding_from_verdicts(cache.evidence, permit, verdicts)
 }
 
 // Whether there's one finding for each permit, in the book's order, and every part of it is right.
-pub spec fn are_right(found: [Finding], interview: Interview) -> Bool {
+pub spec fn are_right_findings(found: [Finding], interview: Interview) -> Bool {
   found.size == interview.book.permits.size
-    and every permit, finding in found { is_right(finding, interview, permit) }
+    and every permit, finding in found { is_right_finding(finding, interview, permit) }
 }
 
-pub spec fn is_right(finding: Finding, interview: Interview, permit: Int) -> Bool {
-  describes(finding, interview.book.permits, permit)
+pub spec fn is_right_finding(finding: Finding, interview: Interview, permit: Int) -> Bool {
+  is_about_permit(finding, interview.book.permits, permit)
     and is_status_of(finding.status, interview, permit)
     and asks_what_matters(finding, interview, permit)
     and explains(finding.reasons, finding.missing, interview, permit, finding.status)
 }
 
-pub spec fn describes(finding: Finding, permits: [Permit], permit: Int) -> Bool {
+pub spec fn is_about_permit(finding: Finding, permits: [Permit], permit: Int) -> Bool {
   0 <= permit < permits.size
     and finding.permit == permits[permit].name
     and finding.title == permits[permit].title
@@ -99,9 +101,9 @@ pub spec fn could_change(interview: Interview, permit: Int, question: Int) -> Bo
   }
 }
 
-fn assess_permit(evidence: Evidence, permit: Size, verdicts: [Verdict]) -> Finding {
+fn finding_from_verdicts(evidence: Evidence, permit: Size, verdicts: [Verdict]) -> Finding {
   proved require are_verdicts_for(permit, verdicts, evidence.interview)
-  claim describes(result, evidence.interview.book.permits, permit)
+  claim is_about_permit(result, evidence.interview.book.permits, permit)
   claim is_status_of(result.status, evidence.interview, permit)
   claim asks_what_matters(result, evidence.interview, permit)
   claim explains(result.reasons, result.missing, evidence.interview, permit, result.status)

@@ -54,7 +54,7 @@ pub fn read_answers(take book: Rulebook, text: Str) -> Interview fails Mistake {
 
 // Returns a finding for each permit, with prerequisites first.
 pub fn assess(interview: Interview) -> List<Finding> {
-  claim findings.are_right(result, interview)
+  claim findings.are_right_findings(result, interview)
 
   findings.assess(interview)
 }

@@ -2,7 +2,9 @@
 part lemmas/selection
 
 import ./evidence { Evidence }
-import ./findings { Finding, assess, assess_one, is_right, is_the_finding, the_finding_is_unique }
+import ./findings {
+  Finding, assess, assess_permit, is_right_finding, is_as_if_uncached, findings_are_unique,
+}
 import ./interview { Interview }
 import ./rulebook { Rulebook, are_named, chain_goes_on, leads_to }
 import ./verdicts { RuleCache }
@@ -40,15 +42,16 @@ pub fn assess_only(interview: Interview, names: [Text]) -> List<Finding> fails U
 
 // Adds the findings for these permits, if they aren't there already.
 fn fill_in(edit found: Map<Size, Finding>, permits: [Size], edit cache: RuleCache) {
-  proved require are_the_findings(found, cache.evidence)
-  claim identical(cache.evidence, old cache.evidence) and are_the_findings(found, cache.evidence)
+  proved require are_right_and_as_if_uncached(found, cache.evidence)
+  claim identical(cache.evidence, old cache.evidence)
+    and are_right_and_as_if_uncached(found, cache.evidence)
   claim every permit in permits { found.has(permit) }
   claim every permit, finding in old found {
     found.has(permit) and identical(found[permit], finding)
   }
 
   for permit in permits {
-    if not found.has(permit) { found[permit] = assess_one(permit, edit cache) }
+    if not found.has(permit) { found[permit] = assess_permit(permit, edit cache) }
   }
 }
 
@@ -71,7 +74,7 @@ pub spec fn are_chosen(chosen: [Finding], names: [Text], interview: Interview) -
 
   has_no_other = every finding in chosen {
     any at in 0..interview.book.permits.size {
-      is_right(finding, interview, at) and is_asked_for(at, names, chosen, interview.book)
+      is_right_finding(finding, interview, at) and is_asked_for(at, names, chosen, interview.book)
     }
   }
 

@@ -74,16 +74,16 @@ proof fn questions_by_name(
 }
 
 // Several findings may be right for a permit. This is the one that's given, whatever was cached.
-pub spec fn is_the_finding(finding: Finding, evidence: Evidence, permit: Size) -> Bool {
+pub spec fn is_as_if_uncached(finding: Finding, evidence: Evidence, permit: Size) -> Bool {
   any verdicts: List<Verdict> {
     are_verdicts_for(permit, verdicts, evidence.interview)
       and are_as_if_uncached(permit, verdicts, evidence)
-      and identical(finding, assess_permit(evidence, permit, verdicts))
+      and identical(finding, finding_from_verdicts(evidence, permit, verdicts))
   }
 }
 
-pub proof fn the_finding_is_unique(one: Finding, other: Finding, evidence: Evidence, permit: Size) {
-  require is_the_finding(one, evidence, permit) and is_the_finding(other, evidence, permit)
+pub proof fn findings_are_unique(one: Finding, other: Finding, evidence: Evidence, permit: Size) {
+  require is_as_if_uncached(one, evidence, permit) and is_as_if_uncached(other, evidence, permit)
   claim identical(one, other)
 
   // A finding depends on the cache only through its verdicts.

@@ -1,8 +1,9 @@
 part of selection
 
-spec fn are_the_findings(found: Map<Size, Finding>, evidence: Evidence) -> Bool {
+spec fn are_right_and_as_if_uncached(found: Map<Size, Finding>, evidence: Evidence) -> Bool {
   every permit, finding in found {
-    is_right(finding, evidence.interview, permit) and is_the_finding(finding, evidence, permit)
+    is_right_finding(finding, evidence.interview, permit)
+      and is_as_if_uncached(finding, evidence, permit)
   }
 }
 
@@ -18,7 +19,7 @@ proof fn chosen_by_name(
 
   require chosen.size == given.size and are_named(named, book.permits, names)
   require every place, at in given {
-    is_right(chosen[place], interview, at)
+    is_right_finding(chosen[place], interview, at)
       and is_called_for(at, named, required, book)
       and if named.has(at) { required.has(at) == (chosen[place].status == :required) }
   }
@@ -33,13 +34,13 @@ proof fn chosen_by_name(
 
 proof fn as_in_full_report(chosen: [Finding], given: [Size], evidence: Evidence) {
   require chosen.size == given.size
-  require every place, at in given { is_the_finding(chosen[place], evidence, at) }
+  require every place, at in given { is_as_if_uncached(chosen[place], evidence, at) }
   claim every place, at in given {
     every same: Finding {
-      if is_the_finding(same, evidence, at) { identical(chosen[place], same) }
+      if is_as_if_uncached(same, evidence, at) { identical(chosen[place], same) }
     }
   } by {
     // It makes no difference that the full report works the permits out in another order.
-    the_finding_is_unique(chosen[place], same, evidence, at)
+    findings_are_unique(chosen[place], same, evidence, at)
   }
 }
