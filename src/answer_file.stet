@@ -3,11 +3,13 @@ import scan { Scanner }
 import ./interview { Interview }
 import ./questions { Answer, Kind, number_limits }
 import ./rulebook { Rulebook }
-import ./syntax { blanks, expect_no_separator, read_name, read_word }
+import ./source { Source, blanks }
+import ./thousands { expect_no_separator }
+import ./words { read_name, read_word }
 
 pub fn parse(take book: Rulebook, text: Str) -> Interview {
-  lines = syntax.with_line_feeds(text)
-  var input = syntax.scanner(lines), interview = Interview.new(book), listed = Set<Text>()
+  source = Source.new(text)
+  var input = source.scanner(), interview = Interview.new(book), listed = Set<Text>()
   while input.skip_to_token() is not none {
     name = read_name(edit input, "a question")
     if listed.has(name.text) {

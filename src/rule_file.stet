@@ -1,11 +1,12 @@
 // Reads a file of rules. README.md describes the format.
 import scan { Scanner }
+import ./assumption_syntax { read_assumed }
 import ./assumptions { Assumption }
+import ./condition_syntax { read_condition }
 import ./questions { Kind, Question, Questions }
 import ./rulebook { Permit, Rule, Rulebook }
-import ./syntax {
-  Word, blanks, eat_keyword, read_assumed, read_condition, read_name, read_quoted, read_word,
-}
+import ./source { Source, blanks }
+import ./words { Word, eat_keyword, read_name, read_quoted, read_word }
 
 const letters = ascii_set_where(c => c.is_letter())
 
@@ -27,8 +28,8 @@ type Declarations {
   claim every name, assumption in @assumptions { assumption.name == name }
 
 pub fn parse(text: Str) -> Rulebook {
-  lines = syntax.with_line_feeds(text)
-  var input = syntax.scanner(lines), declared = Declarations {}
+  source = Source.new(text)
+  var input = source.scanner(), declared = Declarations {}
   while input.skip_to_token() is not none {
     word = read_word(edit input)
     match word.text[..] {
