@@ -1,11 +1,11 @@
 // Reads a file of answers, with a line such as `seats = 24` for each.
 import scan { Scanner }
-import ./interview { Interview }
-import ./questions { Answer, Kind, number_limits }
+import ./interview { AnswerError, Interview }
+import ./questions { Answer, Questions, number_limits }
 import ./rulebook { Rulebook }
 import ./source { Source, blanks }
 import ./thousands { expect_no_separator }
-import ./words { read_name, read_word }
+import ./words { Word, read_name, read_word }
 
 pub fn parse(take book: Rulebook, text: Str) -> Interview {
   source = Source.new(text)
@@ -18,32 +18,43 @@ pub fn parse(take book: Rulebook, text: Str) -> Interview {
 
     listed.add(name.text)
 
+    // The whole line is checked before its answer is weighed against the others. The 1 of `1,000`
+    // isn't what the owner meant, so it's no contradiction of theirs.
     input.expect_token("=")
-    declared = interview.book.questions
-    answer = read_answer(edit input, declared.find(name.text).map(at => declared.list[at].kind))
-    is_whole = is_at_line_end(edit input)
-    interview.answer(name.text, answer) catch e {
-      // The 1 of `1,000` isn't what the owner meant, so it's no contradiction of theirs.
-      if is_whole or e is not :contradiction(_, _) { fail input.error_at(name.at, "{e}") }
-    }
-
-    if not is_whole { fail input.error("expected the end of the line") }
+    value = read_value(edit input)
+    expect_to_suit(name, value, interview.book.questions, input)
+    if not is_at_line_end(edit input) { fail input.error("expected the end of the line") }
+    interview.answer(name.text, value?.answer) catch e { fail refusal(e, name, input) }
   }
 
   interview
 }
 
-// Returns none for a blank or a question mark, which leave the question unanswered. The kind is
-// none for a question that the rules don't have.
-fn read_answer(edit input: Scanner, kind: Kind?) -> Answer? {
+// An answer, and how it was written.
+data Value { answer: Answer, word: Word }
+
+// Returns none for a blank or a question mark, which leave the question unanswered.
+fn read_value(edit input: Scanner) -> Value? {
   if is_at_line_end(edit input) or input.eat("?") { return none }
   word = read_word(edit input)
   answer = Answer.read(word.text) catch _ {
     fail word.is_not("yes, no, ? or a number with {number_limits}", input)
   }
 
-  if kind is some(known) { expect_no_separator(word, known, input) }
-  answer
+  Value { answer, word }
+}
+
+// Refuses a name that isn't a question's, and a value that the question can't take.
+fn expect_to_suit(name: Word, value: Value?, declared: Questions, input: Scanner) {
+  at = declared.find(name.text) else fail refusal(:unknown_question(name.text), name, input)
+  kind = declared.list[at].kind
+  given = value else return
+  expect_no_separator(given.word, kind, input)
+  if kind.encode(given.answer) is none { fail refusal(:wrong_kind(name.text, kind), name, input) }
+}
+
+fn refusal(error: AnswerError, name: Word, input: Scanner) -> scan.ParseError {
+  input.error_at(name.at, "{error}")
 }
 
 fn is_at_line_end(edit input: Scanner) -> Bool {

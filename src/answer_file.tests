@@ -47,3 +47,12 @@ test "a mistyped answer isn't taken for a contradiction" {
     == "1:10: expected the end of the line"
   expect mistake_in(parsed, "food = 1,000") == "1:1: the answer to 'food' has to be yes or no"
 }
+
+test "of several mistakes on a line, the value's comes first and stray text last" {
+  expect mistake_in(parsed, "fod = maybe x").starts_with("1:7: expected yes, no, ? or a number")
+  expect mistake_in(parsed, each("fod = 1.000 x", "fod = ? x"))
+    == "1:1: the rules have no question named 'fod'"
+  expect mistake_in(parsed, "seats = 1.500 x").starts_with("1:9: '1.500' is ambiguous for a count")
+  expect mistake_in(parsed, "seats = 1.5 x").starts_with("1:1: the answer to 'seats' has to be")
+  expect mistake_in(parsed, "seats = ? x") == "1:11: expected the end of the line"
+}

@@ -63,19 +63,30 @@ fn read_kind(edit input: Scanner) -> Kind {
 
 // Refuses a permit that looks as if it's inside the one before it, since it would take the rules
 // that follow.
-fn heading_at(at: Size, before: Heading?, input: Scanner) -> Heading {
-  // This looks no further back than the last permit, since thousands may share a line.
-  (start, line) = input.text[(before?.at else 0)..at].cut_last('\n')
-  last = before else return Heading { at, indent: (line else start).skip(0, blanks) }
-  indent = line?.skip(0, blanks) else last.indent
-  if indent <= last.indent { return Heading { at, indent } }
+fn Declarations.expect_lined_up(edit self, keyword: Word, input: Scanner) {
+  indent = @indent_at(keyword.at, input.text)
+  if @last_heading is some(last) and indent > last.indent {
+    advice = "permits don't nest, so line them up, each above its own rules and prerequisites"
+    fail input.error_at(
+      keyword.at,
+      "this permit is indented further than the one before it: {advice}",
+    )
+  }
 
-  advice = "permits don't nest, so line them up, each above its own rules and prerequisites"
-  fail input.error_at(at, "this permit is indented further than the one before it: {advice}")
+  @last_heading = Heading { at: keyword.at, indent }
+}
+
+// Returns how many spaces and tabs the line that has this position starts with.
+fn Declarations.indent_at(self, at: Size, text: Str) -> Size {
+  // Thousands of permits may share a line, so its start is only looked for once.
+  if @last_heading is some(last) and not text[last.at..at].has('\n') { return last.indent }
+
+  line_start = if text[..at].find_last('\n') is some(line_feed) { line_feed + 1 } else { 0 }
+  text[line_start..at].skip(0, blanks)
 }
 
 fn Declarations.read_permit(edit self, keyword: Word, edit input: Scanner) {
-  @last_heading = heading_at(keyword.at, @last_heading, input)
+  @expect_lined_up(keyword, input)
   name = read_name(edit input, "a permit")
   if @permits.has(name.text) { fail declared_twice("a permit", name, input) }
 
