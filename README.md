@@ -164,7 +164,7 @@ comment, so `needs form #b, fire` doesn't need `fire`.
       Console.print(permits.report(permits.assess(interview)))
     }
 
-A [`Finding`](src/findings.stet) holds the status, the [reasons](src/reasons.stet) and the missing
+A [`Finding`](src/assessment/findings.stet) holds the status, the [reasons](src/assessment/reasons.stet) and the missing
 questions as data, so you can word them your own way. Each reason has its rules, its answers and the
 names of its assumptions.
 
@@ -209,7 +209,7 @@ is answered" means every way of answering all the unanswered questions that meet
 - A "required" or a "not required" is true of any business that has the answers and meets the
   assumptions that it cites, even if it breaks the other assumptions.
 
-[src/explanations.stet](src/explanations.stet) defines a right explanation exactly.
+[src/assessment/explanations.stet](src/assessment/explanations.stet) defines a right explanation exactly.
 
 **Proved of `permits.assess_only`,** for any list of names, whenever it returns or fails:
 

@@ -1,9 +1,9 @@
 // What the rules say about how questions relate, and each form of that as a condition.
-import ./conditions { Condition, all_of, answer_in, any_of, holds }
-import ./premises { Premise, Setting }
+import ./logic/conditions { Condition, all_of, answer_in, any_of, holds }
+import ./logic/premises { Premise, Setting }
+import ./logic/ranges { Range, fits }
+import ./logic/search { find_example }
 import ./questions { is_yes }
-import ./ranges { Range, fits }
-import ./search { find_example }
 
 // Only the cases in which the condition holds are taken into account.
 pub data Assumption { name: Text, condition: Condition }

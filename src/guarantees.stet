@@ -2,17 +2,17 @@
 // calls these functions: each is proved to return true.
 part lemmas/guarantees
 
-import ./explanations {
+import ./assessment/explanations {
   answer_alike, any_applies, bears_out, explains, goes_with, rule_applies, were_given,
   would_settle_permit,
 }
-import ./findings { Finding, asks_what_matters }
+import ./assessment/findings { Finding, asks_what_matters }
+import ./assessment/reasons { CitedRule, Reason }
+import ./assessment/statuses { Status, is_status_of }
 import ./interview { Interview }
 import ./permits { assess, assess_only }
 import ./questions { Answer, CitedAnswer }
-import ./reasons { CitedRule, Reason }
 import ./rulebook { chain_goes_on, is_valid, leads_to }
-import ./statuses { Status, is_status_of }
 
 // Nobody is told to get a permit but not its prerequisite, or that they can do without the
 // prerequisite of a permit that they may still need.

@@ -1,11 +1,11 @@
 // What one business owner has said so far, in answer to a rulebook's questions.
 import ./assumptions { all_hold, cite_assumptions }
-import ./conditions { all_of }
-import ./premises { Premise, Setting }
+import ./logic/conditions { all_of }
+import ./logic/premises { Premise, Setting }
+import ./logic/ranges { Range, fits, is_blank_or_answered }
+import ./logic/search { find_example }
 import ./questions { Answer, CitedAnswer, Kind, has_answer_to, range_of }
-import ./ranges { Range, fits, is_blank_or_answered }
 import ./rulebook { Rulebook }
-import ./search { find_example }
 
 pub type Interview {
   pub readonly book: Frozen<Rulebook>,

@@ -1,5 +1,5 @@
-import ./rule_file
-import ./samples { open }
+import ./logic/samples { open }
+import ./text/rule_file
 
 fn new_interview() -> Interview {
   Interview.new(rule_file.parse("question food: yes/no question seats: count permit p"))

@@ -7,17 +7,17 @@
 pub module
 
 import scan
-import ./answer_file
+import ./assessment/findings
+import ./assessment/reasons
+import ./assessment/selection
+import ./assessment/statuses
 import ./assumptions
-import ./findings
 import ./interview as interviews
 import ./questions
-import ./reasons
-import ./report as reports
-import ./rule_file
 import ./rulebook
-import ./selection
-import ./statuses
+import ./text/answer_file
+import ./text/report as reports
+import ./text/rule_file
 
 pub type Rulebook = rulebook.Rulebook
 pub type Permit = rulebook.Permit

@@ -1,7 +1,7 @@
 // The kinds of question, their answers, and how both are put in terms of conditions.
 
-import ./conditions { Condition, all_of, answer_in, any_of, at_least, below, holds }
-import ./ranges { Range }
+import ./logic/conditions { Condition, all_of, answer_in, any_of, at_least, below, holds }
+import ./logic/ranges { Range }
 
 // Numbers are exact, so that 0.1 is never a little over a threshold of 0.1.
 pub type SixPlaces = Decimal(6)

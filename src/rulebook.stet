@@ -4,7 +4,7 @@ part lemmas/rulebook
 
 import graph
 import ./assumptions { Assumption, Clash, all_hold, example_of }
-import ./conditions { Condition, holds }
+import ./logic/conditions { Condition, holds }
 import ./questions { Questions, range_of }
 
 // `prerequisites` are positions in the list of permits.

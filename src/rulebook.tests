@@ -1,4 +1,4 @@
-import ./conditions { all_of }
+import ./logic/conditions { all_of }
 
 // Makes permits named 0, 1, 2 and so on, each with a rule of the same name.
 fn book_of(needs: [List<Size>]) -> Rulebook {
