@@ -57,15 +57,6 @@ None.
 - The argument after `--only` is always its names, even if it starts with a dash, as a name may.
   Spaces around a comma are part of a name.
 - A prerequisite that a permit names twice counts once.
-- Numbers are exact, with at most 12 digits before the point and 6 after it, and "however the rest
-  is answered" ranges over those. A longer number is refused, unless the extra digits are just
-  leading or trailing zeros. `1e3` is read as 1000.
-- Parentheses and `not` can nest 200 deep.
-- The names of rules and assumptions are unique across the whole file. An assumption may share its
-  name with a question or a permit.
-- A name can't be `question`, `permit`, `needs`, `rule`, `and`, `or`, `not` or `always`.
-- An answer to an unknown question, of the wrong kind, or listed twice is a fault. `yes` and `no` are
-  compared exactly.
 - An assumption's leading `if` is a question only if one has that name and no condition follows it.
 - A question or an assumption ends the permit above it.
 - A permit has its line's indentation even if it isn't first on that line, and is compared with the

@@ -2,7 +2,7 @@
 // answer. This calls nothing of the library's, which only gets to see the text.
 import random
 
-// Numbers here are in millionths, and NOTES.md gives their limit.
+// Numbers here are in millionths, and README.md gives their limit.
 const one = 1_000_000
 const largest = 999_999_999_999_999_999
 

@@ -6,6 +6,14 @@ examples=$(dirname "$0")/../examples
 "$PROGRAM" "$examples/cafe.rules" "$examples/cafe.answers" > out
 diff "$examples/cafe.findings" out
 
+# README.md shows each of those files in full.
+for file in cafe.rules cafe.answers cafe.findings; do
+  case $(cat "$examples/../README.md") in
+    *"$(sed 's/^./    &/' "$examples/$file")"*) ;;
+    *) echo "README.md doesn't show $file as it is"; exit 1 ;;
+  esac
+done
+
 echo 'permit a needs b permit b needs a' > circle
 code=0
 "$PROGRAM" circle > out 2> err || code=$?
