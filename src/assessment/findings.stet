@@ -12,7 +12,9 @@ import ./explanations { answer_alike, explains, would_settle_permit }
 import ./reasoning { questions_at, reasons_for }
 import ./reasons { Reason }
 import ./statuses { Status, is_status_of }
-import ./verdicts { RuleCache, Verdict, are_as_if_uncached, are_verdicts_for, verdicts_are_unique }
+import ./verdicts {
+  RuleCache, Verdict, are_uncached_verdicts, are_verdicts_for, verdicts_are_unique,
+}
 
 pub data Finding {
   permit: Text,
@@ -27,7 +29,7 @@ pub data Finding {
 pub fn assess(interview: Interview) -> List<Finding> {
   claim are_right_findings(result, interview)
   claim every permit, finding in result {
-    is_as_if_uncached(finding, Evidence.new(interview), permit)
+    is_uncached_finding(finding, Evidence.new(interview), permit)
   }
 
   evidence = Evidence.new(interview)
@@ -45,7 +47,7 @@ pub fn assess(interview: Interview) -> List<Finding> {
 pub fn assess_permit(permit: Size, edit cache: RuleCache) -> Finding {
   claim identical(cache.evidence, old cache.evidence)
   claim is_right_finding(result, cache.evidence.interview, permit)
-  claim is_as_if_uncached(result, cache.evidence, permit)
+  claim is_uncached_finding(result, cache.evidence, permit)
 
   verdicts = cache.verdicts(permit)
   finding_from_verdicts(cache.evidence, permit, verdicts)
@@ -58,13 +60,13 @@ pub spec fn are_right_findings(found: [Finding], interview: Interview) -> Bool {
 }
 
 pub spec fn is_right_finding(finding: Finding, interview: Interview, permit: Int) -> Bool {
-  is_about_permit(finding, interview.book.permits, permit)
+  describes_permit(finding, interview.book.permits, permit)
     and is_status_of(finding.status, interview, permit)
     and asks_what_matters(finding, interview, permit)
     and explains(finding.reasons, finding.missing, interview, permit, finding.status)
 }
 
-pub spec fn is_about_permit(finding: Finding, permits: [Permit], permit: Int) -> Bool {
+pub spec fn describes_permit(finding: Finding, permits: [Permit], permit: Int) -> Bool {
   0 <= permit < permits.size
     and finding.permit == permits[permit].name
     and finding.title == permits[permit].title
@@ -103,7 +105,7 @@ pub spec fn could_change(interview: Interview, permit: Int, question: Int) -> Bo
 
 fn finding_from_verdicts(evidence: Evidence, permit: Size, verdicts: [Verdict]) -> Finding {
   proved require are_verdicts_for(permit, verdicts, evidence.interview)
-  claim is_about_permit(result, evidence.interview.book.permits, permit)
+  claim describes_permit(result, evidence.interview.book.permits, permit)
   claim is_status_of(result.status, evidence.interview, permit)
   claim asks_what_matters(result, evidence.interview, permit)
   claim explains(result.reasons, result.missing, evidence.interview, permit, result.status)
@@ -112,7 +114,7 @@ fn finding_from_verdicts(evidence: Evidence, permit: Size, verdicts: [Verdict]) 
   setting = evidence.setting
   book = interview.book
 
-  // The search's speed depends on the order of the rules, and was tuned with them in the file's.
+  // These go back into the file's order. Another gives the same finding, but can change its speed.
   conditions = verdicts.map(it => it.at).sorted().map(at => book.rules[at].condition)
   prove every case: List<Int> {
     holds(any_of(conditions), case) == book.requires(permit, case)

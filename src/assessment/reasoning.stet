@@ -26,19 +26,11 @@ pub fn reasons_for(
   proved require is_status_of(status, evidence.interview, permit)
   proved require are_verdicts_for(permit, verdicts, evidence.interview)
   proved require are_unanswered(missing, evidence.interview)
-  proved require would_settle_permit(
-    questions_at(missing, evidence.interview.book),
-    evidence.interview,
-    permit,
-  )
+
+  spec questions = questions_at(missing, evidence.interview.book)
+  proved require would_settle_permit(questions, evidence.interview, permit)
   proved require status == :undetermined or missing.is_empty()
-  claim explains(
-    result,
-    questions_at(missing, evidence.interview.book),
-    evidence.interview,
-    permit,
-    status,
-  )
+  claim explains(result, questions, evidence.interview, permit, status)
 
   agreeing = settled_reasons(evidence, permit, verdicts, status)
   if status == :not_required or not agreeing.is_empty() { return agreeing }
@@ -102,18 +94,10 @@ fn joint_reason(
   proved require status != :not_required and are_verdicts_for(permit, verdicts, evidence.interview)
   proved require every it in verdicts { it.applies != true }
   proved require are_unanswered(missing, evidence.interview)
-  proved require would_settle_permit(
-    questions_at(missing, evidence.interview.book),
-    evidence.interview,
-    permit,
-  )
-  claim is_right_reason(
-    result,
-    questions_at(missing, evidence.interview.book),
-    evidence.interview,
-    permit,
-    status,
-  )
+
+  spec questions = questions_at(missing, evidence.interview.book)
+  proved require would_settle_permit(questions, evidence.interview, permit)
+  claim is_right_reason(result, questions, evidence.interview, permit, status)
 
   interview = evidence.interview
   open = verdicts.filter(it => it.applies is none)
@@ -152,7 +136,6 @@ fn joint_reason(
 
   prove has_no_spare_rule(cited, interview)
 
-  spec questions = questions_at(missing, interview.book)
   proof alike_either_way(missing, questions, interview.book)
   grounds = evidence.cite(condition, missing)
   Grounds { answers, assumptions } = grounds

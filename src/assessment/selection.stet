@@ -5,7 +5,7 @@ import ../interview { Interview }
 import ../rulebook { Rulebook, are_named, chain_goes_on, leads_to }
 import ./evidence { Evidence }
 import ./findings {
-  Finding, assess, assess_permit, findings_are_unique, is_as_if_uncached, is_right_finding,
+  Finding, assess, assess_permit, findings_are_unique, is_uncached_finding, is_right_finding,
 }
 import ./verdicts { RuleCache }
 
@@ -42,9 +42,9 @@ pub fn assess_only(interview: Interview, names: [Text]) -> List<Finding> fails U
 
 // Adds the findings for these permits, if they aren't there already.
 fn fill_in(edit found: Map<Size, Finding>, permits: [Size], edit cache: RuleCache) {
-  proved require are_right_and_as_if_uncached(found, cache.evidence)
+  proved require are_right_and_uncached(found, cache.evidence)
   claim identical(cache.evidence, old cache.evidence)
-    and are_right_and_as_if_uncached(found, cache.evidence)
+    and are_right_and_uncached(found, cache.evidence)
   claim every permit in permits { found.has(permit) }
   claim every permit, finding in old found {
     found.has(permit) and identical(found[permit], finding)

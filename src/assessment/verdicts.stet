@@ -31,7 +31,7 @@ pub fn RuleCache.new(evidence: Evidence) -> RuleCache {
 pub fn RuleCache.verdicts(edit self, permit: Size) -> List<Verdict> {
   claim identical(@evidence, old @evidence)
   claim are_verdicts_for(permit, result, @evidence.interview)
-  claim are_as_if_uncached(permit, result, @evidence)
+  claim are_uncached_verdicts(permit, result, @evidence)
 
   rules = rules_for(@evidence.interview.book, permit)
   var values = List<Bool?>()

@@ -233,7 +233,8 @@ pub spec fn Setting.fixes(
   }
 }
 
-// Whether these answers and assumptions are enough for that, with none to spare.
+// Whether these answers and assumptions are enough for that, with none to spare. grounds.stet
+// chooses such a list.
 pub spec fn Setting.are_grounds(
   self,
   premises: [Premise],

@@ -1,6 +1,7 @@
 // Picks out the answers and the rules that a result really rests on.
 //
-// Each function drops whatever it can do without, last first, so nothing that's left is spare.
+// Each function drops whatever it can do without, last first, so nothing that's left is spare. They
+// don't call `without_spares`, since each of their tries reuses the work of the one before.
 // `known` has the ranges with the answers given, and `blank` the ranges with none.
 part lemmas/support
 

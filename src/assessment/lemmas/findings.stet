@@ -74,25 +74,26 @@ proof fn questions_by_name(
 }
 
 // Several findings may be right for a permit. This is the one that's given, whatever was cached.
-pub spec fn is_as_if_uncached(finding: Finding, evidence: Evidence, permit: Size) -> Bool {
+pub spec fn is_uncached_finding(finding: Finding, evidence: Evidence, permit: Size) -> Bool {
   any verdicts: List<Verdict> {
     are_verdicts_for(permit, verdicts, evidence.interview)
-      and are_as_if_uncached(permit, verdicts, evidence)
+      and are_uncached_verdicts(permit, verdicts, evidence)
       and identical(finding, finding_from_verdicts(evidence, permit, verdicts))
   }
 }
 
 pub proof fn findings_are_unique(one: Finding, other: Finding, evidence: Evidence, permit: Size) {
-  require is_as_if_uncached(one, evidence, permit) and is_as_if_uncached(other, evidence, permit)
+  require is_uncached_finding(one, evidence, permit)
+    and is_uncached_finding(other, evidence, permit)
   claim identical(one, other)
 
   // A finding depends on the cache only through its verdicts.
   prove every first: List<Verdict> {
     every second: List<Verdict> {
       if are_verdicts_for(permit, first, evidence.interview)
-          and are_as_if_uncached(permit, first, evidence)
+          and are_uncached_verdicts(permit, first, evidence)
           and are_verdicts_for(permit, second, evidence.interview)
-          and are_as_if_uncached(permit, second, evidence) {
+          and are_uncached_verdicts(permit, second, evidence) {
         identical(first, second)
       }
     }

@@ -1,9 +1,9 @@
 part of selection
 
-spec fn are_right_and_as_if_uncached(found: Map<Size, Finding>, evidence: Evidence) -> Bool {
+spec fn are_right_and_uncached(found: Map<Size, Finding>, evidence: Evidence) -> Bool {
   every permit, finding in found {
     is_right_finding(finding, evidence.interview, permit)
-      and is_as_if_uncached(finding, evidence, permit)
+      and is_uncached_finding(finding, evidence, permit)
   }
 }
 
@@ -34,10 +34,10 @@ proof fn chosen_by_name(
 
 proof fn as_in_full_report(chosen: [Finding], given: [Size], evidence: Evidence) {
   require chosen.size == given.size
-  require every place, at in given { is_as_if_uncached(chosen[place], evidence, at) }
+  require every place, at in given { is_uncached_finding(chosen[place], evidence, at) }
   claim every place, at in given {
     every same: Finding {
-      if is_as_if_uncached(same, evidence, at) { identical(chosen[place], same) }
+      if is_uncached_finding(same, evidence, at) { identical(chosen[place], same) }
     }
   } by {
     // It makes no difference that the full report works the permits out in another order.

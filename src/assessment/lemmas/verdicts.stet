@@ -35,7 +35,7 @@ pub spec fn are_verdicts_for(permit: Int, verdicts: [Verdict], interview: Interv
 }
 
 // Whether these are just the verdicts that working them out with no cache would give.
-pub spec fn are_as_if_uncached(permit: Size, verdicts: [Verdict], evidence: Evidence) -> Bool {
+pub spec fn are_uncached_verdicts(permit: Size, verdicts: [Verdict], evidence: Evidence) -> Bool {
   rules = rules_for(evidence.interview.book, permit)
   verdicts.size == rules.size and every nth, it in verdicts {
     it.at == rules[nth].0
@@ -53,9 +53,9 @@ pub proof fn verdicts_are_unique(
   other: [Verdict],
 ) {
   require are_verdicts_for(permit, one, evidence.interview)
-    and are_as_if_uncached(permit, one, evidence)
+    and are_uncached_verdicts(permit, one, evidence)
   require are_verdicts_for(permit, other, evidence.interview)
-    and are_as_if_uncached(permit, other, evidence)
+    and are_uncached_verdicts(permit, other, evidence)
   claim identical(one, other)
 
   prove every nth in 0..one.size { one[nth].applies == other[nth].applies }
