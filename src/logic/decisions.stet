@@ -7,7 +7,7 @@ part lemmas/decisions
 import ./conditions { Condition, agree_on, all_of, any_of, differ_only_in, holds }
 import ./ranges { Range, fits, guessing }
 import ./search { find_example }
-import ./twins { can_tip, could_tip, is_tipping_pair }
+import ./twins { can_tip, could_tip }
 
 pub fn can_hold(condition: Condition, ranges: [Range]) -> Bool {
   claim result == any case: List<Int> { fits(case, ranges) and holds(condition, case) }
@@ -35,7 +35,6 @@ pub fn settled_value(
   // The guesses are a case, so with nothing assumed there's always one.
   claim if assumed == all_of([]) { (result == true) == is_certain }
 
-  prove fits(ranges.map(range => range.guess), ranges)
   if not can_hold(all_of([condition, assumed]), ranges) { return false }
   if not can_hold(all_of([condition.negated(), assumed]), ranges) { return true }
   none

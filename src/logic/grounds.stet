@@ -55,10 +55,6 @@ fn in_order_of_preference(setting: Setting, condition: Condition) -> List<Premis
   answered = mentioned.keys().filter(at => setting.known[at] != setting.blank[at])
   first = answered.map(at => Premise.answer(at))
   others = setting.answers().filter(it => it is :answer(at) and not mentioned.has(at))
-  prove first.all_distinct(it => it) and others.all_distinct(it => it)
-  prove every it in first {
-    it is :answer(at) and mentioned.has(at) and not others.has(it)
-  }
 
   prove (first + others).all_distinct(it => it)
   prove every it in first + others { it is :answer(_) }

@@ -4,9 +4,7 @@
 // real questions. One case takes the questions' own answers, and the other takes the twins'.
 part lemmas/twins
 
-import ./conditions {
-  Condition, all_of, answer_in, answers_to, any_of, holds, ignores_later_answers,
-}
+import ./conditions { Condition, all_of, answers_to, any_of, holds, ignores_later_answers }
 import ./ranges { Range, fits }
 import ./search { find_example }
 
@@ -81,11 +79,7 @@ fn twins_for(free: [Size], question_count: Size) -> List<Size> {
   claim are_twins(result, free, question_count)
 
   var twins: List<Size> = List.filled_by(question_count, at => at)
-  for nth, at in free {
-    invariant are_twins(twins, free[..nth], question_count)
-
-    twins[at] = question_count + nth
-  }
+  for nth, at in free { twins[at] = question_count + nth }
 
   twins
 }

@@ -57,7 +57,6 @@ proof fn questions_by_name(
     not would_settle_permit(missing.filter(other => other != it), interview, permit)
   }
 
-  prove every at in asked { interview.answers[at] is none }
   settles_either_way(missing, asked, condition, setting, interview, permit)
   prove every nth, it in missing {
     not would_settle_permit(missing.filter(other => other != it), interview, permit)

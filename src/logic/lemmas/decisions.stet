@@ -35,13 +35,6 @@ proof fn one_answer_at_a_time(
 proof fn bearing_is_tipping_alone(question: Size, condition: Condition, ranges: [Range]) {
   claim bears_on(question, condition, ranges)
     == could_tip([question], condition, all_of([]), ranges)
-
-  prove every before: List<Int> {
-    every after: List<Int> {
-      tips(question, condition, ranges, before, after)
-        == is_tipping_pair([question], condition, all_of([]), ranges, before, after)
-    }
-  }
 }
 
 proof fn settling_is_leaving_nothing_to_tip(
@@ -58,17 +51,4 @@ proof fn settling_is_leaving_nothing_to_tip(
 
   claim would_settle_condition(asked, condition, assumed, ranges)
     == not could_tip(free, condition, assumed, ranges)
-
-  prove every before: List<Int> {
-    every after: List<Int> {
-      if fits(before, ranges) and fits(after, ranges) {
-        is_tipping_pair(free, condition, assumed, ranges, before, after)
-          == (agree_on(asked, before, after)
-            and holds(assumed, before)
-            and holds(assumed, after)
-            and not holds(condition, before)
-            and holds(condition, after))
-      }
-    }
-  }
 }

@@ -42,8 +42,6 @@ proof fn twins_stand_for_another_case(
   prove every both: List<Int> {
     if fits(both, with_twins) and holds(goal, both) { could_tip(free, condition, assumed, ranges) }
   } by {
-    ignores_later_answers(assumed, count, both)
-    ignores_later_answers(condition, count, both)
     prove is_tipping_pair(free, condition, assumed, ranges, both[..count], answers_to(twins, both))
   }
 
@@ -56,16 +54,9 @@ proof fn twins_stand_for_another_case(
   } by {
     spec both = before + free.map(at => after[at])
     prove both[..count] == before
-    prove every nth, at in free { both[count + nth] == after[at] }
-    prove every at: Size { at >= count or answer_in(both, twins[at]) == after[at] }
     prove answers_to(twins, both) == after
     prove fits(both, with_twins)
-    prove both.size <= Size.max_items()
     ignores_later_answers(assumed, count, both)
-    ignores_later_answers(condition, count, both)
-    prove every it in both { Int.min_value() <= it <= Int.max_value() }
-    prove holds(assumed, both[..count]) and not holds(condition, both[..count])
-    prove holds(assumed, answers_to(twins, both)) and holds(condition, answers_to(twins, both))
     prove holds(goal, both)
   }
 }
