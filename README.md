@@ -311,4 +311,4 @@ These shapes take longer:
 | Hundreds of assumptions that tie the same questions together in no pattern | 10 seconds for 500 on 100 questions, with 20 permits |
 | A rule that pairs each of 1,000 codes with a question of its own | 40 seconds, and three minutes or more if two rules share the list |
 | Hundreds of reasons that each cite hundreds of answers and assumptions | 15 seconds for 1,000 coded types and 500 noes, and 3 seconds for 67 reasons along a shuffled chain of 200 assumptions |
-| 1,000 coded types with no answers, whose rules ask for more than one thing, like `code = 1000 and big` | 35 to 100 seconds |
+| 1,000 coded types with no answers, whose rules ask for more than one thing, like `code = 1000 and big` | 25 to 100 seconds |
